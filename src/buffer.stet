@@ -22,6 +22,26 @@ pub type Buffer {
   claim @received == @played + @buffered
   claim @buffered <= @capacity
 
+  // The trace accounts for all that happened.
+  claim @silent == @trace.sum(step => step.silent)
+  claim @buffered == level_in_replay(@trace, @capacity)
+  claim @silent == silence_in_replay(@trace, @capacity)
+
+// What a buffer of any size would hold, if it began full and was put through this trace.
+spec fn level_in_replay(trace: [Step], size: Int) -> Int {
+  step = trace.last() else return size
+  min(max(level_in_replay(trace[..trace.size - 1], size) - step.due, 0) + step.arrived, size)
+}
+
+// How many frames of silence that buffer's listener would hear.
+spec fn silence_in_replay(trace: [Step], size: Int) -> Int {
+  claim result >= 0
+
+  step = trace.last() else return 0
+  earlier = trace[..trace.size - 1]
+  silence_in_replay(earlier, size) + max(step.due - level_in_replay(earlier, size), 0)
+}
+
 // Playback begins once the buffer has filled.
 pub fn Buffer.full(capacity: Size) -> Buffer {
   claim result.capacity == capacity and result.received == capacity and result.buffered == capacity
@@ -51,4 +71,62 @@ pub fn Buffer.advance(edit self, time: Duration, due: Size, arrived: Size) {
   @received += arrived
   @buffered += arrived - played
   @trace.push(Step { time, due, arrived, silent, level: @buffered })
+}
+
+// The smallest buffer that would have played the trace with no dropout.
+pub fn Buffer.needed(self) -> Size {
+  claim every size: Size { (silence_in_replay(@trace, size) == 0) == (size >= result) }
+  claim (result > @capacity) == (@silent > 0)
+
+  // `depth` is how far below full a buffer with no bottom would be.
+  var needed: Size = 0, depth: Size = 0
+  for at, step in @trace {
+    invariant every size: Size {
+      if size >= needed {
+        silence_in_replay(@trace[..at], size) == 0
+          and level_in_replay(@trace[..at], size) == size - depth
+      } else {
+        silence_in_replay(@trace[..at], size) > 0
+      }
+    }
+
+    needed = max(needed, depth + step.due)
+    depth = max(depth + step.due - step.arrived, 0)
+  }
+
+  needed
+}
+
+// A stretch of silence. `position` is how many frames the listener had asked for when it began.
+pub data Dropout { position: Size, frames: Size }
+
+// A dropout lasts until a step gets all the frames that were due, so a trickle doesn't split it.
+pub fn Buffer.dropouts(self) -> List<Dropout> {
+  claim result.sum(dropout => dropout.frames) == @silent
+  claim result.is_empty() == (@silent == 0)
+
+  var dropouts = List<Dropout>(), asked: Size = 0, is_dry = false
+  for at, step in @trace {
+    invariant dropouts.sum(dropout => dropout.frames) == @trace[..at].sum(each => each.silent)
+    invariant dropouts.is_empty() == (@trace[..at].sum(each => each.silent) == 0)
+
+    asked += step.due
+    if step.silent > 0 {
+      if not is_dry {
+        dropouts.push(Dropout { position: asked - step.silent, frames: 0 })
+      }
+
+      dropouts[dropouts.size - 1].frames += step.silent
+    }
+
+    if step.due > 0 { is_dry = step.silent > 0 }
+  }
+
+  dropouts
+}
+
+// How long after `since` the buffer was first within `margin` frames of full, if it ever was.
+pub fn Buffer.refill_time(self, since: Duration, margin: Size) -> Duration? {
+  step = try @trace.first_where(step => step.time >= since and step.level + margin >= @capacity)
+  step.time - since
 }

@@ -1,0 +1,28 @@
+// What the test asks of a sound engine. It runs one copy at a time.
+
+pub type Ending = exited(Int) | killed(signal: Int) | unknown
+
+pub Ending is Shown {
+  fn text(self) -> LogLine {
+    match self {
+      :exited(code) => "exit code {code}"
+      :killed(signal) => "signal {signal}"
+      :unknown => "no exit status"
+    }
+  }
+}
+
+pub port Engine {
+  // `link_bytes` is about how much the system holds between the engine's writes and our reads.
+  start() within forever -> started(link_bytes: Size) | failed(LogLine)
+
+  // Appends the bytes that have arrived, without waiting. It's :closed once no more can come.
+  read(edit into: List<u8>, max_bytes: Size) -> open | closed
+    guarded claim old into.size <= into.size <= old into.size + max_bytes
+
+  // Returns when there may be something to read, or after `longest`.
+  wait_for_output(longest: Duration) within forever -> done
+
+  // Ends the engine, and everything that it started.
+  stop() within forever -> ended(Ending)
+}

@@ -1,0 +1,131 @@
+// Runs the engine once, and plays what it writes through the model buffer in real time.
+import ./audio { Format }
+import ./buffer { Buffer }
+import ./engine { Ending, Engine }
+
+pub data Setup {
+  format: Format,
+  buffer: Duration,
+  period: Duration,   // how often the listener looks at the stream
+  startup: Duration,  // how long the engine may take to begin its sound
+}
+
+pub fn Setup.capacity(self) -> Size { @format.frames_in(@buffer) }
+
+// What one run is to do. It ends after `length` of playback, or once `max_frames` are received.
+pub data Script { length: Duration, max_frames: Size }
+
+pub type Playback {
+  pub readonly format: Format,
+  pub readonly buffer: Buffer,
+  pub readonly samples: List<u8>,
+  pub readonly is_closed: Bool = false,  // whether the engine's output ended before the run did
+  // The most that this program overslept. The engine can't be blamed for that.
+  pub readonly longest_stall: Duration = 0s,
+}
+  // The buffer's count is of the very bytes that were read from the engine.
+  claim @buffer.received == @samples.size / @format.frame_bytes()
+
+pub data Recording { playback: Playback, link_frames: Size, ending: Ending }
+
+pub type Failure =
+  | not_started(LogLine)
+  | ended_unheard(Ending)  // Its output ended before the buffer had filled once.
+  | too_slow_to_start
+  | interrupted
+
+pub fn record(setup: Setup, script: Script) -> Recording {
+  // Whatever happens in the run, an engine that was started is stopped.
+  claim after Engine.start returned :started(_) { Engine.stop called }
+
+  link_bytes = match Engine.start() {
+    :started(bytes) => bytes
+    :failed(reason) => fail Failure.not_started(reason)
+    :timed_out | :canceled | :malformed => fail Failure.interrupted
+  }
+
+  heard = listen(setup, script) catch e {
+    _ = stop_engine()
+    fail e
+  }
+
+  ending = stop_engine()
+  playback = heard else fail Failure.ended_unheard(ending)
+  Recording { playback, link_frames: link_bytes / setup.format.frame_bytes(), ending }
+}
+
+fn stop_engine() -> Ending {
+  if as_cleanup(() => Engine.stop()) is :ended(ending) { ending } else { :unknown }
+}
+
+// Returns none if the engine's output ended before playback could begin.
+fn listen(setup: Setup, script: Script) -> Playback? {
+  var playback = try fill(setup, script.max_frames)
+  began = Clock.monotonic()
+  var expected_by = 0s
+  loop {
+    now = Clock.monotonic() - began
+    playback.longest_stall = max(playback.longest_stall, now - expected_by)
+    playback.step(now, script.max_frames)
+    if playback.is_closed or playback.buffer.received >= script.max_frames { break }
+    if now >= script.length { break }
+
+    expected_by = min(now + setup.period, script.length)
+    if playback.buffer.buffered == playback.buffer.capacity {
+      sleep(expected_by - now)
+    } else {
+      // The link is small, so an engine could only refill slowly if it was read once a period.
+      wait_for_output(expected_by - now)
+    }
+  }
+
+  playback
+}
+
+// Reads until the buffer is full for the first time.
+fn fill(setup: Setup, max_frames: Size) -> Playback? {
+  capacity = setup.capacity()
+  wanted = capacity * setup.format.frame_bytes()
+
+  // Growing the list during playback would stall the listener.
+  var samples = List<u8>()
+  samples.reserve(max_frames * setup.format.frame_bytes())
+
+  // An engine that keeps its own time needs the buffer's length just to fill it.
+  deadline = Clock.monotonic() + setup.startup + setup.buffer
+  loop {
+    invariant samples.size <= wanted
+
+    if Engine.read(edit samples, wanted - samples.size) is :closed { return none }
+    if samples.size == wanted { break }
+    time_left = deadline - Clock.monotonic()
+    if time_left <= 0s { fail Failure.too_slow_to_start }
+    wait_for_output(time_left)
+  }
+
+  Playback { format: setup.format, buffer: Buffer.full(capacity), samples }
+}
+
+// Plays the frames that have come due by `now`, and reads as many as then fit. What's due comes
+// from the clock, so a late step can't slow playback down.
+fn Playback.step(edit self, now: Duration, max_frames: Size) {
+  claim @buffer.asked() == @format.frames_in(now)
+
+  frame_bytes = @format.frame_bytes()
+  due = @format.frames_in(now) - @buffer.asked()
+  received = @buffer.received
+  room = min(@buffer.room_after(due), max_frames - received)
+
+  // The start of a frame may have been read already.
+  wanted = (received + room) * frame_bytes - @samples.size
+  if wanted > 0 and Engine.read(edit @samples, wanted) is :closed { @is_closed = true }
+  @buffer.advance(now, due, @samples.size / frame_bytes - received)
+}
+
+fn sleep(time: Duration) {
+  if Timer.sleep(time) is not :woke { fail Failure.interrupted }
+}
+
+fn wait_for_output(longest: Duration) {
+  if Engine.wait_for_output(longest) is not :done { fail Failure.interrupted }
+}

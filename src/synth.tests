@@ -1,0 +1,68 @@
+// A simulated engine for the tests. Its frames have two bytes, and it's meant to be played at
+// 1,000 frames a second, so that a frame is a millisecond.
+import sim
+import ./audio { Format }
+import ./engine { Engine }
+
+pub const format = Format { rate: 1000, channels: 1, encoding: :s16 }
+
+pub data Habits {
+  bytes_per_ms: Size = 8,  // 2 is just fast enough
+  silent_for: Duration = 0s,
+  total_bytes: Size = 1 << 40,
+}
+
+// The most that it can make ahead of the listener.
+const link_bytes = 16
+
+pub shared type Synth {
+  pub habits: Habits = Habits {},
+  pub starts: Size = 0,
+  pub is_running: Bool = false,
+  pub bytes_read: Size = 0,
+  bytes_made: Size = 0,
+  worked_until: MonotonicTime = MonotonicTime.distant_past(),
+}
+
+pub fn synth(habits: Habits = Habits {}) -> Synth { Synth { habits } }
+
+// Makes the bytes that it has had time for.
+fn Synth.work(edit self) {
+  ms = (Clock.monotonic() - @worked_until).ms()
+  if ms <= 0 { return }
+  @worked_until += ms * 1ms
+  limit = min(@bytes_read + link_bytes, @habits.total_bytes)
+  @bytes_made = min(@bytes_made + ms * @habits.bytes_per_ms, limit)
+}
+
+pub Synth is Engine {
+  fn start(edit self) -> Engine.start {
+    @starts += 1
+    @is_running = true
+    @bytes_read = 0
+    @bytes_made = 0
+    @worked_until = Clock.monotonic() + @habits.silent_for
+    :started(link_bytes)
+  }
+
+  fn read(edit self, edit into: List<u8>, max_bytes: Size) -> Engine.read {
+    @work()
+    if @bytes_read == @habits.total_bytes { return :closed }
+    for _ in 0..min(max_bytes, @bytes_made - @bytes_read) {
+      into.push(u8(@bytes_read % 251))
+      @bytes_read += 1
+    }
+
+    :open
+  }
+
+  fn wait_for_output(edit self, _longest: Duration) -> Engine.wait_for_output {
+    Sim.delay(1)
+    :done
+  }
+
+  fn stop(edit self) -> Engine.stop {
+    @is_running = false
+    :ended(if @bytes_read == @habits.total_bytes { :exited(7) } else { :killed(15) })
+  }
+}

@@ -23,6 +23,11 @@ pub port Engine {
   // Returns when there may be something to read, or after `longest`.
   wait_for_output(longest: Duration) within forever -> done
 
+  // Suspends the engine, and waits up to `patience` for the system to say that it has stopped.
+  freeze(patience: Duration) within forever -> frozen | not_seen_to_stop
+
+  resume()
+
   // Ends the engine, and everything that it started.
   stop() within forever -> ended(Ending)
 }

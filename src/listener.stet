@@ -1,7 +1,12 @@
-// Runs the engine once, and plays what it writes through the model buffer in real time.
+// Runs the engine once, and plays what it writes through the model buffer in real time, while
+// it freezes and resumes the engine.
 import ./audio { Format }
 import ./buffer { Buffer }
 import ./engine { Ending, Engine }
+import ./pattern { Pattern }
+
+// How long the system gets to confirm a stop, even if that draws a shorter pause out.
+const stop_patience = 100ms
 
 pub data Setup {
   format: Format,
@@ -12,13 +17,25 @@ pub data Setup {
 
 pub fn Setup.capacity(self) -> Size { @format.frames_in(@buffer) }
 
-// What one run is to do. It ends after `length` of playback, or once `max_frames` are received.
-pub data Script { length: Duration, max_frames: Size }
+// What one run is to do: play for `lead`, make the pauses, and play for `watch` after the last.
+// It ends sooner if `max_frames` are received.
+pub data Script { lead: Duration, pattern: Pattern? = none, watch: Duration = 0s, max_frames: Size }
+
+// A pause as the clock measured it, from the signal to stop until the signal to go on.
+pub data Pause {
+  start: Duration,
+  end: Duration,
+  was_confirmed: Bool,
+  received: Size,  // how many frames had been read by then
+}
+
+pub fn Pause.length(self) -> Duration { @end - @start }
 
 pub type Playback {
   pub readonly format: Format,
   pub readonly buffer: Buffer,
   pub readonly samples: List<u8>,
+  pub readonly pauses: List<Pause> = [],
   pub readonly is_closed: Bool = false,  // whether the engine's output ended before the run did
   // The most that this program overslept. The engine can't be blamed for that.
   pub readonly longest_stall: Duration = 0s,
@@ -35,8 +52,10 @@ pub type Failure =
   | interrupted
 
 pub fn record(setup: Setup, script: Script) -> Recording {
-  // Whatever happens in the run, an engine that was started is stopped.
+  // Whatever happens in the run, an engine that was started is stopped, and one that was frozen is
+  // resumed.
   claim after Engine.start returned :started(_) { Engine.stop called }
+  claim after Engine.freeze returned _ { Engine.resume called }
 
   link_bytes = match Engine.start() {
     :started(bytes) => bytes
@@ -62,15 +81,27 @@ fn stop_engine() -> Ending {
 fn listen(setup: Setup, script: Script) -> Playback? {
   var playback = try fill(setup, script.max_frames)
   began = Clock.monotonic()
-  var expected_by = 0s
+  var expected_by = 0s, turn_ends = script.lead
   loop {
     now = Clock.monotonic() - began
     playback.longest_stall = max(playback.longest_stall, now - expected_by)
     playback.step(now, script.max_frames)
     if playback.is_closed or playback.buffer.received >= script.max_frames { break }
-    if now >= script.length { break }
 
-    expected_by = min(now + setup.period, script.length)
+    if now >= turn_ends {
+      pattern = script.pattern else break
+      if playback.pauses.size == pattern.count { break }
+      pause = make_pause(began, pattern.length, playback.buffer.received)
+      playback.pauses.push(pause)
+
+      // This counts from the real end, so a pause that overran doesn't eat into the next gap.
+      is_last = playback.pauses.size == pattern.count
+      turn_ends = pause.end + if is_last { script.watch } else { pattern.gap }
+      expected_by = pause.end
+      continue
+    }
+
+    expected_by = min(now + setup.period, turn_ends)
     if playback.buffer.buffered == playback.buffer.capacity {
       sleep(expected_by - now)
     } else {
@@ -80,6 +111,17 @@ fn listen(setup: Setup, script: Script) -> Playback? {
   }
 
   playback
+}
+
+// Nothing is read during a pause, or what's waiting in the link would act as a second buffer.
+fn make_pause(began: MonotonicTime, length: Duration, received: Size) -> Pause {
+  start = Clock.monotonic()
+  frozen = Engine.freeze(max(length, stop_patience))
+  slept = Timer.sleep(max(start + length - Clock.monotonic(), 0s))
+  Engine.resume()
+  end = Clock.monotonic()
+  if slept is not :woke { fail Failure.interrupted }
+  Pause { start: start - began, end: end - began, was_confirmed: frozen is :frozen, received }
 }
 
 // Reads until the buffer is full for the first time.

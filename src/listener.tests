@@ -1,11 +1,12 @@
 import sim
 import tasks
+import ./buffer { Dropout }
 import ./synth { Habits, synth }
 
 with Engine = synth()
 
 const setup = Setup { format: synth.format, buffer: 20ms, period: 1ms, startup: 50ms }
-const undisturbed = Script { length: 200ms, max_frames: 1000 }
+const undisturbed = Script { lead: 200ms, max_frames: 1000 }
 
 fn recorded(habits: Habits, script: Script = undisturbed) -> Recording {
   sim.set_max_delay(0ms)
@@ -52,4 +53,58 @@ test "a run that's canceled stops the engine" {
   time = each(2ms, 100ms)
   expect tasks.limit_waits(time, () => recorded(Habits {})) fails :interrupted
   expect Engine.starts == 1 and not Engine.is_running
+}
+
+fn pausing(text: Str) -> Script {
+  pattern = Pattern.read(text) else panic("it's a pattern")
+  Script { lead: 10ms, pattern, watch: 50ms, max_frames: 1000 }
+}
+
+test "a pause as long as the buffer is survived, and a longer one isn't" {
+  survived = recorded(Habits {}, pausing("20ms")).playback.buffer
+  expect survived.dropouts().is_empty() and survived.needed() == 20
+  emptied = recorded(Habits {}, pausing("21ms")).playback.buffer
+  expect emptied.dropouts() == [Dropout { position: 30, frames: 1 }] and emptied.needed() == 21
+}
+
+test "a burst's pauses and gaps have their planned lengths, and the watch follows them" {
+  playback = recorded(Habits {}, pausing("3x5ms/7ms")).playback
+  expect playback.pauses.map(pause => (pause.start, pause.end))
+    == [(10ms, 15ms), (22ms, 27ms), (34ms, 39ms)]
+  expect playback.buffer.asked() == 89 and playback.longest_stall == 0s
+}
+
+test "a burst empties a buffer that outlasts each of its pauses" {
+  expect recorded(Habits {}, pausing("4x15ms/10ms")).playback.buffer.silent == 0
+  expect recorded(Habits {}, pausing("4x15ms/1ms")).playback.buffer.silent > 0
+}
+
+test "a pause that overruns counts for its real length, and the next gap is still whole" {
+  playback = recorded(Habits { ms_to_stop: 30 }, pausing("2x5ms/20ms")).playback
+  expect playback.pauses.map(pause => (pause.start, pause.end)) == [(10ms, 40ms), (60ms, 90ms)]
+  expect playback.buffer.dropouts().map(dropout => dropout.frames) == [10, 10]
+}
+
+test "a run that's canceled at any moment resumes the engine and stops it" {
+  time = each(1..60) * 1ms
+  habits = Habits { ms_to_stop: 3 }
+  expect tasks.limit_waits(time, () => recorded(habits, pausing("2x10ms/5ms"))) fails :interrupted
+  expect not Engine.is_frozen and not Engine.is_running
+}
+
+type Short = Int where 1 <= it <= 40
+type Speed = Int where 1 <= it <= 9
+
+test "whatever the engine does, every frame that's read is played or still buffered" (
+  bytes_per_ms: Speed,
+  on_resume: synth.Reaction,
+  count: Speed,
+  length: Short,
+  gap: Short,
+) {
+  script = pausing("{count}x{length}ms/{gap}ms")
+  buffer = recorded(Habits { bytes_per_ms, on_resume }, script).playback.buffer
+  expect Engine.bytes_read / 2 == buffer.played + buffer.buffered
+  expect buffer.needed() >= length
+  expect not Engine.is_frozen and not Engine.is_running
 }

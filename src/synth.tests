@@ -10,7 +10,12 @@ pub data Habits {
   bytes_per_ms: Size = 8,  // 2 is just fast enough
   silent_for: Duration = 0s,
   total_bytes: Size = 1 << 40,
+  on_resume: Reaction = :carries_on,
+  ms_to_stop: Size = 0,
+  is_seen_to_stop: Bool = true,
 }
+
+pub type Reaction = carries_on | skips_a_frame | crashes | hangs
 
 // The most that it can make ahead of the listener.
 const link_bytes = 16
@@ -19,8 +24,12 @@ pub shared type Synth {
   pub habits: Habits = Habits {},
   pub starts: Size = 0,
   pub is_running: Bool = false,
+  pub is_frozen: Bool = false,
   pub bytes_read: Size = 0,
   bytes_made: Size = 0,
+  last_byte: Size = 0,
+  has_crashed: Bool = false,
+  skips: List<Size> = [],  // where in the stream it left a frame out
   worked_until: MonotonicTime = MonotonicTime.distant_past(),
 }
 
@@ -31,8 +40,13 @@ fn Synth.work(edit self) {
   ms = (Clock.monotonic() - @worked_until).ms()
   if ms <= 0 { return }
   @worked_until += ms * 1ms
-  limit = min(@bytes_read + link_bytes, @habits.total_bytes)
+  if @is_frozen { return }
+  limit = min(@bytes_read + link_bytes, @last_byte)
   @bytes_made = min(@bytes_made + ms * @habits.bytes_per_ms, limit)
+}
+
+fn Synth.has_ended(self) -> Bool {
+  @bytes_read == @habits.total_bytes or (@has_crashed and @bytes_read == @last_byte)
 }
 
 pub Synth is Engine {
@@ -41,15 +55,19 @@ pub Synth is Engine {
     @is_running = true
     @bytes_read = 0
     @bytes_made = 0
+    @last_byte = @habits.total_bytes
+    @has_crashed = false
+    @skips = []
     @worked_until = Clock.monotonic() + @habits.silent_for
     :started(link_bytes)
   }
 
   fn read(edit self, edit into: List<u8>, max_bytes: Size) -> Engine.read {
     @work()
-    if @bytes_read == @habits.total_bytes { return :closed }
+    if @has_ended() { return :closed }
     for _ in 0..min(max_bytes, @bytes_made - @bytes_read) {
-      into.push(u8(@bytes_read % 251))
+      skipped = 2 * @skips.count(at => at <= @bytes_read)
+      into.push(u8((@bytes_read + skipped) % 251))
       @bytes_read += 1
     }
 
@@ -61,8 +79,27 @@ pub Synth is Engine {
     :done
   }
 
+  fn freeze(edit self, _patience: Duration) -> Engine.freeze {
+    @work()
+    @is_frozen = true
+    Sim.delay(@habits.ms_to_stop)
+    if @habits.is_seen_to_stop { :frozen } else { :not_seen_to_stop }
+  }
+
+  fn resume(edit self) {
+    @work()
+    @is_frozen = false
+    match @habits.on_resume {
+      :carries_on => {}
+      :skips_a_frame => @skips.push(@bytes_made)
+      :crashes | :hangs => @last_byte = @bytes_made
+    }
+
+    @has_crashed = @habits.on_resume is :crashes
+  }
+
   fn stop(edit self) -> Engine.stop {
     @is_running = false
-    :ended(if @bytes_read == @habits.total_bytes { :exited(7) } else { :killed(15) })
+    :ended(if @has_ended() { :exited(7) } else { :killed(15) })
   }
 }

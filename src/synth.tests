@@ -3,8 +3,21 @@
 import sim
 import ./audio { Format }
 import ./engine { Engine }
+import ./listener { Setup }
+import ./pattern { Pattern }
+import ./session { Plan }
 
 pub const format = Format { rate: 1000, channels: 1, encoding: :s16 }
+
+// A test with a buffer of 20 ms.
+pub fn plan(patterns: [Str]) -> Plan {
+  Plan {
+    setup: Setup { format, buffer: 20ms, period: 1ms, startup: 50ms },
+    patterns: patterns.map(text => Pattern.read(text) else panic("it's a pattern")),
+    lead: 10ms,
+    watch: 50ms,
+  }
+}
 
 pub data Habits {
   bytes_per_ms: Size = 8,  // 2 is just fast enough
@@ -13,6 +26,7 @@ pub data Habits {
   on_resume: Reaction = :carries_on,
   ms_to_stop: Size = 0,
   is_seen_to_stop: Bool = true,
+  noise_from_byte: Size = 1 << 40,  // From here on, each run sounds different.
 }
 
 pub type Reaction = carries_on | skips_a_frame | crashes | hangs
@@ -67,7 +81,8 @@ pub Synth is Engine {
     if @has_ended() { return :closed }
     for _ in 0..min(max_bytes, @bytes_made - @bytes_read) {
       skipped = 2 * @skips.count(at => at <= @bytes_read)
-      into.push(u8((@bytes_read + skipped) % 251))
+      noise = if @bytes_read >= @habits.noise_from_byte { @starts } else { 0 }
+      into.push(u8((@bytes_read + skipped + noise) % 251))
       @bytes_read += 1
     }
 

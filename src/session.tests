@@ -1,0 +1,85 @@
+import sim
+import ./engine { Engine }
+import ./synth { Habits, synth }
+import ./verdict { Fault, Outcome }
+
+with Engine = synth()
+
+fn results(habits: Habits, patterns: [Str]) -> Results {
+  sim.set_max_delay(0ms)
+  Engine.habits = habits
+  run(synth.plan(patterns))
+}
+
+fn trial(habits: Habits, pattern: Str) -> Trial { results(habits, [pattern]).trials[2] }
+
+fn Trial.faults(self) -> List<Fault> { Fault.all.filter(fault => @verdict.has(fault)) }
+
+fn outcome(habits: Habits, patterns: [Str]) -> Outcome {
+  verdict.overall(results(habits, patterns).trials.map(each => each.verdict))
+}
+
+test "each pattern gets a fresh engine, after two undisturbed runs" {
+  trials = results(Habits {}, ["5ms", "30ms", "2x9ms/9ms"]).trials
+  expect Engine.starts == 5 and not Engine.is_running
+  expect trials.map(each => each.needed) == [1, 1, 5, 30, 9]
+  expect trials.map(each => each.verdict.outcome()) == [:passed, :passed, :passed, :failed, :passed]
+}
+
+test "a dropout and changed data are different faults" {
+  skips = Habits { on_resume: :skips_a_frame }
+  expect trial(Habits {}, "5ms").faults() == []
+  expect trial(Habits {}, "30ms").faults() == [:dropout]
+  expect trial(skips, "5ms").faults() == [:changed_data]
+  expect trial(skips, "30ms").faults() == [:dropout, :changed_data]
+}
+
+test "the verdict goes by the measured pause, and not by the planned one" {
+  overrun = trial(Habits { ms_to_stop: 30 }, "5ms")
+  expect overrun.faults() == [:dropout] and overrun.needed == 30
+  expect overrun.pauses.map(pause => pause.length()) == [30ms]
+}
+
+test "a slower engine takes longer to refill, and one with no time to spare never does" {
+  // One frame is left, and 7 wait in the link. The 11 that make it 19 come as the engine gains.
+  expect trial(Habits { bytes_per_ms: 6 }, "19ms").refill == 6ms
+  expect trial(Habits { bytes_per_ms: 4 }, "19ms").refill == 11ms
+  expect trial(Habits { bytes_per_ms: 2 }, "19ms").refill is none
+}
+
+test "an engine that crashes when it's resumed has ended early" {
+  crashed = trial(Habits { on_resume: :crashes }, "3x5ms/20ms")
+  expect crashed.faults() == [:ended_early] and crashed.verdict.early_end == :exited(7)
+  expect crashed.verdict.doubts == [:pauses_missed(1), :nothing_new]
+}
+
+test "an engine that hangs when it's resumed doesn't pass, even if the buffer outlasts the run" {
+  hangs = Habits { on_resume: :hangs }
+  expect trial(hangs, "5ms").faults() == [:dropout]
+  brief = run(Plan { ..synth.plan(["5ms"]), watch: 10ms }).trials[2]
+  expect brief.faults() == [] and brief.verdict.doubts == [:nothing_new]
+}
+
+test "an engine that never repeats its sound isn't blamed for changed data, and doesn't pass" {
+  noisy = Habits { noise_from_byte: 50 }
+  expect trial(noisy, "5ms").verdict.doubts == [:not_compared(25)]
+  expect outcome(noisy, ["5ms"]) == :unchecked
+  expect outcome(noisy, ["5ms", "30ms"]) == :failed
+}
+
+test "a pause that the system didn't confirm doesn't pass" {
+  expect outcome(Habits {}, ["5ms"]) == :passed
+  expect outcome(Habits { is_seen_to_stop: false }, ["5ms"]) == :unchecked
+}
+
+test "an engine that's too slow drops out undisturbed" {
+  expect results(Habits { bytes_per_ms: 1 }, ["1ms"]).trials[0].faults() == [:dropout]
+}
+
+test "an engine has to play for as long as the longest run" {
+  expect outcome(Habits { total_bytes: 170 }, ["5ms"]) == :passed
+  expect results(Habits { total_bytes: 168 }, ["5ms"]) fails TooShort {
+    frames: 84,
+    ending: :exited(7),
+  }
+}

@@ -1,0 +1,99 @@
+// Decides what a recording shows. It goes by what was measured. Of the plan, it only uses the
+// number of pauses, to tell whether all were made.
+import ./buffer { Dropout }
+import ./engine { Ending }
+import ./listener { Recording }
+import ./samples { Change, Comparison }
+
+pub data Verdict {
+  dropouts: List<Dropout>,
+  change: Change?,
+  early_end: Ending?,
+  doubts: List<Doubt>,
+}
+
+// Why a run shows less than it was meant to.
+pub type Doubt =
+  | not_compared(from_frame: Size)
+  | pauses_missed(made: Size)
+  | not_seen_to_stop
+  | nothing_new  // All that was read after the last pause may have been written before it.
+
+pub table Fault | label: Str {
+  dropout       | "DROPOUT"
+  changed_data  | "CHANGED DATA"
+  ended_early   | "ENDED EARLY"
+}
+
+pub table Outcome | exit_code: u8 {
+  passed          | 0
+  failed          | 1
+  unchecked       | 3
+}
+
+pub fn judge(recording: Recording, planned_pauses: Size, comparison: Comparison) -> Verdict {
+  spec playback = recording.playback
+
+  // Each fault has its own cause, and no other.
+  claim result.has(:dropout) == (playback.buffer.silent > 0)
+  claim result.has(:changed_data) == (comparison is :changed(_))
+  claim result.has(:ended_early) == playback.is_closed
+
+  // A run passes if, and only if, it was carried out in full and nothing went wrong.
+  claim (result.outcome() is :passed)
+    == (playback.buffer.silent == 0
+      and comparison is :same
+      and not playback.is_closed
+      and playback.pauses.size >= planned_pauses
+      and playback.pauses.all(pause => pause.was_confirmed)
+      and if playback.pauses.last() is some(last) {
+        playback.buffer.received > last.received + recording.link_frames
+      } else {
+        true
+      })
+
+  Verdict {
+    dropouts: recording.playback.buffer.dropouts(),
+    change: if comparison is :changed(change) { change } else { none },
+    early_end: if recording.playback.is_closed { recording.ending } else { none },
+    doubts: find_doubts(recording, planned_pauses, comparison),
+  }
+}
+
+fn find_doubts(recording: Recording, planned_pauses: Size, comparison: Comparison) -> List<Doubt> {
+  pauses = recording.playback.pauses
+  var doubts = List<Doubt>()
+  if comparison is :same_until(frame) { doubts.push(:not_compared(frame)) }
+  if pauses.size < planned_pauses { doubts.push(:pauses_missed(pauses.size)) }
+  if not pauses.all(pause => pause.was_confirmed) { doubts.push(:not_seen_to_stop) }
+  if pauses.last() is some(last)
+      and recording.playback.buffer.received - last.received <= recording.link_frames {
+    doubts.push(:nothing_new)
+  }
+
+  doubts
+}
+
+pub fn Verdict.has(self, fault: Fault) -> Bool {
+  match fault {
+    :dropout => not @dropouts.is_empty()
+    :changed_data => @change is not none
+    :ended_early => @early_end is not none
+  }
+}
+
+pub fn Verdict.outcome(self) -> Outcome {
+  claim (result is :failed) == (@has(:dropout) or @has(:changed_data) or @has(:ended_early))
+
+  if Fault.all.any(fault => @has(fault)) { return :failed }
+  if @doubts.is_empty() { :passed } else { :unchecked }
+}
+
+// The outcome of a whole test.
+pub fn overall(verdicts: [Verdict]) -> Outcome {
+  claim (result is :passed) == verdicts.all(verdict => verdict.outcome() is :passed)
+  claim (result is :failed) == verdicts.any(verdict => verdict.outcome() is :failed)
+
+  if verdicts.any(verdict => verdict.outcome() is :failed) { return :failed }
+  if verdicts.any(verdict => verdict.outcome() is :unchecked) { :unchecked } else { :passed }
+}

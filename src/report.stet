@@ -1,0 +1,174 @@
+// Words the results: a table with a row for each run, and then the details of any trouble.
+import unicode
+import ./audio { Format }
+import ./listener { Setup }
+import ./session { Results, Trial }
+import ./verdict { Doubt, Fault, Outcome }
+
+// A slow engine can drop out thousands of times. The table counts them all.
+const max_listed_dropouts = 10
+
+pub fn render(setup: Setup, results: Results) -> Text {
+  var report = heading(setup, results.link_frames) + "\n" + overview(setup.format, results.trials)
+  for trial in results.trials {
+    lines = details(setup, trial)
+    if lines.is_empty() { continue }
+    report.add("\n{name(trial)}\n")
+    for line in lines { report.add("  {line}\n") }
+  }
+
+  report + "\n" + conclusion(results.trials)
+}
+
+fn heading(setup: Setup, link_frames: Size) -> Text {
+  format = setup.format
+  """
+    Stream  {format.rate} Hz, {format.channels.with_noun("channel", "channels")}, {format.encoding.name}
+    Buffer  {amount(format, setup.capacity())}, checked every {ms(setup.period)} ms
+    Link    about {amount(format, link_frames)}, which can flatter refills and bursts
+
+    """
+}
+
+fn overview(format: Format, trials: [Trial]) -> Text {
+  var rows: List<List<Text>> = [
+    [
+      "pattern",
+      "measured ms",
+      "dropouts",
+      "needed ms",
+      "refill ms",
+      "received = played + buffered",
+      "verdict",
+    ],
+  ]
+
+  for trial in trials {
+    rows.push([
+      name(trial),
+      measured(trial),
+      "{trial.verdict.dropouts.size}",
+      ms(format.time_of(trial.needed)),
+      refill(trial),
+      "{trial.received} = {trial.played} + {trial.buffered}",
+      label(trial),
+    ])
+  }
+
+  unicode.format_table(rows, [:left, :right, :right, :right, :right, :right, :left])
+}
+
+fn name(trial: Trial) -> Text {
+  if trial.pattern is some(pattern) { "{pattern}" } else { "undisturbed" }
+}
+
+// The length of a single pause, or a burst's count with its shortest and longest.
+fn measured(trial: Trial) -> Text {
+  lengths = trial.pauses.map(pause => pause.length())
+  shortest = ms(lengths.min() else return "-")
+  longest = ms(lengths.max() else return "-")
+  range = if shortest == longest { longest } else { "{shortest}-{longest}" }
+  if lengths.size == 1 { range } else { "{lengths.size} x {range}" }
+}
+
+fn refill(trial: Trial) -> Text {
+  if trial.pauses.is_empty() { return "-" }
+  if trial.refill is some(time) { ms(time) } else { "not full" }
+}
+
+fn label(trial: Trial) -> Text {
+  match trial.verdict.outcome() {
+    :passed => "ok"
+    :unchecked => "UNCHECKED"
+    :failed =>
+      Fault.all.filter(fault => trial.verdict.has(fault)).map(fault => fault.label).join(", ")
+  }
+}
+
+fn details(setup: Setup, trial: Trial) -> List<Text> {
+  format = setup.format
+  var lines = List<Text>()
+  if overrun(trial) is some(line) { lines.push(line) }
+  lines.append(dropout_details(setup, trial))
+  if trial.verdict.change is some(change) {
+    lines.push(
+      "Changed data: {frames(change.frames)} unlike the undisturbed run, starting at {place(format, change.first)}."
+    )
+  }
+
+  if trial.verdict.early_end is some(ending) {
+    lines.push("Ended early: the output closed at {place(format, trial.received)}, with {ending}.")
+  }
+
+  for doubt in trial.verdict.doubts { lines.push("Unchecked: {explain(format, doubt)}.") }
+  lines
+}
+
+// Every pause runs a little over. This points out one that's over by a tenth and a millisecond.
+fn overrun(trial: Trial) -> Text? {
+  planned = try trial.pattern?.length
+  longest = try trial.pauses.map(pause => pause.length()).max()
+  if longest <= planned + planned / 10 + 1ms { return none }
+  "A pause that was planned as {ms(planned)} ms lasted {ms(longest)} ms, and is judged as that."
+}
+
+fn dropout_details(setup: Setup, trial: Trial) -> List<Text> {
+  format = setup.format
+  dropouts = trial.verdict.dropouts
+  if dropouts.is_empty() { return [] }
+
+  var lines = dropouts.first_items(max_listed_dropouts).map(dropout => {
+    "Dropout: {amount(format, dropout.frames)} of silence, {ms(format.time_of(dropout.position))} ms into playback."
+  })
+
+  if dropouts.size > max_listed_dropouts {
+    silence = amount(format, dropouts.sum(dropout => dropout.frames))
+    lines.push("There were {dropouts.size - max_listed_dropouts} more, for {silence} in all.")
+  }
+
+  lines.push("This trace needed a buffer of {amount(format, trial.needed)}.")
+  if format.frames_in(trial.longest_stall) >= trial.needed - setup.capacity() {
+    lines.push(
+      "The test itself was held up for {ms(trial.longest_stall)} ms, which may be the cause."
+    )
+  }
+
+  lines
+}
+
+fn explain(format: Format, doubt: Doubt) -> Text {
+  match doubt {
+    :not_compared(frame) =>
+      "the undisturbed runs differ at {place(format, frame)}, so nothing from there on was compared"
+    :pauses_missed(made) => "the run was over after {made.with_noun("pause", "pauses")}"
+    :not_seen_to_stop => "the system didn't confirm that the engine had stopped"
+    :nothing_new => "no more was read after the last pause than the link may have held before it"
+  }
+}
+
+fn conclusion(trials: [Trial]) -> Text {
+  passed = trials.count(trial => trial.verdict.outcome() is :passed)
+  var parts: List<Text> = ["{passed} ok"]
+  for fault in Fault.all {
+    count = trials.count(trial => trial.verdict.has(fault))
+    if count > 0 { parts.push("{count} {fault.label}") }
+  }
+
+  unchecked = trials.count(trial => trial.verdict.outcome() is :unchecked)
+  if unchecked > 0 { parts.push("{unchecked} UNCHECKED") }
+  "{trials.size} runs: {parts.join(", ")}\n"
+}
+
+// It's rounded up to a tenth, so that a needed size is never understated.
+pub fn ms(time: Duration) -> Text {
+  tenths = time.micros().ceil_div(100)
+  "{tenths / 10}.{tenths % 10}"
+}
+
+fn frames(count: Size) -> Text { count.with_noun("frame", "frames") }
+
+fn amount(format: Format, count: Size) -> Text {
+  "{ms(format.time_of(count))} ms ({frames(count)})"
+}
+
+fn place(format: Format, frame: Size) -> Text { "frame {frame} ({ms(format.time_of(frame))} ms)" }

@@ -1,0 +1,72 @@
+import sim
+import ./engine { Engine }
+import ./session
+import ./synth { Habits, synth }
+
+with Engine = synth()
+
+fn report_on(habits: Habits, patterns: [Str]) -> Text {
+  sim.set_max_delay(0ms)
+  Engine.habits = habits
+  plan = synth.plan(patterns)
+  render(plan.setup, session.run(plan))
+}
+
+test ms {
+  0s      => "0.0"
+  1us     => "0.1"
+  25ms    => "25.0"
+  25001us => "25.1"
+}
+
+test "the whole report" {
+  expect report_on(Habits {}, ["5ms", "30ms", "3x15ms/1ms"]) == """
+    Stream  1000 Hz, 1 channel, s16
+    Buffer  20.0 ms (20 frames), checked every 1.0 ms
+    Link    about 8.0 ms (8 frames), which can flatter refills and bursts
+
+    pattern      measured ms  dropouts  needed ms  refill ms  received = played + buffered  verdict
+    undisturbed            -         0        1.0          -                127 = 107 + 20  ok
+    undisturbed            -         0        1.0          -                127 = 107 + 20  ok
+    5ms                  5.0         0        5.0        0.0                  85 = 65 + 20  ok
+    30ms                30.0         1       30.0        4.0                 100 = 80 + 20  DROPOUT
+    3x15ms/1ms      3 x 15.0         1       33.0        6.0                 114 = 94 + 20  DROPOUT
+
+    30ms
+      Dropout: 10.0 ms (10 frames) of silence, 30.0 ms into playback.
+      This trace needed a buffer of 30.0 ms (30 frames).
+
+    3x15ms/1ms
+      Dropout: 13.0 ms (13 frames) of silence, 41.0 ms into playback.
+      This trace needed a buffer of 33.0 ms (33 frames).
+
+    5 runs: 3 ok, 2 DROPOUT
+
+    """
+}
+
+test "changed data is named apart from a dropout" {
+  skips = Habits { on_resume: :skips_a_frame }
+  report = report_on(skips, ["5ms"])
+  expect report.contains("Changed data: 48 frames unlike the undisturbed run, starting at frame 37")
+  expect report.ends_with("3 runs: 2 ok, 1 CHANGED DATA\n") and not report.contains("DROPOUT")
+  expect report_on(skips, ["30ms"]).contains("  DROPOUT, CHANGED DATA\n")
+}
+
+test "an overrun, a crash and each doubt are explained" {
+  expect report_on(Habits { ms_to_stop: 12 }, ["5ms"]).contains("planned as 5.0 ms lasted 12.0 ms")
+  expect report_on(Habits { is_seen_to_stop: false }, ["5ms"]).contains("didn't confirm")
+
+  crashed = report_on(Habits { on_resume: :crashes }, ["2x5ms/20ms"])
+  expect crashed.contains("Ended early: the output closed at frame 37 (37.0 ms), with exit code 7.")
+  expect crashed.contains("over after 1 pause.") and crashed.contains("no more was read")
+
+  noisy = report_on(Habits { noise_from_byte: 50 }, ["5ms"])
+  expect noisy.contains("differ at frame 25") and noisy.ends_with("2 ok, 1 UNCHECKED\n")
+}
+
+test "a long list of dropouts is cut short, and still adds up" {
+  report = report_on(Habits {}, ["12x25ms/10ms"])
+  expect report.count("Dropout:") == 10
+  expect report.contains("There were 2 more, for 60.0 ms (60 frames) in all.")
+}

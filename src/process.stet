@@ -1,0 +1,143 @@
+// The real engine: a child process that writes to standard output, and is frozen by SIGSTOP.
+import exec
+import net
+import sockets
+import system
+import tasks
+import ./engine { Ending, Engine }
+
+// How long the engine has to exit, between SIGTERM and SIGKILL.
+pub const grace = 1s
+
+// What the engine's standard output is. A pipe holds 64 KB, or a third of a second of CD sound,
+// and hands all of that over the moment that a pause ends. A socket can be cut to about 4 KB.
+pub type Link = socket | pipe
+
+pub type Process { command: Command, link: Link, running: Running? = none }
+
+type Running {
+  child: exec.Child,
+  output: net.Conn,
+  has_closed: Bool = false,
+  ending: Ending? = none,  // set if it ended while we were waiting for it to stop
+}
+
+pub fn Process.new(program: Setting, arguments: [Text], link: Link) -> Process {
+  Process { command: exec.any_program(program, arguments), link }
+}
+
+pub Process is Engine {
+  fn start(edit self) -> Engine.start {
+    link_bytes = measure(@link) catch NoLink { return :failed("its output couldn't be set up") }
+    (ours, theirs) = open(@link) catch NoLink { return :failed("its output couldn't be set up") }
+
+    // As a tree, all that the engine started is killed with it, even if this program is killed.
+    options = exec.Start { output: :conn(theirs.id()), error: :inherit, group: :tree(0s) }
+    match take exec.start(@command, options) {
+      :started(child) => @running = Running { child, output: ours }
+      :not_runnable => return :failed("it isn't a program")
+      :failed(cause) => return :failed("{cause}")
+    }
+
+    :started(link_bytes)
+  }
+
+  fn read(edit self, edit into: List<u8>, max_bytes: Size) -> Engine.read {
+    edit running = @current()
+    if Net.read_some(running.output, edit into, max_bytes) is :ok(_) { return :open }
+    running.has_closed = true
+    :closed
+  }
+
+  fn wait_for_output(edit self, longest: Duration) -> Engine.wait_for_output {
+    output = @current().output.id()
+
+    // Timer is precise, where a deadline would be rounded up to a millisecond.
+    _ = tasks.cancel_when(() => Net.wait_for_any([output], []), () => { _ = Timer.sleep(longest) })
+    :done
+  }
+
+  fn freeze(edit self, patience: Duration) -> Engine.freeze {
+    edit running = @current()
+    if Exec.signal(running.child, :stop, true) is not :done { return :not_seen_to_stop }
+    match tasks.limit_waits(patience, () => Exec.wait(running.child)) {
+      :stopped(_) => return :frozen
+      :exited(code) => running.ending = :exited(code)
+      :killed(signal) => running.ending = :killed(signal)
+      :closed | :timed_out | :canceled | :malformed => {}
+    }
+
+    :not_seen_to_stop
+  }
+
+  fn resume(edit self) {
+    // This fails only if the engine has ended, or couldn't be frozen either. Both are reported.
+    _ = Exec.signal(@current().child, :cont, true)
+  }
+
+  fn stop(edit self) -> Engine.stop {
+    running = @running.take() else panic("an engine has been started")
+    if running.ending is some(ending) { return :ended(ending) }
+
+    // One that's on its way out gets to finish, so that its own exit status is what's reported.
+    if running.has_closed {
+      _ = tasks.limit_waits(grace, () => Exec.wait_without_reaping(running.child))
+    }
+
+    // It may be stuck in a write, or want to flush its output as it exits.
+    output = running.output.id()
+    stopped = tasks.cancel_when(() => exec.stop(running.child, :term, grace), () => discard(output))
+    :ended(match stopped {
+      :exited(code) => :exited(code)
+      :killed(signal) => :killed(signal)
+      :gone | :timed_out => :unknown
+    })
+  }
+}
+
+fn Process.current(self) -> edit Running { @running else panic("an engine has been started") }
+
+// Reads and drops the output until this task is canceled.
+fn discard(output: net.ConnId) {
+  var bytes = List<u8>()
+  loop {
+    match Net.read(output, edit bytes, 65_536) {
+      :ok(_) => bytes.clear()
+      :closed | :malformed => break
+      :timed_out | :canceled => return
+    }
+  }
+
+  _ = tasks.sleep(forever)
+}
+
+type NoLink {}
+
+// Returns our end, and then the engine's.
+fn open(link: Link) -> (net.Conn, net.Conn) {
+  match link {
+    :pipe => {
+      :ok(ours, theirs) = Exec.pipe() else fail NoLink {}
+      (ours, theirs)
+    }
+    :socket => {
+      :ok(ours, theirs) = Sockets.pair() else fail NoLink {}
+
+      // The system raises this to the least that it allows.
+      if Sockets.set_option(theirs, :send_buffer, :number(1)) is not :done { fail NoLink {} }
+      (ours, theirs)
+    }
+  }
+}
+
+// Fills a spare link, to see how many bytes it holds on this system.
+fn measure(link: Link) -> Size {
+  (_ours, theirs) = open(link)
+  filler = List.filled(65_536, u8(0))
+  var total: Size = 0
+  loop {
+    :sent(count) = Net.write_some(theirs, filler) else fail NoLink {}
+    if count == 0 { return total }
+    total += count
+  }
+}

@@ -26,8 +26,8 @@ test "the whole report" {
     Link    about 8.0 ms (8 frames), which can flatter refills and bursts
 
     pattern      measured ms  dropouts  needed ms  refill ms  received = played + buffered  verdict
-    undisturbed            -         0        1.0          -                127 = 107 + 20  ok
-    undisturbed            -         0        1.0          -                127 = 107 + 20  ok
+    undisturbed            -         0        1.0          -                129 = 109 + 20  ok
+    undisturbed            -         0        1.0          -                129 = 109 + 20  ok
     5ms                  5.0         0        5.0        0.0                  85 = 65 + 20  ok
     30ms                30.0         1       30.0        4.0                 100 = 80 + 20  DROPOUT
     3x15ms/1ms      3 x 15.0         1       33.0        6.0                 114 = 94 + 20  DROPOUT

@@ -7,9 +7,14 @@ import ./verdict { Verdict }
 
 pub data Plan { setup: Setup, patterns: List<Pattern>, lead: Duration, watch: Duration }
 
+// Each pause and gap runs a little over. Without room for that, a long burst would use up the
+// undisturbed runs' samples before it was done.
+const overrun_allowance = 1ms
+
 // How long the longest run plays. The undisturbed ones play for that long too.
 pub fn Plan.longest_run(self) -> Duration {
-  @lead + (@patterns.map(pattern => pattern.duration()).max() else 0s) + @watch
+  lengths = @patterns.map(pattern => pattern.duration() + overrun_allowance * (pattern.count - 1))
+  @lead + (lengths.max() else 0s) + @watch
 }
 
 // What's kept of one run. An undisturbed one has no pattern.

@@ -83,3 +83,13 @@ test "an engine has to play for as long as the longest run" {
     ending: :exited(7),
   }
 }
+
+test "a long burst is made in full, though each pause runs a little over" {
+  burst = trial(Habits { ms_to_stop: 2 }, "200x1ms/3ms")
+  expect burst.pauses.size == 200 and burst.verdict.outcome() == :passed
+}
+
+test "a burst that runs so far over that the reference is used up doesn't pass" {
+  burst = trial(Habits { ms_to_stop: 4 }, "200x1ms/3ms")
+  expect burst.faults() == [] and burst.verdict.doubts.first() is some(:pauses_missed(_))
+}

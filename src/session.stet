@@ -80,6 +80,12 @@ fn summarize(
   comparison: Comparison,
   setup: Setup,
 ) -> Trial {
+  // What's reported as received is all the whole frames that were read.
+  claim result.received == recording.playback.samples.size / recording.playback.format.frame_bytes()
+
+  // Nobody is told that their buffer was big enough for a run that dropped out, or the reverse.
+  claim (result.needed > recording.playback.buffer.capacity) == result.verdict.has(:dropout)
+
   playback = recording.playback
   buffer = playback.buffer
 

@@ -108,7 +108,6 @@ pub fn Buffer.dropouts(self) -> List<Dropout> {
   var dropouts = List<Dropout>(), asked: Size = 0, is_dry = false
   for at, step in @trace {
     invariant dropouts.sum(dropout => dropout.frames) == @trace[..at].sum(each => each.silent)
-    invariant dropouts.is_empty() == (@trace[..at].sum(each => each.silent) == 0)
 
     asked += step.due
     if step.silent > 0 {

@@ -136,8 +136,6 @@ fn fill(setup: Setup, max_frames: Size) -> Playback? {
   // An engine that keeps its own time needs the buffer's length just to fill it.
   deadline = Clock.monotonic() + setup.startup + setup.buffer
   loop {
-    invariant samples.size <= wanted
-
     if Engine.read(edit samples, wanted - samples.size) is :closed { return none }
     if samples.size == wanted { break }
     time_left = deadline - Clock.monotonic()

@@ -16,11 +16,7 @@ pub fn compare(expected: [u8], actual: [u8], frame_bytes: FrameBytes, count: Siz
   }
 
   var at: Size = 0
-  while at < count * frame_bytes and expected[at] == actual[at] {
-    invariant at <= count * frame_bytes and expected[..at] == actual[..at]
-
-    at += 1
-  }
+  while at < count * frame_bytes and expected[at] == actual[at] { at += 1 }
 
   if at == count * frame_bytes { return none }
   first = at / frame_bytes

@@ -8,6 +8,9 @@ import ./verdict { Doubt, Fault, Outcome }
 // A slow engine can drop out thousands of times. The table counts them all.
 const max_listed_dropouts = 10
 
+// An idle desktop often wakes a program a millisecond or two late.
+const notable_stall = 5ms
+
 pub fn render(setup: Setup, results: Results) -> Text {
   var report = heading(setup, results.link_frames) + "\n" + overview(setup.format, results.trials)
   for trial in results.trials {
@@ -89,7 +92,8 @@ fn details(setup: Setup, trial: Trial) -> List<Text> {
   format = setup.format
   var lines = List<Text>()
   if overrun(trial) is some(line) { lines.push(line) }
-  lines.append(dropout_details(setup, trial))
+  lines.append(dropout_details(format, trial))
+  if stall(setup, trial) is some(line) { lines.push(line) }
   if trial.verdict.change is some(change) {
     lines.push(
       "Changed data: {frames(change.frames)} unlike the undisturbed run, starting at {place(format, change.first)}."
@@ -112,8 +116,19 @@ fn overrun(trial: Trial) -> Text? {
   "A pause that was planned as {ms(planned)} ms lasted {ms(longest)} ms, and is judged as that."
 }
 
-fn dropout_details(setup: Setup, trial: Trial) -> List<Text> {
-  format = setup.format
+// The listener can't tell its own lateness from the engine's, so it owns up to any that matters.
+fn stall(setup: Setup, trial: Trial) -> Text? {
+  held_up = "The test itself was held up for {ms(trial.longest_stall)} ms"
+  shortfall = trial.needed - setup.capacity()
+  if 0 < shortfall <= setup.format.frames_in(trial.longest_stall) {
+    return "{held_up}, which may be why the buffer ran dry."
+  }
+
+  if trial.longest_stall < notable_stall { return none }
+  "{held_up}, which may have raised this run's figures."
+}
+
+fn dropout_details(format: Format, trial: Trial) -> List<Text> {
   dropouts = trial.verdict.dropouts
   if dropouts.is_empty() { return [] }
 
@@ -127,12 +142,6 @@ fn dropout_details(setup: Setup, trial: Trial) -> List<Text> {
   }
 
   lines.push("This trace needed a buffer of {amount(format, trial.needed)}.")
-  if format.frames_in(trial.longest_stall) >= trial.needed - setup.capacity() {
-    lines.push(
-      "The test itself was held up for {ms(trial.longest_stall)} ms, which may be the cause."
-    )
-  }
-
   lines
 }
 

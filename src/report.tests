@@ -70,3 +70,11 @@ test "a long list of dropouts is cut short, and still adds up" {
   expect report.count("Dropout:") == 10
   expect report.contains("There were 2 more, for 60.0 ms (60 frames) in all.")
 }
+
+test "the test owns up to its own lateness" {
+  expect report_on(Habits { ms_overslept: 30 }, ["15ms"])
+    .contains("held up for 30.0 ms, which may be why the buffer ran dry")
+  expect report_on(Habits { ms_overslept: 6 }, ["15ms"])
+    .contains("held up for 6.0 ms, which may have raised")
+  expect not report_on(Habits { ms_overslept: 2 }, ["40ms"]).contains("held up")
+}

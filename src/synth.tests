@@ -25,6 +25,7 @@ pub data Habits {
   total_bytes: Size = 1 << 40,
   on_resume: Reaction = :carries_on,
   ms_to_stop: Size = 0,
+  ms_overslept: Size = 0,  // how late the listener's first wait after a pause ends
   is_seen_to_stop: Bool = true,
   noise_from_byte: Size = 1 << 40,  // From here on, each run sounds different.
 }
@@ -43,6 +44,7 @@ pub shared type Synth {
   bytes_made: Size = 0,
   last_byte: Size = 0,
   has_crashed: Bool = false,
+  next_oversleep: Size = 0,
   skips: List<Size> = [],  // where in the stream it left a frame out
   worked_until: MonotonicTime = MonotonicTime.distant_past(),
 }
@@ -90,7 +92,7 @@ pub Synth is Engine {
   }
 
   fn wait_for_output(edit self, _longest: Duration) -> Engine.wait_for_output {
-    Sim.delay(1)
+    Sim.delay(1 + replace(edit @next_oversleep, 0))
     :done
   }
 
@@ -104,6 +106,7 @@ pub Synth is Engine {
   fn resume(edit self) {
     @work()
     @is_frozen = false
+    @next_oversleep = @habits.ms_overslept
     match @habits.on_resume {
       :carries_on => {}
       :skips_a_frame => @skips.push(@bytes_made)

@@ -46,6 +46,13 @@ pub fn Reference.new(take first: List<u8>, second: [u8], frame_bytes: FrameBytes
   claim (result.repeated == result.frames)
     == (result.samples[..result.frames * frame_bytes] == second[..result.frames * frame_bytes])
 
+  // The repeated part is all that they agree on, and no more.
+  claim result.samples[..result.repeated * frame_bytes] == second[..result.repeated * frame_bytes]
+  claim if result.repeated < result.frames {
+    end = (result.repeated + 1) * frame_bytes
+    result.samples[..end] != second[..end]
+  }
+
   frames = min(first.size, second.size) / frame_bytes
   repeated = compare(first, second, frame_bytes, frames)?.first else frames
   Reference { frame_bytes, samples: first, frames, repeated }

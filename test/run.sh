@@ -24,7 +24,9 @@ has '^4 runs: 4 ok$'
 
 run 1 -p 50ms -p 900ms python3 "$engine" paced
 has '^50ms .* ok$'
-has '^900ms +[0-9.]+ +1 .* DROPOUT$'
+has '^900ms .* DROPOUT$'
+# The pause makes the first dropout. On a busy machine, the nearly empty buffer may have another.
+awk '$1 == "Dropout:" { is_long = $2 >= 299; exit } END { exit !is_long }' out
 awk '$1 == "900ms" && NF > 1 { exit !($2 >= 900 && $4 >= $2 - 0.2) }' out
 
 # The buffer outlasts each of these pauses, but not all of them.

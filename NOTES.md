@@ -27,7 +27,7 @@ SPEC.md is a brief, so these were decided here. The owner may want them otherwis
 - A run with pauses ends early if it has read as much as the undisturbed runs did. They allow for an overrun of 1 ms for each gap in a burst.
 - The report says so if the test itself woke 5 ms late or more, or late enough to explain a dropout. The verdict stands.
 - The report lists a run's first ten dropouts, and counts them all. Its times are rounded up to 0.1 ms.
-- The engine's whole process group is frozen. A helper that leaves the group isn't frozen, but it's still ended.
-- After each run the engine gets SIGTERM, and SIGKILL a second later. Its input is /dev/null, and its errors go to ours.
+- Every process that the engine started is frozen, even an orphan or one that left its group. A pause's planned length counts from when the last of them was told to stop. It's confirmed only if /proc shows all of their threads stopped.
+- After each run the engine gets SIGTERM, and SIGKILL a second later. A process that left its group only gets the SIGKILL. Its input is /dev/null, and its errors go to ours.
 - After SIGINT, SIGTERM, SIGHUP or SIGQUIT there's no report. The engine is resumed and ended, and the test ends by that signal.
 - Two runs' samples are in memory at a time, and a run can't be planned for over 24 hours. If they don't fit, the program exits with 102.

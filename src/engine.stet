@@ -23,8 +23,9 @@ pub port Engine {
   // Returns when there may be something to read, or after `longest`.
   wait_for_output(longest: Duration) within forever -> done
 
-  // Suspends the engine, and waits up to `patience` for the system to say that it has stopped.
-  freeze(patience: Duration) within forever -> frozen | not_seen_to_stop
+  // Suspends all of the engine's processes, and waits up to `patience` for the system to say that
+  // they have stopped. `since` is when the last of them was told to.
+  freeze(patience: Duration) within forever -> frozen(since: MonotonicTime) | not_seen_to_stop
 
   resume()
 

@@ -117,11 +117,14 @@ fn listen(setup: Setup, script: Script) -> Playback? {
 fn make_pause(began: MonotonicTime, length: Duration, received: Size) -> Pause {
   start = Clock.monotonic()
   frozen = Engine.freeze(max(length, stop_patience))
-  slept = Timer.sleep(max(start + length - Clock.monotonic(), 0s))
+
+  // Every process gets the whole pause, even one that took a while to find.
+  since = if frozen is :frozen(time) { time } else { start }
+  slept = Timer.sleep(max(since + length - Clock.monotonic(), 0s))
   Engine.resume()
   end = Clock.monotonic()
   if slept is not :woke { fail Failure.interrupted }
-  Pause { start: start - began, end: end - began, was_confirmed: frozen is :frozen, received }
+  Pause { start: start - began, end: end - began, was_confirmed: frozen is :frozen(_), received }
 }
 
 // Reads until the buffer is full for the first time.

@@ -85,6 +85,11 @@ test "a pause that overruns counts for its real length, and the next gap is stil
   expect playback.buffer.dropouts().map(dropout => dropout.frames) == [10, 10]
 }
 
+test "a process that's found late is still frozen for the whole pause" {
+  playback = recorded(Habits { ms_to_find: 4 }, pausing("5ms")).playback
+  expect playback.pauses.map(pause => (pause.start, pause.end)) == [(10ms, 19ms)]
+}
+
 test "a run that's canceled at any moment resumes the engine and stops it" {
   time = each(1..60) * 1ms
   habits = Habits { ms_to_stop: 3 }

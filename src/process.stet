@@ -4,10 +4,15 @@ import net
 import sockets
 import system
 import tasks
+import unix
 import ./engine { Ending, Engine }
+import ./tree { Member, Pid, Unreadable }
 
 // How long the engine has to exit, between SIGTERM and SIGKILL.
 pub const grace = 1s
+
+// How long to leave a process that's about to stop, before looking at it again.
+const recheck_delay = 50us
 
 // What the engine's standard output is. A pipe holds 64 KB, or a third of a second of CD sound,
 // and hands all of that over the moment that a pause ends. A socket can be cut to about 4 KB.
@@ -19,7 +24,8 @@ type Running {
   child: exec.Child,
   output: net.Conn,
   has_closed: Bool = false,
-  ending: Ending? = none,  // set if it ended while we were waiting for it to stop
+  ending: Ending? = none,     // set if it ended while we were waiting for it to stop
+  strays: List<Member> = [],  // those outside its group that we've stopped, and have to resume
 }
 
 pub fn Process.new(program: Setting, arguments: [Text], link: Link) -> Process {
@@ -60,8 +66,9 @@ pub Process is Engine {
   fn freeze(edit self, patience: Duration) -> Engine.freeze {
     edit running = @current()
     if Exec.signal(running.child, :stop, true) is not :done { return :not_seen_to_stop }
+    signaled = Clock.monotonic()
     match tasks.limit_waits(patience, () => Exec.wait(running.child)) {
-      :stopped(_) => return :frozen
+      :stopped(_) => return running.freeze_the_rest(signaled, signaled + patience)
       :exited(code) => running.ending = :exited(code)
       :killed(signal) => running.ending = :killed(signal)
       :closed | :timed_out | :canceled | :malformed => {}
@@ -71,8 +78,16 @@ pub Process is Engine {
   }
 
   fn resume(edit self) {
+    edit running = @current()
+
+    // Children go first, so that a shell with job control never finds its job stopped. A signal
+    // fails only if its process has ended.
+    while running.strays.pop() is some(stray) {
+      _ = unix.ProcessControl.signal_exact(stray.id, stray.start_time, :cont)
+    }
+
     // This fails only if the engine has ended, or couldn't be frozen either. Both are reported.
-    _ = Exec.signal(@current().child, :cont, true)
+    _ = Exec.signal(running.child, :cont, true)
   }
 
   fn stop(edit self) -> Engine.stop {
@@ -96,6 +111,39 @@ pub Process is Engine {
 }
 
 fn Process.current(self) -> edit Running { @running else panic("an engine has been started") }
+
+// Once the first process has stopped, this stops those that left its group, and waits for them all.
+fn Running.freeze_the_rest(
+  edit self,
+  signaled: MonotonicTime,
+  deadline: MonotonicTime,
+) -> Engine.freeze {
+  group = Exec.pid(@child)
+  var since = signaled
+  loop {
+    members = @members()
+    if tree.is_frozen(members) { return :frozen(since) }
+    for member in members {
+      if member.is_still or member.group == group or @strays.has(member) { continue }
+      if unix.ProcessControl.signal_exact(member.id, member.start_time, :stop) is :done {
+        @strays.push(member)
+        since = Clock.monotonic()
+      }
+    }
+
+    if Clock.monotonic() >= deadline { return :not_seen_to_stop }
+    match Timer.sleep(recheck_delay) {
+      :woke => {}
+      :timed_out | :canceled | :malformed => return :not_seen_to_stop
+    }
+  }
+}
+
+// It's empty if they can't be listed just now, which never counts as frozen.
+fn Running.members(self) -> List<Member> {
+  first = Pid.of(Exec.pid(@child)) else return []
+  tree.members(first, unix.Process.pid()) catch Unreadable { [] }
+}
 
 // Reads and drops the output until this task is canceled.
 fn discard(output: net.ConnId) {

@@ -24,6 +24,7 @@ pub data Habits {
   silent_for: Duration = 0s,
   total_bytes: Size = 1 << 40,
   on_resume: Reaction = :carries_on,
+  ms_to_find: Size = 0,  // how long it takes to tell the last of its processes to stop
   ms_to_stop: Size = 0,
   ms_overslept: Size = 0,  // how late the listener's first wait after a pause ends
   is_seen_to_stop: Bool = true,
@@ -99,8 +100,9 @@ pub Synth is Engine {
   fn freeze(edit self, _patience: Duration) -> Engine.freeze {
     @work()
     @is_frozen = true
-    Sim.delay(@habits.ms_to_stop)
-    if @habits.is_seen_to_stop { :frozen } else { :not_seen_to_stop }
+    since = Clock.monotonic() + @habits.ms_to_find * 1ms
+    Sim.delay(@habits.ms_to_find + @habits.ms_to_stop)
+    if @habits.is_seen_to_stop { :frozen(since) } else { :not_seen_to_stop }
   }
 
   fn resume(edit self) {

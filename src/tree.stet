@@ -1,0 +1,83 @@
+// Finds all of an engine's processes in /proc, and whether each has stopped. A signal to the
+// engine's group isn't enough, since wrappers such as `timeout` and `setsid` leave that group.
+import io
+
+pub type Pid = Int where it > 1
+
+// With its `start_time`, an id names one process even if the id is used again.
+pub data Member { id: Pid, start_time: Int, group: Int, is_still: Bool }
+
+// /proc didn't say, as when a process ends while it's being read.
+pub data Unreadable {}
+
+// The engine's `first` process and all that came from it, each after its parent. One that's running
+// may start another meanwhile, so the list is only known to be whole if they're all still.
+pub fn members(first: Pid, tester: Int) -> List<Member> {
+  // The runtime starts the engine through a keeper, which adopts its orphans. If that has died,
+  // the new parent's children are other people's programs, and must not be frozen.
+  keeper = Pid.of(read_stat(first, first).parent) else fail Unreadable {}
+  if read_stat(keeper, keeper).parent != tester { fail Unreadable {} }
+
+  var found = List<Member>(), ids = children(keeper, threads(keeper))
+  while ids.pop() is some(id) {
+    its_threads = threads(id)
+    stats = its_threads.map(thread => read_stat(id, thread))
+    main_thread = stats[its_threads.find(id) else fail Unreadable {}]
+    found.push(Member {
+      id,
+      start_time: main_thread.start_time,
+      group: main_thread.group,
+      is_still: stats.all(stat => is_still(stat.state)),
+    })
+
+    ids.append(children(id, its_threads))
+  }
+
+  found
+}
+
+pub fn is_frozen(found: [Member]) -> Bool {
+  claim result == (found.size > 0 and every member in found { member.is_still })
+
+  not found.is_empty() and found.all(member => member.is_still)
+}
+
+// Stopped by a signal or a debugger, or dead. A thread that only sleeps could wake and write.
+fn is_still(state: Str) -> Bool { state is "T" | "t" | "Z" | "X" }
+
+fn threads(id: Pid) -> List<Pid> {
+  names = io.list_names("/proc/{id}/task") catch _ { fail Unreadable {} }
+  names.map(name => read_pid(name))
+}
+
+// Linux lists a child under the thread that started it.
+fn children(id: Pid, its_threads: [Pid]) -> List<Pid> {
+  its_threads.flat_map(thread => {
+    listed = io.read("/proc/{id}/task/{thread}/children") catch _ { fail Unreadable {} }
+    listed.words().map(word => read_pid(word))
+  })
+}
+
+fn read_pid(digits: [u8]) -> Pid {
+  number = digits.to_int() else fail Unreadable {}
+  Pid.of(number) else fail Unreadable {}
+}
+
+data Stat { state: Text, parent: Int, group: Int, start_time: Int }
+
+fn read_stat(id: Pid, thread: Pid) -> Stat {
+  line = io.read("/proc/{id}/task/{thread}/stat") catch _ { fail Unreadable {} }
+  parse_stat(line) else fail Unreadable {}
+}
+
+// The fields follow the program's name, which is in parentheses and may hold any bytes.
+fn parse_stat(line: [u8]) -> Stat? {
+  (_, some(after_name)) = line.cut_last(')') else return none
+  fields = (try after_name.utf8()).words().list()
+  Stat {
+    state: try fields.get(0),
+    parent: try (try fields.get(1)).to_int(),
+    group: try (try fields.get(2)).to_int(),
+    start_time: try (try fields.get(19)).to_int(),
+  }
+}

@@ -1,0 +1,54 @@
+import system { FakeDisk }
+
+with Fs, Disk, FileInfo, FileControl = FakeDisk.new()
+
+const tester: Pid = 10
+const keeper: Pid = 11
+const first: Pid = 12
+
+fn add_thread(id: Pid, thread: Pid, state: Str, parent: Int, started: Str) {
+  stat = "{thread} (a) S 1 1) {state} {parent} {id} {"0 ".repeat(16)}{thread * 100} 0 0\n"
+  Fs.files["/proc/{id}/task/{thread}/stat"] = copy stat.bytes
+  Fs.files["/proc/{id}/task/{thread}/children"] = copy started.bytes
+}
+
+// Process 14 was started by a second thread, and 15 is an orphan.
+fn add_engine() {
+  add_thread(keeper, keeper, "S", tester, "12 15 ")
+  add_thread(first, first, "T", keeper, "")
+  add_thread(first, 13, "T", keeper, "14 ")
+  add_thread(14, 14, "T", first, "")
+  add_thread(15, 15, "T", keeper, "")
+}
+
+test "orphans and any thread's children are found, each after its parent" {
+  add_engine()
+  add_thread(20, 20, "R", tester, "")
+  found = members(first, tester)
+  expect found.map(member => (member.id, member.group, member.start_time))
+    == [(15, 15, 1500), (12, 12, 1200), (14, 14, 1400)]
+  expect is_frozen(found)
+}
+
+test "an engine isn't frozen while any thread of any process could go on" {
+  add_engine()
+  state = each("R", "S", "D", "T", "t", "Z")
+  (id, thread) = each((first, Pid(16)), (Pid(14), Pid(14)), (Pid(15), Pid(15)))
+  add_thread(id, thread, state, keeper, "")
+  expect is_frozen(members(first, tester)) == "TtZ".contains(state)
+}
+
+test "a process that can't be read isn't passed over" {
+  add_engine()
+  path = each("/proc/14/task/14/stat", "/proc/12/task/13/children", "/proc/11/task/11/children")
+  if each(true, false) { _ = Fs.files.swap_remove(path) } else { Fs.files[path] = ['?'] }
+  expect members(first, tester) fails Unreadable {}
+}
+
+test "if the keeper has died, no stranger is taken for part of the engine" {
+  add_engine()
+  add_thread(5, 5, "S", 1, "10 12 ")
+  add_thread(tester, tester, "R", 5, "")
+  add_thread(first, first, "T", each(1, 5), "")
+  expect members(first, tester) fails Unreadable {}
+}

@@ -1,0 +1,46 @@
+#!/usr/bin/env python3
+"""Checks that the built program, $PROGRAM, freezes and resumes an engine however it's wrapped."""
+import os
+import re
+import shlex
+import subprocess
+from pathlib import Path
+
+ENGINE = "python3 " + shlex.quote(str(Path(__file__).with_name("engine.py")))
+FROM_A_THREAD = """
+import subprocess, sys, threading
+threading.Thread(target=lambda: subprocess.run(sys.argv[1:], start_new_session=True)).start()
+"""
+
+# In each of these, the process that writes is outside the first one's group.
+WRAPPERS = [
+    lambda engine: ["sh", "-c", f"timeout 60 {engine}; true"],
+    lambda engine: ["setsid", "-w", *shlex.split(engine)],
+    lambda engine: ["sh", "-c", f"setsid -f {engine}; sleep 60"],
+    lambda engine: ["bash", "-c", f"set -m; {engine}; true"],
+    lambda engine: ["python3", "-c", FROM_A_THREAD, *shlex.split(engine)],
+]
+
+
+def start(pattern, command):
+    options = ["--buffer", "900ms", "--lead", "50ms", "--watch", "400ms", "--pause", pattern]
+    return subprocess.Popen(
+        [os.environ["PROGRAM"], *options, *command],
+        stdout=subprocess.PIPE,
+        stderr=subprocess.STDOUT,
+        text=True,
+    )
+
+
+def expect(tester, code, verdict):
+    report = tester.communicate(timeout=60)[0]
+    assert re.search(rf"^\d\S+ms .*\d  {verdict}$", report, re.MULTILINE), (tester.args, report)
+    assert tester.returncode == code, (tester.args, report)
+
+
+for wrap in WRAPPERS:
+    # The first only skips if it was really held up, and the second only passes if it's resumed.
+    skipping = start("250ms", wrap(f"{ENGINE} skipping"))
+    steady = start("3x20ms/20ms", wrap("cat /dev/zero"))
+    expect(skipping, 1, "CHANGED DATA")
+    expect(steady, 0, "ok")

@@ -21,13 +21,13 @@ SPEC.md is a brief, so these were decided here. The owner may want them otherwis
 - A frame can't cover time from before it was seen, so a needed size may be up to one `--period` high.
 - During a dropout the listener hears silence. Late samples are then played late, and never thrown away.
 - A dropout lasts until a look at the stream finds all the frames that are due.
-- A pause is measured from the signal to stop until the signal to go on. One that is shorter than 100 ms may be drawn out to that while the system confirms the stop. A gap counts from the real end of the pause before it.
+- A pause is measured from the signal to stop until the signal to go on. One that is shorter than 100 ms may be drawn out to that while the system confirms the stop, and any pause runs over by the time that it takes to look at the engine's threads. A gap counts from the real end of the pause before it.
 - A refill is timed from the end of the last pause until the buffer is within one `--period` of full. "not full" means that it wasn't by the end of the run, which alone is no fault.
 - Samples are compared bit for bit, by their place in the stream. So after a skipped frame, all that follow may count as changed.
 - A run with pauses ends early if it has read as much as the undisturbed runs did. They allow for an overrun of 1 ms for each gap in a burst.
 - The report says so if the test itself woke 5 ms late or more, or late enough to explain a dropout. The verdict stands.
 - The report lists a run's first ten dropouts, and counts them all. Its times are rounded up to 0.1 ms.
-- Every process that the engine started is frozen, even an orphan or one that left its group. A pause's planned length counts from when the last of them was told to stop. It's confirmed only if /proc shows all of their threads stopped.
+- Every process that the engine started is frozen, even an orphan or one that left its group. A pause's planned length counts from when the last of them was told to stop. It's confirmed only if /proc shows all of their threads stopped, both as it begins and as it ends.
 - After each run the engine gets SIGTERM, and SIGKILL a second later. A process that left its group only gets the SIGKILL. Its input is /dev/null, and its errors go to ours.
 - After SIGINT, SIGTERM, SIGHUP or SIGQUIT there's no report. The engine is resumed and ended, and the test ends by that signal.
 - Two runs' samples are in memory at a time, and a run can't be planned for over 24 hours. If they don't fit, the program exits with 102.

@@ -27,6 +27,9 @@ pub port Engine {
   // they have stopped. `since` is when the last of them was told to.
   freeze(patience: Duration) within forever -> frozen(since: MonotonicTime) | not_seen_to_stop
 
+  // Whether all that the last `freeze` saw stop are still stopped, and nothing else has appeared.
+  check_frozen() within forever -> still_frozen | may_have_run
+
   resume()
 
   // Ends the engine, and everything that it started.

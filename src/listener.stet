@@ -25,8 +25,8 @@ pub data Script { lead: Duration, pattern: Pattern? = none, watch: Duration = 0s
 pub data Pause {
   start: Duration,
   end: Duration,
-  was_confirmed: Bool,
-  received: Size,  // how many frames had been read by then
+  was_confirmed: Bool,  // whether all of the engine was seen stopped, at both ends
+  received: Size,       // how many frames had been read by then
 }
 
 pub fn Pause.length(self) -> Duration { @end - @start }
@@ -121,10 +121,14 @@ fn make_pause(began: MonotonicTime, length: Duration, received: Size) -> Pause {
   // Every process gets the whole pause, even one that took a while to find.
   since = if frozen is :frozen(time) { time } else { start }
   slept = Timer.sleep(max(since + length - Clock.monotonic(), 0s))
+
+  // Anyone may send the engine SIGCONT, and then its pause was shorter than ours.
+  checked = Engine.check_frozen()
   Engine.resume()
   end = Clock.monotonic()
   if slept is not :woke { fail Failure.interrupted }
-  Pause { start: start - began, end: end - began, was_confirmed: frozen is :frozen(_), received }
+  was_confirmed = frozen is :frozen(_) and checked is :still_frozen
+  Pause { start: start - began, end: end - began, was_confirmed, received }
 }
 
 // Reads until the buffer is full for the first time.

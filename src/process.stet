@@ -25,6 +25,7 @@ type Running {
   output: net.Conn,
   has_closed: Bool = false,
   ending: Ending? = none,     // set if it ended while we were waiting for it to stop
+  frozen: List<Member> = [],  // its processes, once they've all been seen to stop
   strays: List<Member> = [],  // those outside its group that we've stopped, and have to resume
 }
 
@@ -77,8 +78,18 @@ pub Process is Engine {
     :not_seen_to_stop
   }
 
+  fn check_frozen(edit self) -> Engine.check_frozen {
+    running = @current()
+    if tree.stayed_frozen(running.frozen, running.members()) {
+      :still_frozen
+    } else {
+      :may_have_run
+    }
+  }
+
   fn resume(edit self) {
     edit running = @current()
+    running.frozen.clear()
 
     // Children go first, so that a shell with job control never finds its job stopped. A signal
     // fails only if its process has ended.
@@ -122,7 +133,11 @@ fn Running.freeze_the_rest(
   var since = signaled
   loop {
     members = @members()
-    if tree.is_frozen(members) { return :frozen(since) }
+    if tree.is_frozen(members) {
+      @frozen = members
+      return :frozen(since)
+    }
+
     for member in members {
       if member.is_still or member.group == group or @strays.has(member) { continue }
       if unix.ProcessControl.signal_exact(member.id, member.start_time, :stop) is :done {

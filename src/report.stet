@@ -150,7 +150,8 @@ fn explain(format: Format, doubt: Doubt) -> Text {
     :not_compared(frame) =>
       "the undisturbed runs differ at {place(format, frame)}, so nothing from there on was compared"
     :pauses_missed(made) => "the run was over after {made.with_noun("pause", "pauses")}"
-    :not_seen_to_stop => "the system didn't confirm that the engine had stopped"
+    :not_seen_to_stop =>
+      "the system didn't confirm that all of the engine was stopped for each whole pause"
     :nothing_new => "no more was read after the last pause than the link may have held before it"
   }
 }

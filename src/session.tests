@@ -70,6 +70,7 @@ test "an engine that never repeats its sound isn't blamed for changed data, and 
 test "a pause that the system didn't confirm doesn't pass" {
   expect outcome(Habits {}, ["5ms"]) == :passed
   expect outcome(Habits { is_seen_to_stop: false }, ["5ms"]) == :unchecked
+  expect outcome(Habits { stays_frozen: false }, ["5ms"]) == :unchecked
 }
 
 test "an engine that's too slow drops out undisturbed" {

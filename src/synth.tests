@@ -28,6 +28,7 @@ pub data Habits {
   ms_to_stop: Size = 0,
   ms_overslept: Size = 0,  // how late the listener's first wait after a pause ends
   is_seen_to_stop: Bool = true,
+  stays_frozen: Bool = true,
   noise_from_byte: Size = 1 << 40,  // From here on, each run sounds different.
 }
 
@@ -103,6 +104,10 @@ pub Synth is Engine {
     since = Clock.monotonic() + @habits.ms_to_find * 1ms
     Sim.delay(@habits.ms_to_find + @habits.ms_to_stop)
     if @habits.is_seen_to_stop { :frozen(since) } else { :not_seen_to_stop }
+  }
+
+  fn check_frozen(self) -> Engine.check_frozen {
+    if @habits.stays_frozen { :still_frozen } else { :may_have_run }
   }
 
   fn resume(edit self) {

@@ -42,6 +42,14 @@ pub fn is_frozen(found: [Member]) -> Bool {
   not found.is_empty() and found.all(member => member.is_still)
 }
 
+// A process that's only in the `later` list was running, unseen, when the first was made.
+pub fn stayed_frozen(earlier: [Member], later: [Member]) -> Bool {
+  claim result
+    == (later.size > 0 and every member in later { member.is_still and earlier.has(member) })
+
+  is_frozen(later) and later.all(member => earlier.has(member))
+}
+
 // Stopped by a signal or a debugger, or dead. A thread that only sleeps could wake and write.
 fn is_still(state: Str) -> Bool { state is "T" | "t" | "Z" | "X" }
 

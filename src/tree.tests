@@ -38,6 +38,19 @@ test "an engine isn't frozen while any thread of any process could go on" {
   expect is_frozen(members(first, tester)) == "TtZ".contains(state)
 }
 
+test "an engine didn't stay frozen if a process has woken or appeared" {
+  add_engine()
+  earlier = members(first, tester)
+  expect stayed_frozen(earlier, earlier) and not stayed_frozen(earlier, [])
+
+  add_thread(14, 14, "S", first, "")
+  expect not stayed_frozen(earlier, members(first, tester))
+
+  add_thread(14, 14, "T", first, "16 ")
+  add_thread(16, 16, "T", 14, "")
+  expect not stayed_frozen(earlier, members(first, tester))
+}
+
 test "a process that can't be read isn't passed over" {
   add_engine()
   path = each("/proc/14/task/14/stat", "/proc/12/task/13/children", "/proc/11/task/11/children")

@@ -3,7 +3,9 @@
 import os
 import re
 import shlex
+import signal
 import subprocess
+import time
 from pathlib import Path
 
 ENGINE = "python3 " + shlex.quote(str(Path(__file__).with_name("engine.py")))
@@ -23,7 +25,7 @@ WRAPPERS = [
 
 
 def start(pattern, command):
-    options = ["--buffer", "900ms", "--lead", "50ms", "--watch", "400ms", "--pause", pattern]
+    options = ["--buffer", "1200ms", "--lead", "50ms", "--watch", "400ms", "--pause", pattern]
     return subprocess.Popen(
         [os.environ["PROGRAM"], *options, *command],
         stdout=subprocess.PIPE,
@@ -44,3 +46,19 @@ for wrap in WRAPPERS:
     steady = start("3x20ms/20ms", wrap("cat /dev/zero"))
     expect(skipping, 1, "CHANGED DATA")
     expect(steady, 0, "ok")
+
+
+def is_frozen_in_third_run():
+    pids = Path("pids").read_text().split()
+    return len(pids) == 3 and ") T " in Path(f"/proc/{pids[2]}/stat").read_text()
+
+
+# If someone else resumes the engine, it didn't survive the pause that was measured.
+Path("pids").write_text("")
+tester = start("700ms", ["sh", "-c", "echo $$ >> pids; exec cat /dev/zero"])
+while not is_frozen_in_third_run():
+    assert tester.poll() is None, "it was never frozen"
+    time.sleep(0.005)
+time.sleep(0.05)
+os.kill(int(Path("pids").read_text().split()[2]), signal.SIGCONT)
+expect(tester, 3, "UNCHECKED")

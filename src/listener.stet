@@ -57,13 +57,18 @@ pub fn record(setup: Setup, script: Script) -> Recording {
   claim after Engine.start returned :started(_) { Engine.stop called }
   claim after Engine.freeze returned _ { Engine.resume called }
 
+  // Growing the list during playback would stall the listener. And running out of memory exits at
+  // once, so it had better happen while there's no engine to stop.
+  var space = List<u8>()
+  space.reserve(script.max_frames * setup.format.frame_bytes())
+
   link_bytes = match Engine.start() {
     :started(bytes) => bytes
     :failed(reason) => fail Failure.not_started(reason)
     :timed_out | :canceled | :malformed => fail Failure.interrupted
   }
 
-  heard = listen(setup, script) catch e {
+  heard = listen(setup, script, space) catch e {
     _ = stop_engine()
     fail e
   }
@@ -78,8 +83,10 @@ fn stop_engine() -> Ending {
 }
 
 // Returns none if the engine's output ended before playback could begin.
-fn listen(setup: Setup, script: Script) -> Playback? {
-  var playback = try fill(setup, script.max_frames)
+fn listen(setup: Setup, script: Script, take space: List<u8>) -> Playback? {
+  proved require space.is_empty()
+
+  var playback = try fill(setup, space)
   began = Clock.monotonic()
   var expected_by = 0s, turn_ends = script.lead
   loop {
@@ -132,13 +139,11 @@ fn make_pause(began: MonotonicTime, length: Duration, received: Size) -> Pause {
 }
 
 // Reads until the buffer is full for the first time.
-fn fill(setup: Setup, max_frames: Size) -> Playback? {
+fn fill(setup: Setup, take samples: List<u8>) -> Playback? {
+  proved require samples.is_empty()
+
   capacity = setup.capacity()
   wanted = capacity * setup.format.frame_bytes()
-
-  // Growing the list during playback would stall the listener.
-  var samples = List<u8>()
-  samples.reserve(max_frames * setup.format.frame_bytes())
 
   // An engine that keeps its own time needs the buffer's length just to fill it.
   deadline = Clock.monotonic() + setup.startup + setup.buffer

@@ -1,20 +1,28 @@
 #!/usr/bin/env python3
-"""Disturbs the built program, $PROGRAM, while it has a real engine frozen."""
+"""Disturbs the built program, $PROGRAM, at each stage of a real engine's life."""
 import os
 import re
+import resource
 import signal
 import subprocess
 import time
 from pathlib import Path
 
+SIGNALS = (signal.SIGINT, signal.SIGTERM, signal.SIGHUP, signal.SIGQUIT)
+
 # Each copy notes its processes: itself, the one that writes, and one that has left its group.
 ENGINE = """
 trap "$0" TERM
 setsid sleep 100 > /dev/null & stray=$!
-cat /dev/zero & writer=$!
+$1 & writer=$!
 echo $$ $writer $stray >> pids
 while :; do wait; [ -z "$0" ] || exit; done
 """
+CLEAN_UP = "echo $$ >> cleaned"
+ONE_PAUSE = "--buffer 1500ms --pause 700ms --lead 100ms --watch 200ms"
+
+# A time to sleep for that no other process has in its command line.
+NAP = f"100.{os.getpid()}"
 
 
 def state(pid):
@@ -34,6 +42,16 @@ def survivors():
     return [pid for copy in copies() for pid in copy if state(pid)]
 
 
+def nappers():
+    def is_napper(pid):
+        try:
+            return Path(f"/proc/{pid}/cmdline").read_bytes() == f"sleep\0{NAP}\0".encode()
+        except OSError:
+            return False
+
+    return [pid for pid in os.listdir("/proc") if pid.isdigit() and is_napper(pid) and state(pid)]
+
+
 def wait_until(is_true):
     deadline = time.monotonic() + 30
     while not is_true():
@@ -41,39 +59,97 @@ def wait_until(is_true):
         time.sleep(0.005)
 
 
-def start_until_frozen(on_term="touch cleaned"):
+def prepare():
+    # A script may have been started with these ignored.
+    for sign in SIGNALS:
+        signal.signal(sign, signal.SIG_DFL)
+    resource.setrlimit(resource.RLIMIT_CORE, (0, 0))
+
+
+def launch(*arguments):
     Path("pids").write_text("")
-    Path("cleaned").unlink(missing_ok=True)
-    options = "--buffer 1500ms --pause 700ms --lead 100ms --watch 200ms".split()
-    tester = subprocess.Popen(
-        [os.environ["PROGRAM"], *options, "sh", "-c", ENGINE, on_term],
-        stdout=subprocess.PIPE,
-        text=True,
-        # A script may have been started with these ignored.
-        preexec_fn=lambda: [signal.signal(s, signal.SIG_DFL) for s in (signal.SIGINT, signal.SIGHUP)],
+    Path("cleaned").write_text("")
+    return subprocess.Popen(
+        [os.environ["PROGRAM"], *arguments], stdout=subprocess.PIPE, text=True, preexec_fn=prepare
     )
-    wait_until(lambda: len(copies()) == 3 and all(state(pid) == "T" for pid in copies()[2][:2]))
+
+
+def start(on_term=CLEAN_UP, writer="cat /dev/zero", options=ONE_PAUSE):
+    return launch(*options.split(), "sh", "-c", ENGINE, on_term, writer)
+
+
+def start_until_frozen(on_term=CLEAN_UP):
+    tester = start(on_term)
+    wait_until(lambda: len(copies()) == 3 and all(state(pid) == "T" for pid in copies()[2]))
     return tester
 
 
-# The engine is resumed, so it gets to clean up, and it's gone before the test exits.
-for sign in (signal.SIGINT, signal.SIGTERM, signal.SIGHUP):
-    tester = start_until_frozen()
-    Path("cleaned").unlink(missing_ok=True)
+def all_cleaned_up():
+    return Path("cleaned").read_text().split() == [copy[0] for copy in copies()]
+
+
+def interrupt(tester, sign):
+    """The test ends by that signal, with no report, and the engine is gone by then."""
     tester.send_signal(sign)
-    assert tester.wait(30) == -sign and tester.stdout.read() == ""
-    assert not survivors() and Path("cleaned").exists(), sign
+    assert tester.wait(30) == -sign, (sign, tester.returncode)
+    assert not survivors(), sign
+    assert tester.stdout.read() == "", sign
+
+
+# A frozen engine is resumed, so it gets to clean up.
+for sign in SIGNALS:
+    interrupt(start_until_frozen(), sign)
+    assert all_cleaned_up(), sign
+
+# So does one that hasn't made a sound yet, and one that's playing.
+for sign in SIGNALS:
+    for writer in ("sleep 100", "cat /dev/zero"):
+        tester = start(writer=writer, options="--watch 30s")
+        wait_until(copies)
+        time.sleep(0.05)
+        interrupt(tester, sign)
+        assert all_cleaned_up(), (sign, writer)
+
+# One that's being ended gets to finish, both between runs and after the last. No other is started.
+for sign, run in zip(SIGNALS, (1, 3, 2, 3)):
+    Path("ending").write_text("")
+    on_term = f"echo $$ >> ending; sleep 0.2; {CLEAN_UP}"
+    tester = start(on_term, options="--buffer 500ms --pause 10ms --lead 10ms --watch 100ms")
+    wait_until(lambda: len(Path("ending").read_text().split()) == run)
+    interrupt(tester, sign)
+    assert len(copies()) == run and all_cleaned_up(), (sign, run)
 
 # One that ignores SIGTERM is killed.
-tester = start_until_frozen(on_term="")
-tester.terminate()
-assert tester.wait(30) == -signal.SIGTERM and not survivors()
+interrupt(start_until_frozen(on_term=""), signal.SIGTERM)
 
-# The engine doesn't outlive a test that's killed outright.
-tester = start_until_frozen()
-tester.kill()
-tester.wait(30)
+# These land before, during and just after the engine's start, too soon for it to note its id.
+for step in range(100):
+    sign = SIGNALS[step % 4]
+    tester = launch("sleep", NAP)
+    time.sleep(step * 0.0001)
+    interrupt(tester, sign)
+    assert not nappers(), (sign, step)
+
+# The engine doesn't outlive a test that gets no chance to clean up.
+for sign in (signal.SIGKILL, signal.SIGUSR1):
+    tester = start_until_frozen()
+    tester.send_signal(sign)
+    assert tester.wait(30) == -sign
+    wait_until(lambda: not survivors())
+
+# A second Ctrl-C doesn't wait for an engine that's slow to end.
+tester = start_until_frozen(on_term="")
+tester.send_signal(signal.SIGINT)
+time.sleep(0.3)
+tester.send_signal(signal.SIGINT)
+assert tester.wait(30) == -signal.SIGINT
 wait_until(lambda: not survivors())
+
+# These samples would take petabytes. That's found before any engine is started, or even looked for.
+for engine in (["sleep", NAP], ["no-such-engine"]):
+    tester = launch(*"--rate 10000000 --channels 1024 --format f64 --pause 23h".split(), *engine)
+    assert tester.wait(30) == 102 and not nappers(), engine
+    assert tester.stdout.read() == ""
 
 # If the test is held up, the pause grows past the buffer, and the verdict goes by that.
 tester = start_until_frozen()

@@ -23,10 +23,16 @@ const micros_per_second = 1_000_000
 
 pub fn Format.frame_bytes(self) -> FrameBytes { @channels * @encoding.bytes }
 
+// For claims: how many whole frames have come due, this long into playback.
+pub spec fn due_by(format: Format, time: Duration) -> Int {
+  (time.micros() * format.rate).floor_div(1_000_000)
+}
+
 // How many whole frames are played in this time.
 pub fn Format.frames_in(self, time: Duration) -> Size {
   require time >= 0s
   claim result * 1_000_000 <= time.micros() * @rate < (result + 1) * 1_000_000
+  claim result == due_by(self, time)
 
   time.micros().mul_div(@rate, micros_per_second, :floor) else panic("no run lasts for centuries")
 }

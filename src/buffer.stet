@@ -23,6 +23,8 @@ pub type Buffer {
   claim @buffered <= @capacity
 
   // The trace accounts for all that happened.
+  claim @received == @capacity + @trace.sum(step => step.arrived)
+  claim @played + @silent == @trace.sum(step => step.due)
   claim @silent == @trace.sum(step => step.silent)
   claim @buffered == level_in_replay(@trace, @capacity)
   claim @silent == silence_in_replay(@trace, @capacity)
@@ -53,6 +55,9 @@ pub fn Buffer.full(capacity: Size) -> Buffer {
 // How many frames the listener has asked for, whether it got sound or silence.
 pub fn Buffer.asked(self) -> Size { @played + @silent }
 
+// When the last step was.
+pub fn Buffer.time(self) -> Duration { @trace.last()?.time else 0s }
+
 // How many frames can be taken in once `due` more have been played.
 pub fn Buffer.room_after(self, due: Size) -> Size { @capacity - max(@buffered - due, 0) }
 
@@ -60,6 +65,14 @@ pub fn Buffer.advance(edit self, time: Duration, due: Size, arrived: Size) {
   require arrived <= @room_after(due)
   claim @capacity == old @capacity and @received == old @received + arrived
   claim @played + @silent == old @played + old @silent + due
+
+  // The trace gains this very step, and its past stays as it was.
+  claim @trace.size == (old @trace).size + 1 and @trace[..@trace.size - 1] == old @trace
+  claim @trace.last() is some(step)
+    and step.time == time
+    and step.due == due
+    and step.arrived == arrived
+    and step.level == @buffered
 
   // The listener hears silence exactly when the buffer has run dry.
   claim @silent == old @silent + max(due - old @buffered, 0)

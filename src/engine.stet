@@ -19,6 +19,7 @@ pub port Engine {
   // Appends the bytes that have arrived, without waiting. It's :closed once no more can come.
   read(edit into: List<u8>, max_bytes: Size) -> open | closed
     guarded claim old into.size <= into.size <= old into.size + max_bytes
+    claim into.starts_with(old into)
 
   // Returns when there may be something to read, or after `longest`.
   wait_for_output(longest: Duration) within forever -> done

@@ -1,6 +1,6 @@
 // Runs the engine once, and plays what it writes through the model buffer in real time, while
 // it freezes and resumes the engine.
-import ./audio { Format }
+import ./audio { Format, due_by }
 import ./buffer { Buffer }
 import ./engine { Ending, Engine }
 import ./pattern { Pattern }
@@ -33,6 +33,7 @@ pub fn Pause.length(self) -> Duration { @end - @start }
 
 pub type Playback {
   pub readonly format: Format,
+  pub readonly began: MonotonicTime,
   pub readonly buffer: Buffer,
   pub readonly samples: List<u8>,
   pub readonly pauses: List<Pause> = [],
@@ -42,6 +43,13 @@ pub type Playback {
 }
   // The buffer's count is of the very bytes that were read from the engine.
   claim @buffer.received == @samples.size / @format.frame_bytes()
+
+  // The frames that the trace has asked for are the ones that its times call for, at every step.
+  claim @buffer.played + @buffer.silent == due_by(@format, @buffer.time())
+  claim every at, step in @buffer.trace {
+    earlier = if at == 0 { 0s } else { @buffer.trace[at - 1].time }
+    step.due == due_by(@format, step.time) - due_by(@format, earlier)
+  }
 
 pub data Recording { playback: Playback, link_frames: Size, ending: Ending }
 
@@ -56,6 +64,18 @@ pub fn record(setup: Setup, script: Script) -> Recording {
   // resumed.
   claim after Engine.start returned :started(_) { Engine.stop called }
   claim after Engine.freeze returned _ { Engine.resume called }
+
+  // The recording is made as it was set up, and holds just what was read from the engine.
+  claim if succeeds {
+    result.playback.format == setup.format
+      and result.playback.buffer.capacity == due_by(setup.format, setup.buffer)
+  }
+
+  claim if succeeds { holds_all_that_was_read(result.playback.samples) }
+
+  // So the claims on these two cover every read, and every step of the trace.
+  claim never uses Engine.read except [fill, Playback.step]
+  claim never uses Buffer.advance except [Playback.step]
 
   // Growing the list during playback would stall the listener. And running out of memory exits at
   // once, so it had better happen while there's no engine to stop.
@@ -78,6 +98,11 @@ pub fn record(setup: Setup, script: Script) -> Recording {
   Recording { playback, link_frames: link_bytes / setup.format.frame_bytes(), ending }
 }
 
+// Each read adds to the same list, so the last one leaves it whole.
+spec fn holds_all_that_was_read(samples: [u8]) -> Bool {
+  last Engine.read(into, _) returned _ and samples == into
+}
+
 fn stop_engine() -> Ending {
   if as_cleanup(() => Engine.stop()) is :ended(ending) { ending } else { :unknown }
 }
@@ -85,20 +110,22 @@ fn stop_engine() -> Ending {
 // Returns none if the engine's output ended before playback could begin.
 fn listen(setup: Setup, script: Script, take space: List<u8>) -> Playback? {
   proved require space.is_empty()
+  claim if succeeds and result is some(heard) { holds_all_that_was_read(heard.samples) }
 
   var playback = try fill(setup, space)
-  began = Clock.monotonic()
   var expected_by = 0s, turn_ends = script.lead
   loop {
-    now = Clock.monotonic() - began
+    invariant holds_all_that_was_read(playback.samples)
+
+    playback.step(script.max_frames)
+    now = playback.buffer.time()
     playback.longest_stall = max(playback.longest_stall, now - expected_by)
-    playback.step(now, script.max_frames)
     if playback.is_closed or playback.buffer.received >= script.max_frames { break }
 
     if now >= turn_ends {
       pattern = script.pattern else break
       if playback.pauses.size == pattern.count { break }
-      pause = make_pause(began, pattern.length, playback.buffer.received)
+      pause = make_pause(playback.began, pattern.length, playback.buffer.received)
       playback.pauses.push(pause)
 
       // This counts from the real end, so a pause that overran doesn't eat into the next gap.
@@ -141,6 +168,7 @@ fn make_pause(began: MonotonicTime, length: Duration, received: Size) -> Pause {
 // Reads until the buffer is full for the first time.
 fn fill(setup: Setup, take samples: List<u8>) -> Playback? {
   proved require samples.is_empty()
+  claim if succeeds and result is some(heard) { holds_all_that_was_read(heard.samples) }
 
   capacity = setup.capacity()
   wanted = capacity * setup.format.frame_bytes()
@@ -155,14 +183,44 @@ fn fill(setup: Setup, take samples: List<u8>) -> Playback? {
     wait_for_output(time_left)
   }
 
-  Playback { format: setup.format, buffer: Buffer.full(capacity), samples }
+  Playback {
+    format: setup.format,
+    began: Clock.monotonic(),
+    buffer: Buffer.full(capacity),
+    samples,
+  }
 }
 
-// Plays the frames that have come due by `now`, and reads as many as then fit. What's due comes
+// Plays the frames that have come due by now, and reads as many as then fit. What's due comes
 // from the clock, so a late step can't slow playback down.
-fn Playback.step(edit self, now: Duration, max_frames: Size) {
-  claim @buffer.asked() == @format.frames_in(now)
+fn Playback.step(edit self, max_frames: Size) {
+  claim @buffer.asked() == @format.frames_in(@buffer.time())
 
+  // The trace gains one step. Its time is the clock's, and its arrivals are the frames that this
+  // read completed.
+  claim @buffer.trace.size == (old @buffer.trace).size + 1
+  claim @buffer.trace[..@buffer.trace.size - 1] == old @buffer.trace
+  claim last Clock.monotonic returned time and @buffer.time() == time - old @began
+  claim @buffer.trace.last() is some(step)
+    and step.arrived
+      == @samples.size / @format.frame_bytes() - (old @samples).size / @format.frame_bytes()
+
+  // The samples only change by that read, which adds to those that were there.
+  claim Engine.read.calls.size <= 1 and @samples.starts_with(old @samples)
+  claim if Engine.read never called { @samples == old @samples }
+  claim before Engine.read(into, _) { into == old @samples }
+  claim Engine.read never called or holds_all_that_was_read(@samples)
+  claim @is_closed == (old @is_closed or Engine.read returned :closed)
+
+  // The engine is never blamed for frames that weren't asked for.
+  claim every Engine.read(_, max_bytes) returned _ {
+    (old @samples).size + max_bytes
+      == min(@buffer.played + @buffer.capacity, max_frames) * @format.frame_bytes()
+  }
+
+  claim Engine.read called or @buffer.buffered == @buffer.capacity or @buffer.received >= max_frames
+
+  now = Clock.monotonic() - @began
   frame_bytes = @format.frame_bytes()
   due = @format.frames_in(now) - @buffer.asked()
   received = @buffer.received

@@ -28,6 +28,12 @@ pub spec fn due_by(format: Format, time: Duration) -> Int {
   (time.micros() * format.rate).floor_div(1_000_000)
 }
 
+// However the two ends round, all the whole frames of `length` come due in a span that's as long.
+pub proof fn span_is_due(format: Format, from: Duration, to: Duration, length: Duration) {
+  require length.micros() <= to.micros() - from.micros()
+  claim due_by(format, to) - due_by(format, from) >= due_by(format, length)
+}
+
 // How many whole frames are played in this time.
 pub fn Format.frames_in(self, time: Duration) -> Size {
   require time >= 0s

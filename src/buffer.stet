@@ -29,6 +29,9 @@ pub type Buffer {
   claim @buffered == level_in_replay(@trace, @capacity)
   claim @silent == silence_in_replay(@trace, @capacity)
 
+  // No buffer plays more in one step than it can hold.
+  claim every step in @trace { @silent >= step.due - @capacity }
+
 // What a buffer of any size would hold, if it began full and was put through this trace.
 spec fn level_in_replay(trace: [Step], size: Int) -> Int {
   step = trace.last() else return size
@@ -90,6 +93,7 @@ pub fn Buffer.advance(edit self, time: Duration, due: Size, arrived: Size) {
 pub fn Buffer.needed(self) -> Size {
   claim every size: Size { (silence_in_replay(@trace, size) == 0) == (size >= result) }
   claim (result > @capacity) == (@silent > 0)
+  claim every step in @trace { result >= step.due }
 
   // `depth` is how far below full a buffer with no bottom would be.
   var needed: Size = 0, depth: Size = 0

@@ -27,6 +27,7 @@ pub data Pause {
   end: Duration,
   was_confirmed: Bool,  // whether all of the engine was seen stopped, at both ends
   received: Size,       // how many frames had been read by then
+  step: Size,           // the step of the trace that came right after it
 }
 
 pub fn Pause.length(self) -> Duration { @end - @start }
@@ -51,6 +52,13 @@ pub type Playback {
     step.due == due_by(@format, step.time) - due_by(@format, earlier)
   }
 
+  // A pause counts for its measured length: all the frames of that time come due in one step, with
+  // none arriving to help.
+  claim every pause in @pauses {
+    pause.step < @buffer.trace.size
+      and @buffer.trace[pause.step].due >= due_by(@format, pause.length())
+  }
+
 pub data Recording { playback: Playback, link_frames: Size, ending: Ending }
 
 pub type Failure =
@@ -65,17 +73,12 @@ pub fn record(setup: Setup, script: Script) -> Recording {
   claim after Engine.start returned :started(_) { Engine.stop called }
   claim after Engine.freeze returned _ { Engine.resume called }
 
-  // The recording is made as it was set up, and holds just what was read from the engine.
-  claim if succeeds {
-    result.playback.format == setup.format
-      and result.playback.buffer.capacity == due_by(setup.format, setup.buffer)
-  }
+  claim if succeeds { is_true_record(result.playback, setup) }
 
-  claim if succeeds { holds_all_that_was_read(result.playback.samples) }
-
-  // So the claims on these two cover every read, and every step of the trace.
+  // The claims on these functions cover every read, every step of the trace and every freeze.
   claim never uses Engine.read except [fill, Playback.step]
   claim never uses Buffer.advance except [Playback.step]
+  claim never uses Engine.freeze except [make_pause]
 
   // Growing the list during playback would stall the listener. And running out of memory exits at
   // once, so it had better happen while there's no engine to stop.
@@ -98,9 +101,24 @@ pub fn record(setup: Setup, script: Script) -> Recording {
   Recording { playback, link_frames: link_bytes / setup.format.frame_bytes(), ending }
 }
 
+// It's played as it was set up, and holds just what was read. Each freeze is on record as the pause
+// that was measured.
+spec fn is_true_record(playback: Playback, setup: Setup) -> Bool {
+  playback.format == setup.format
+    and playback.buffer.capacity == due_by(setup.format, setup.buffer)
+    and holds_all_that_was_read(playback.samples)
+    and playback.pauses.size == Engine.freeze.calls.size
+    and are_as_measured(playback.pauses)
+}
+
 // Each read adds to the same list, so the last one leaves it whole.
 spec fn holds_all_that_was_read(samples: [u8]) -> Bool {
   last Engine.read(into, _) returned _ and samples == into
+}
+
+spec fn are_as_measured(pauses: [Pause]) -> Bool {
+  pauses.size == make_pause.calls.size
+    and every at, pause in pauses { make_pause.calls[at].result == pause }
 }
 
 fn stop_engine() -> Ending {
@@ -110,14 +128,16 @@ fn stop_engine() -> Ending {
 // Returns none if the engine's output ended before playback could begin.
 fn listen(setup: Setup, script: Script, take space: List<u8>) -> Playback? {
   proved require space.is_empty()
-  claim if succeeds and result is some(heard) { holds_all_that_was_read(heard.samples) }
+  claim after Engine.freeze returned _ { Engine.resume called }
+  claim if succeeds and result is some(heard) { is_true_record(heard, setup) }
 
   var playback = try fill(setup, space)
   var expected_by = 0s, turn_ends = script.lead
+  playback.step(script.max_frames)
   loop {
-    invariant holds_all_that_was_read(playback.samples)
+    invariant is_true_record(playback, setup)
+    invariant after Engine.freeze returned _ { Engine.resume called }
 
-    playback.step(script.max_frames)
     now = playback.buffer.time()
     playback.longest_stall = max(playback.longest_stall, now - expected_by)
     if playback.is_closed or playback.buffer.received >= script.max_frames { break }
@@ -125,8 +145,7 @@ fn listen(setup: Setup, script: Script, take space: List<u8>) -> Playback? {
     if now >= turn_ends {
       pattern = script.pattern else break
       if playback.pauses.size == pattern.count { break }
-      pause = make_pause(playback.began, pattern.length, playback.buffer.received)
-      playback.pauses.push(pause)
+      pause = playback.pause(pattern.length, script.max_frames)
 
       // This counts from the real end, so a pause that overran doesn't eat into the next gap.
       is_last = playback.pauses.size == pattern.count
@@ -142,27 +161,69 @@ fn listen(setup: Setup, script: Script, take space: List<u8>) -> Playback? {
       // The link is small, so an engine could only refill slowly if it was read once a period.
       wait_for_output(expected_by - now)
     }
+
+    playback.step(script.max_frames)
   }
 
   playback
 }
 
-// Nothing is read during a pause, or what's waiting in the link would act as a second buffer.
-fn make_pause(began: MonotonicTime, length: Duration, received: Size) -> Pause {
-  start = Clock.monotonic()
+// Makes a pause, and then plays the frames that came due during it.
+fn Playback.pause(edit self, length: Duration, max_frames: Size) -> Pause {
+  claim before make_pause(began, planned, _) { began == old @began and planned == length }
+  claim if succeeds {
+    @pauses == old @pauses + [result] and are_as_measured([result])
+  }
+
+  claim if succeeds { result.received == old @buffer.received }
+
+  last_step = @buffer.time()
+  pause = make_pause(@began, length, @buffer)
+  @step(max_frames)
+  if not (last_step <= pause.start <= pause.end <= @buffer.time()) {
+    panic("the monotonic clock never goes back")
+  }
+
+  proof audio.span_is_due(@format, last_step, @buffer.time(), pause.length())
+  @pauses.push(pause)
+  pause
+}
+
+fn make_pause(began: MonotonicTime, length: Duration, buffer: Buffer) -> Pause {
+  // Nothing is read during a pause, or what's waiting in the link would act as a second buffer.
+  claim Engine.read never called
+  claim Engine.freeze.calls.size == 1
+  claim after Engine.freeze returned _ { Engine.resume called }
+
+  // It's timed by the clock, from before the freeze until after the resume, whatever was planned.
+  claim before Engine.freeze(_) { time_since.calls.size == 1 }
+  claim after Engine.resume returned _ { time_since called }
+  claim if succeeds {
+    time_since(began).calls.size == 2
+      and time_since.calls.map(call => call.result) == [result.start, result.end]
+  }
+
+  // It's only confirmed if the engine was seen to stop, and was still stopped after the wait.
+  claim before Engine.check_frozen() { sleep_until returned _ and Engine.resume never called }
+  claim if succeeds {
+    result.was_confirmed
+      == (Engine.freeze returned :frozen(_) and Engine.check_frozen returned :still_frozen)
+  }
+
+  start = time_since(began)
   frozen = Engine.freeze(max(length, stop_patience))
 
   // Every process gets the whole pause, even one that took a while to find.
-  since = if frozen is :frozen(time) { time } else { start }
-  slept = Timer.sleep(max(since + length - Clock.monotonic(), 0s))
+  since = if frozen is :frozen(time) { time } else { began + start }
+  slept = sleep_until(since + length)
 
   // Anyone may send the engine SIGCONT, and then its pause was shorter than ours.
   checked = Engine.check_frozen()
   Engine.resume()
-  end = Clock.monotonic()
+  end = time_since(began)
   if slept is not :woke { fail Failure.interrupted }
   was_confirmed = frozen is :frozen(_) and checked is :still_frozen
-  Pause { start: start - began, end: end - began, was_confirmed, received }
+  Pause { start, end, was_confirmed, received: buffer.received, step: buffer.trace.size }
 }
 
 // Reads until the buffer is full for the first time.
@@ -194,8 +255,6 @@ fn fill(setup: Setup, take samples: List<u8>) -> Playback? {
 // Plays the frames that have come due by now, and reads as many as then fit. What's due comes
 // from the clock, so a late step can't slow playback down.
 fn Playback.step(edit self, max_frames: Size) {
-  claim @buffer.asked() == @format.frames_in(@buffer.time())
-
   // The trace gains one step. Its time is the clock's, and its arrivals are the frames that this
   // read completed.
   claim @buffer.trace.size == (old @buffer.trace).size + 1
@@ -220,7 +279,7 @@ fn Playback.step(edit self, max_frames: Size) {
 
   claim Engine.read called or @buffer.buffered == @buffer.capacity or @buffer.received >= max_frames
 
-  now = Clock.monotonic() - @began
+  now = time_since(@began)
   frame_bytes = @format.frame_bytes()
   due = @format.frames_in(now) - @buffer.asked()
   received = @buffer.received
@@ -230,6 +289,16 @@ fn Playback.step(edit self, max_frames: Size) {
   wanted = (received + room) * frame_bytes - @samples.size
   if wanted > 0 and Engine.read(edit @samples, wanted) is :closed { @is_closed = true }
   @buffer.advance(now, due, @samples.size / frame_bytes - received)
+}
+
+fn time_since(began: MonotonicTime) -> Duration {
+  claim last Clock.monotonic returned now and result == now - began
+
+  Clock.monotonic() - began
+}
+
+fn sleep_until(time: MonotonicTime) -> Timer.sleep {
+  Timer.sleep(max(time - Clock.monotonic(), 0s))
 }
 
 fn sleep(time: Duration) {

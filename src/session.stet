@@ -1,4 +1,5 @@
 // A whole test: two undisturbed runs, and then a fresh run of the engine for each pattern.
+import ./audio { due_by }
 import ./engine { Ending }
 import ./listener { Pause, Recording, Script, Setup }
 import ./pattern { Pattern }
@@ -85,6 +86,11 @@ fn summarize(
 
   // Nobody is told that their buffer was big enough for a run that dropped out, or the reverse.
   claim (result.needed > recording.playback.buffer.capacity) == result.verdict.has(:dropout)
+
+  // The needed size covers every pause, for as long as it really lasted.
+  claim every pause in result.pauses {
+    result.needed >= due_by(recording.playback.format, pause.length())
+  }
 
   playback = recording.playback
   buffer = playback.buffer

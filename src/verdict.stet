@@ -1,5 +1,6 @@
 // Decides what a recording shows. It goes by what was measured. Of the plan, it only uses the
 // number of pauses, to tell whether all were made.
+import ./audio { due_by }
 import ./buffer { Dropout }
 import ./engine { Ending }
 import ./listener { Recording }
@@ -38,6 +39,12 @@ pub fn judge(recording: Recording, planned_pauses: Size, comparison: Comparison)
   claim result.has(:dropout) == (playback.buffer.silent > 0)
   claim result.has(:changed_data) == (comparison is :changed(_))
   claim result.has(:ended_early) == playback.is_closed
+
+  // Nobody is told that their buffer outlasted a pause that was really longer.
+  claim every pause in playback.pauses {
+    result.dropouts.sum(dropout => dropout.frames)
+      >= due_by(playback.format, pause.length()) - playback.buffer.capacity
+  }
 
   // A run passes if, and only if, it was carried out in full and nothing went wrong.
   claim (result.outcome() is :passed)

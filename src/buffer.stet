@@ -39,7 +39,7 @@ spec fn level_in_replay(trace: [Step], size: Int) -> Int {
 }
 
 // How many frames of silence that buffer's listener would hear.
-spec fn silence_in_replay(trace: [Step], size: Int) -> Int {
+pub spec fn silence_in_replay(trace: [Step], size: Int) -> Int {
   claim result >= 0
 
   step = trace.last() else return 0

@@ -1,5 +1,6 @@
 // A whole test: two undisturbed runs, and then a fresh run of the engine for each pattern.
-import ./audio { due_by }
+import ./audio { FrameBytes, due_by }
+import ./buffer { silence_in_replay }
 import ./engine { Ending }
 import ./listener { Pause, Recording, Script, Setup }
 import ./pattern { Pattern }
@@ -37,10 +38,91 @@ pub data Results { trials: List<Trial>, link_frames: Size }
 // The engine ended by itself in an undisturbed run, after this many frames.
 pub data TooShort { frames: Size, ending: Ending }
 
+// A trial's figures and its dropouts are those of this recording.
+spec fn has_figures_of(trial: Trial, recording: Recording) -> Bool {
+  playback = recording.playback
+  trace = playback.buffer.trace
+  trial.received == playback.samples.size / playback.format.frame_bytes()
+    and trial.played == playback.buffer.played
+    and trial.pauses == playback.pauses
+    and (every size: Size {
+      (silence_in_replay(trace, size) == 0) == (size >= trial.needed)
+    })
+    and trial.verdict.dropouts.sum(dropout => dropout.frames)
+      == silence_in_replay(trace, playback.buffer.capacity)
+    and trial.verdict.has(:dropout) == (trial.needed > playback.buffer.capacity)
+    and trial.verdict.has(:ended_early) == playback.is_closed
+}
+
+// Leaving the samples aside, the run was made in full and nothing went wrong.
+spec fn went_well(recording: Recording, pattern: Pattern?) -> Bool {
+  playback = recording.playback
+  playback.buffer.silent == 0
+    and not playback.is_closed
+    and playback.pauses.size >= (pattern?.count else 0)
+    and playback.pauses.all(pause => pause.was_confirmed)
+    and (playback.pauses.last() is none
+      or playback.pauses.last() is some(last)
+        and playback.buffer.received > last.received + recording.link_frames)
+}
+
+spec fn is_undisturbed_trial(trial: Trial, own: Recording) -> Bool {
+  has_figures_of(trial, own)
+    and trial.pattern is none
+    and not trial.verdict.has(:changed_data)
+    and (trial.verdict.outcome() is :passed) == went_well(own, none)
+}
+
+// It's judged by its own recording, against those of the two undisturbed runs.
+spec fn is_paused_trial(
+  trial: Trial,
+  own: Recording,
+  first: [u8],
+  second: [u8],
+  frame_bytes: FrameBytes,
+) -> Bool {
+  heard = own.playback.samples
+  has_figures_of(trial, own)
+    and trial.verdict.has(:changed_data) == samples.is_changed(heard, first, second, frame_bytes)
+    and (trial.verdict.outcome() is :passed)
+      == (went_well(own, trial.pattern) and samples.is_unchanged(heard, first, second, frame_bytes))
+}
+
+// There's a trial for each run so far, and each is a true account of that run.
+spec fn match_their_runs(trials: [Trial], plan: Plan) -> Bool {
+  runs = listener.record.calls
+  2 <= trials.size == runs.size
+    and runs[0].result is some(first)
+    and is_undisturbed_trial(trials[0], first)
+    and runs[1].result is some(second)
+    and is_undisturbed_trial(trials[1], second)
+    and every at in 2..trials.size {
+      runs[at].result is some(own)
+        and trials[at].pattern == plan.patterns.get(at - 2)
+        and is_paused_trial(
+          trials[at],
+          own,
+          first.playback.samples,
+          second.playback.samples,
+          plan.setup.format.frame_bytes(),
+        )
+    }
+}
+
 pub fn run(plan: Plan) -> Results {
+  // The engine runs twice undisturbed, and then with each pattern in turn.
+  claim before listener.record(setup, script) {
+    setup == plan.setup and script.pattern == plan.patterns.get(listener.record.calls.size - 2)
+  }
+
+  claim if succeeds { result.trials.size == 2 + plan.patterns.size }
+  claim if succeeds { match_their_runs(result.trials, plan) }
+
   var trials = List<Trial>()
   (reference, link_frames) = make_reference(plan, edit trials)
-  for pattern in plan.patterns {
+  for at, pattern in plan.patterns {
+    invariant trials.size == 2 + at and match_their_runs(trials, plan)
+
     // It reads no further than the reference goes, since the rest couldn't be compared.
     script = Script { lead: plan.lead, pattern, watch: plan.watch, max_frames: reference.frames }
     recording = listener.record(plan.setup, script)
@@ -91,6 +173,11 @@ fn summarize(
   claim every pause in result.pauses {
     result.needed >= due_by(recording.playback.format, pause.length())
   }
+
+  claim has_figures_of(result, recording) and result.pattern == pattern
+  claim result.verdict.change == if comparison is :changed(change) { change } else { none }
+  claim (result.verdict.outcome() is :passed)
+    == (went_well(recording, pattern) and comparison is :same)
 
   playback = recording.playback
   buffer = playback.buffer

@@ -40,6 +40,10 @@ pub fn judge(recording: Recording, planned_pauses: Size, comparison: Comparison)
   claim result.has(:changed_data) == (comparison is :changed(_))
   claim result.has(:ended_early) == playback.is_closed
 
+  // Its figures are the recording's and the comparison's.
+  claim result.dropouts.sum(dropout => dropout.frames) == playback.buffer.silent
+  claim if comparison is :changed(change) { result.change == change }
+
   // Nobody is told that their buffer outlasted a pause that was really longer.
   claim every pause in playback.pauses {
     result.dropouts.sum(dropout => dropout.frames)

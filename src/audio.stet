@@ -45,11 +45,13 @@ pub fn Format.frames_in(self, time: Duration) -> Size {
 
 // How long these frames take to play. It's rounded up, so a buffer of that length holds them all.
 pub fn Format.time_of(self, frames: Size) -> Duration {
+  claim (result.micros() - 1) * @rate < frames * 1_000_000 <= result.micros() * @rate
+
   micros = frames.mul_div(micros_per_second, @rate, :ceiling) else {
     panic("no run lasts for centuries")
   }
 
-  micros * 1us
+  Duration.checked_from_micros(micros) else panic("no run lasts for centuries")
 }
 
 const cd = Format { rate: 44_100, channels: 2, encoding: :s16 }

@@ -67,6 +67,24 @@ fn make_plan(options: Options) -> Plan {
 }
 
 fn run_test(plan: Plan) -> u8 {
+  // What's printed is the report on this test's results.
+  claim before report.render(setup, shown) {
+    setup == plan.setup and last session.run returned results and identical(results, shown)
+  }
+
+  claim before io.write_stdout(bytes) { last report.render returned text and bytes == text.bytes }
+
+  // Success is only reported if every run was ok, and a fault only if one had a fault.
+  claim (result == 0)
+    == (io.write_stdout returned _ and any session.run returned results {
+      results.trials.all(trial => trial.verdict.outcome() is :passed)
+    })
+
+  claim (result == 1)
+    == (io.write_stdout returned _ and any session.run returned results {
+      results.trials.any(trial => trial.verdict.outcome() is :failed)
+    })
+
   results = session.run(plan) catch e {
     return match e {
       listener.Failure(failure) => explain(failure, plan)

@@ -46,19 +46,29 @@ fn overview(format: Format, trials: [Trial]) -> Text {
     ],
   ]
 
-  for trial in trials {
-    rows.push([
-      name(trial),
-      measured(trial),
-      "{trial.verdict.dropouts.size}",
-      ms(format.time_of(trial.needed)),
-      refill(trial),
-      "{trial.received} = {trial.played} + {trial.buffered}",
-      label(trial),
-    ])
-  }
+  for trial in trials { rows.push(row(format, trial)) }
 
   unicode.format_table(rows, [:left, :right, :right, :right, :right, :right, :left])
+}
+
+fn row(format: Format, trial: Trial) -> List<Text> {
+  claim (result[6] == "ok") == (trial.verdict.outcome() is :passed)
+
+  // A buffer of the length that's shown holds the needed frames, and one 0.1 ms shorter doesn't.
+  claim any tenths_of_ms returned tenths {
+    result[3] == "{tenths / 10}.{tenths % 10}"
+      and (tenths - 1) * format.rate < trial.needed * 10_000 <= tenths * format.rate
+  }
+
+  [
+    name(trial),
+    measured(trial),
+    "{trial.verdict.dropouts.size}",
+    ms(format.time_of(trial.needed)),
+    refill(trial),
+    "{trial.received} = {trial.played} + {trial.buffered}",
+    label(trial),
+  ]
 }
 
 fn name(trial: Trial) -> Text {
@@ -169,11 +179,13 @@ fn conclusion(trials: [Trial]) -> Text {
   "{trials.size} runs: {parts.join(", ")}\n"
 }
 
-// It's rounded up to a tenth, so that a needed size is never understated.
 pub fn ms(time: Duration) -> Text {
-  tenths = time.micros().ceil_div(100)
+  tenths = tenths_of_ms(time)
   "{tenths / 10}.{tenths % 10}"
 }
+
+// It's rounded up, so that a needed size is never understated.
+fn tenths_of_ms(time: Duration) -> Int { time.micros().ceil_div(100) }
 
 fn frames(count: Size) -> Text { count.with_noun("frame", "frames") }
 

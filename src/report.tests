@@ -78,3 +78,66 @@ test "the test owns up to its own lateness" {
     .contains("held up for 6.0 ms, which may have raised")
   expect not report_on(Habits { ms_overslept: 2 }, ["40ms"]).contains("held up")
 }
+
+// When these events were, in milliseconds since the 40th byte filled the buffer.
+fn times_of(wanted: synth.Event) -> List<Int> {
+  (began, _) = Engine.diary.filter(((_, event)) => event is :byte_taken)[39]
+  Engine.diary.filter_map(((time, event)) => if event == wanted {
+    (time - began).ms()
+  } else {
+    none
+  })
+}
+
+data Heard { silent: Int, levels: List<Int> }
+
+// Plays the engine's diary through a buffer of this size, a millisecond at a time.
+fn replay(size: Int) -> Heard {
+  var arrivals = List.filled(times_of(:stopped)[0] + 1, 0)
+  for at, time in times_of(:byte_taken)[40..] { arrivals[time] += at % 2 }
+
+  var heard = Heard { silent: 0, levels: [size] }, level = size
+  for arrived in arrivals[1..] {
+    if level == 0 { heard.silent += 1 } else { level -= 1 }
+    level = min(level + arrived, size)
+    heard.levels.push(level)
+  }
+
+  heard
+}
+
+type Speed = Int where 1 <= it <= 9
+type Few = Int where 1 <= it <= 3
+type Short = Int where 1 <= it <= 30
+type Delay = Int where 0 <= it <= 25
+
+test "a row's figures are what the engine itself saw happen" (
+  bytes_per_ms: Speed,
+  ms_to_stop: Delay,
+  count: Few,
+  length: Short,
+  gap: Short,
+) {
+  report = report_on(Habits { bytes_per_ms, ms_to_stop }, ["{count}x{length}ms/{gap}ms"])
+  [_, measured, _, needed, refill, frames, verdict] = report.lines()[7]
+      .split_text("  ")
+      .map(cell => copy cell.trim())
+      .filter(cell => cell != "")
+    else panic("a row has seven cells")
+
+  resumes = times_of(:resumed)
+  lasted = resumes[0] - times_of(:frozen)[0]
+  expect measured == if resumes.size == 1 { "{lasted}.0" } else { "{resumes.size} x {lasted}.0" }
+
+  size = needed.trim_suffix(".0").to_int() else panic("a frame is a whole millisecond")
+  expect replay(size).silent == 0 and replay(size - 1).silent > 0
+
+  heard = replay(20)
+  received = Engine.bytes_read / 2
+  played = heard.levels.size - 1 - heard.silent
+  expect frames == "{received} = {played} + {heard.levels[heard.levels.size - 1]}"
+  expect (verdict == "DROPOUT") == (heard.silent > 0)
+
+  time_to_refill = heard.levels[resumes[resumes.size - 1]..].find_where(level => level >= 19)
+  expect refill == if time_to_refill is some(time) { "{time}.0" } else { "not full" }
+}

@@ -34,6 +34,8 @@ pub data Habits {
 
 pub type Reaction = carries_on | skips_a_frame | crashes | hangs
 
+pub type Event = byte_taken | frozen | resumed | stopped
+
 // The most that it can make ahead of the listener.
 const link_bytes = 16
 
@@ -43,6 +45,7 @@ pub shared type Synth {
   pub is_running: Bool = false,
   pub is_frozen: Bool = false,
   pub bytes_read: Size = 0,
+  pub diary: List<(MonotonicTime, Event)> = [],  // the latest run, as the engine saw it
   bytes_made: Size = 0,
   last_byte: Size = 0,
   has_crashed: Bool = false,
@@ -63,6 +66,8 @@ fn Synth.work(edit self) {
   @bytes_made = min(@bytes_made + ms * @habits.bytes_per_ms, limit)
 }
 
+fn Synth.note(edit self, event: Event) { @diary.push((Clock.monotonic(), event)) }
+
 fn Synth.has_ended(self) -> Bool {
   @bytes_read == @habits.total_bytes or (@has_crashed and @bytes_read == @last_byte)
 }
@@ -76,6 +81,7 @@ pub Synth is Engine {
     @last_byte = @habits.total_bytes
     @has_crashed = false
     @skips = []
+    @diary = []
     @worked_until = Clock.monotonic() + @habits.silent_for
     :started(link_bytes)
   }
@@ -88,6 +94,7 @@ pub Synth is Engine {
       noise = if @bytes_read >= @habits.noise_from_byte { @starts } else { 0 }
       into.push(u8((@bytes_read + skipped + noise) % 251))
       @bytes_read += 1
+      @note(:byte_taken)
     }
 
     :open
@@ -101,6 +108,7 @@ pub Synth is Engine {
   fn freeze(edit self, _patience: Duration) -> Engine.freeze {
     @work()
     @is_frozen = true
+    @note(:frozen)
     since = Clock.monotonic() + @habits.ms_to_find * 1ms
     Sim.delay(@habits.ms_to_find + @habits.ms_to_stop)
     if @habits.is_seen_to_stop { :frozen(since) } else { :not_seen_to_stop }
@@ -113,6 +121,7 @@ pub Synth is Engine {
   fn resume(edit self) {
     @work()
     @is_frozen = false
+    @note(:resumed)
     @next_oversleep = @habits.ms_overslept
     match @habits.on_resume {
       :carries_on => {}
@@ -125,6 +134,7 @@ pub Synth is Engine {
 
   fn stop(edit self) -> Engine.stop {
     @is_running = false
+    @note(:stopped)
     :ended(if @has_ended() { :exited(7) } else { :killed(15) })
   }
 }

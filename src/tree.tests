@@ -38,6 +38,30 @@ test "an engine isn't frozen while any thread of any process could go on" {
   expect is_frozen(members(first, tester)) == "TtZ".contains(state)
 }
 
+// Each process is started by an earlier one, or else is an orphan. All that are listed and still
+// running get the signal to stop, and a parent that's running would notice or be held up by that.
+test "a process is listed exactly when all of those above it have stopped" (
+  choices: List<(u8, Bool)>,
+  has_first_stopped: Bool,
+) {
+  add_thread(keeper, keeper, "S", tester, "")
+  var expected = List<Pid>(), clear_above: List<Pid> = [keeper]
+  processes = [(u8(0), has_first_stopped)] + choices.first_items(12)
+  for at, (choice, has_stopped) in processes {
+    id: Pid = first + at
+    parent: Pid = keeper + Int(choice) % (at + 1)
+    add_thread(id, id, if has_stopped { "T" } else { "R" }, parent, "")
+    Fs.files["/proc/{parent}/task/{parent}/children"].extend("{id} ")
+    if not clear_above.has(parent) { continue }
+    expected.push(id)
+    if has_stopped { clear_above.push(id) }
+  }
+
+  found = members(first, tester)
+  expect found.map(member => member.id).sorted() == expected
+  expect is_frozen(found) == processes.all(((_, has_stopped)) => has_stopped)
+}
+
 test "an engine didn't stay frozen if a process has woken or appeared" {
   add_engine()
   earlier = members(first, tester)

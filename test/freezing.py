@@ -47,6 +47,12 @@ for wrap in WRAPPERS:
     expect(skipping, 1, "CHANGED DATA")
     expect(steady, 0, "ok")
 
+# A healthy engine passes a long burst inside any two of them.
+for outer in WRAPPERS:
+    commands = [outer(shlex.join(inner("cat /dev/zero"))) for inner in WRAPPERS]
+    for tester in [start("40x1ms/3ms", command) for command in commands]:
+        expect(tester, 0, "ok")
+
 CHANGES_GROUP = """
 import os, time
 home = os.getpgrp()

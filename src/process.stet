@@ -24,9 +24,9 @@ type Running {
   child: exec.Child,
   output: net.Conn,
   has_closed: Bool = false,
-  ending: Ending? = none,     // set if it ended while we were waiting for it to stop
-  frozen: List<Member> = [],  // its processes, once they've all been seen to stop
-  strays: List<Member> = [],  // those outside its group that we've stopped, and have to resume
+  ending: Ending? = none,        // set if it ended while we were waiting for it to stop
+  frozen: List<Member> = [],     // its processes, once they've all been seen to stop
+  to_resume: List<Member> = [],  // those besides the first that we've stopped, in that order
 }
 
 pub fn Process.new(program: Setting, arguments: [Text], link: Link) -> Process {
@@ -66,7 +66,7 @@ pub Process is Engine {
 
   fn freeze(edit self, patience: Duration) -> Engine.freeze {
     edit running = @current()
-    if Exec.signal(running.child, :stop, true) is not :done { return :not_seen_to_stop }
+    if Exec.signal(running.child, :stop, false) is not :done { return :not_seen_to_stop }
     signaled = Clock.monotonic()
     match tasks.limit_waits(patience, () => Exec.wait(running.child)) {
       :stopped(_) => return running.freeze_the_rest(signaled, signaled + patience)
@@ -93,12 +93,12 @@ pub Process is Engine {
 
     // Children go first, so that a shell with job control never finds its job stopped. A signal
     // fails only if its process has ended.
-    while running.strays.pop() is some(stray) {
-      _ = unix.ProcessControl.signal_exact(stray.id, stray.start_time, :cont)
+    while running.to_resume.pop() is some(member) {
+      _ = unix.ProcessControl.signal_exact(member.id, member.start_time, :cont)
     }
 
     // This fails only if the engine has ended, or couldn't be frozen either. Both are reported.
-    _ = Exec.signal(running.child, :cont, true)
+    _ = Exec.signal(running.child, :cont, false)
   }
 
   fn stop(edit self) -> Engine.stop {
@@ -123,13 +123,12 @@ pub Process is Engine {
 
 fn Process.current(self) -> edit Running { @running else panic("an engine has been started") }
 
-// Once the first process has stopped, this stops those that left its group, and waits for them all.
+// Once the first process has stopped, this stops the others, a generation at a time.
 fn Running.freeze_the_rest(
   edit self,
   signaled: MonotonicTime,
   deadline: MonotonicTime,
 ) -> Engine.freeze {
-  group = Exec.pid(@child)
   var since = signaled
   loop {
     members = @members()
@@ -139,9 +138,9 @@ fn Running.freeze_the_rest(
     }
 
     for member in members {
-      if member.is_still or member.group == group or @strays.has(member) { continue }
+      if member.is_still or @to_resume.has(member) { continue }
       if unix.ProcessControl.signal_exact(member.id, member.start_time, :stop) is :done {
-        @strays.push(member)
+        @to_resume.push(member)
         since = Clock.monotonic()
       }
     }

@@ -5,13 +5,14 @@ import io
 pub type Pid = Int where it > 1
 
 // With its `start_time`, an id names one process even if the id is used again.
-pub data Member { id: Pid, start_time: Int, group: Int, is_still: Bool }
+pub data Member { id: Pid, start_time: Int, is_still: Bool }
 
 // /proc didn't say, as when a process ends while it's being read.
 pub data Unreadable {}
 
-// The engine's `first` process and all that came from it, each after its parent. One that's running
-// may start another meanwhile, so the list is only known to be whole if they're all still.
+// The engine's `first` process and all that came from it, each after its parent. The list is only
+// whole if they're all still, since the children of one that's running are left out. It's too soon
+// to stop those: a shell would see its job stop, and a parent in vfork could never stop at all.
 pub fn members(first: Pid, tester: Int) -> List<Member> {
   // The runtime starts the engine through a keeper, which adopts its orphans. If that has died,
   // the new parent's children are other people's programs, and must not be frozen.
@@ -21,16 +22,14 @@ pub fn members(first: Pid, tester: Int) -> List<Member> {
   var found = List<Member>(), ids = children(keeper, threads(keeper))
   while ids.pop() is some(id) {
     its_threads = threads(id)
-    stats = its_threads.map(thread => read_stat(id, thread))
-    main_thread = stats[its_threads.find(id) else fail Unreadable {}]
-    found.push(Member {
-      id,
-      start_time: main_thread.start_time,
-      group: main_thread.group,
-      is_still: stats.all(stat => is_still(stat.state)),
-    })
+    main_thread = read_stat(id, id)
 
-    ids.append(children(id, its_threads))
+    // While it runs, its other threads may come and go faster than they can be read.
+    has_stopped = is_still(main_thread.state)
+      and its_threads.all(thread => thread == id or is_still(read_stat(id, thread).state))
+
+    found.push(Member { id, start_time: main_thread.start_time, is_still: has_stopped })
+    if has_stopped { ids.append(children(id, its_threads)) }
   }
 
   found
@@ -71,7 +70,7 @@ fn read_pid(digits: [u8]) -> Pid {
   Pid.of(number) else fail Unreadable {}
 }
 
-data Stat { state: Text, parent: Int, group: Int, start_time: Int }
+data Stat { state: Text, parent: Int, start_time: Int }
 
 fn read_stat(id: Pid, thread: Pid) -> Stat {
   line = io.read("/proc/{id}/task/{thread}/stat") catch _ { fail Unreadable {} }
@@ -85,7 +84,6 @@ fn parse_stat(line: [u8]) -> Stat? {
   Stat {
     state: try fields.get(0),
     parent: try (try fields.get(1)).to_int(),
-    group: try (try fields.get(2)).to_int(),
     start_time: try (try fields.get(19)).to_int(),
   }
 }

@@ -25,8 +25,7 @@ test "orphans and any thread's children are found, each after its parent" {
   add_engine()
   add_thread(20, 20, "R", tester, "")
   found = members(first, tester)
-  expect found.map(member => (member.id, member.group, member.start_time))
-    == [(15, 15, 1500), (12, 12, 1200), (14, 14, 1400)]
+  expect found.map(member => (member.id, member.start_time)) == [(15, 1500), (12, 1200), (14, 1400)]
   expect is_frozen(found)
 }
 
@@ -80,6 +79,14 @@ test "a process that can't be read isn't passed over" {
   path = each("/proc/14/task/14/stat", "/proc/12/task/13/children", "/proc/11/task/11/children")
   if each(true, false) { _ = Fs.files.swap_remove(path) } else { Fs.files[path] = ['?'] }
   expect members(first, tester) fails Unreadable {}
+}
+
+test "a running process is listed, though one of its threads ends before that's read" {
+  add_engine()
+  add_thread(15, 15, "R", keeper, "")
+  add_thread(15, 16, "R", keeper, "")
+  _ = Fs.files.swap_remove("/proc/15/task/16/stat")
+  expect members(first, tester).has(Member { id: 15, start_time: 1500, is_still: false })
 }
 
 test "if the keeper has died, no stranger is taken for part of the engine" {

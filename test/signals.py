@@ -97,7 +97,7 @@ def interrupt(tester, sign):
 
 
 # A frozen engine is resumed, so it gets to clean up.
-for sign in SIGNALS:
+for sign in (*SIGNALS, signal.SIGUSR1):
     interrupt(start_until_frozen(), sign)
     assert all_cleaned_up(), sign
 

@@ -10,6 +10,13 @@ from pathlib import Path
 
 SIGNALS = (signal.SIGINT, signal.SIGTERM, signal.SIGHUP, signal.SIGQUIT)
 
+# Every signal ends a program, but for the first of these. The program can't catch the second.
+HARMLESS = "CHLD CONT STOP TSTP TTIN TTOU URG WINCH"
+UNCATCHABLE = "KILL ABRT BUS FPE ILL PIPE SEGV STKFLT SYS TRAP XFSZ"
+FATAL = signal.valid_signals() - {
+    signal.Signals[f"SIG{name}"] for name in f"{HARMLESS} {UNCATCHABLE}".split()
+}
+
 # Each copy notes its processes: itself, the one that writes, and one that has left its group.
 ENGINE = """
 trap "$0" TERM
@@ -61,7 +68,7 @@ def wait_until(is_true):
 
 def prepare():
     # A script may have been started with these ignored.
-    for sign in SIGNALS:
+    for sign in FATAL:
         signal.signal(sign, signal.SIG_DFL)
     resource.setrlimit(resource.RLIMIT_CORE, (0, 0))
 
@@ -109,6 +116,14 @@ for sign in SIGNALS:
         time.sleep(0.05)
         interrupt(tester, sign)
         assert all_cleaned_up(), (sign, writer)
+
+# It's the same for every signal that can be caught.
+for sign in FATAL:
+    tester = start(options="--watch 30s")
+    wait_until(copies)
+    time.sleep(0.05)
+    interrupt(tester, sign)
+    assert all_cleaned_up(), sign
 
 # One that's being ended gets to finish, both between runs and after the last. No other is started.
 for sign, run in zip(SIGNALS, (1, 3, 2, 3)):

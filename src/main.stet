@@ -5,6 +5,8 @@
 import cli
 import io
 import sockets
+import tasks
+import unix { SignalKind }
 import ./audio { Format }
 import ./engine { Engine }
 import ./listener { Setup }
@@ -118,21 +120,34 @@ fn explain(failure: listener.Failure, plan: Plan) -> u8 {
 
 fn complain(message: LogLine) -> u8 { io.report(could_not_test, "stutter: {message}") }
 
+// Cancels `work` at any signal that would end the program and can be caught, and returns that too.
+fn until_fatal_signal(work: fn() -> u8) -> (u8, SignalKind?) {
+  requests: List<SignalKind> = [:int, :term, :hup, :quit, :xcpu]
+  others = SignalKind.all.filter(signal => {
+    signal.can_be_received
+      and not requests.has(signal)
+      and signal is not :chld | :cont | :tstp | :winch
+  })
+
+  // Only the requests to stop have a time limit, and give way to a second Ctrl-C.
+  ((exit_code, other), request) = sockets.until_signal(requests, process.grace * 4, () => {
+    sockets.receive_signals(others, signals => tasks.race(work, () => signals.next()))
+  })
+
+  (exit_code, request else other)
+}
+
 fn main() -> u8 {
   options = cli.read<Options>("stutter") catch e { return cli.report(e) }
   plan = make_plan(options) catch e { return cli.report(e) }
   link: process.Link = if options.pipe { :pipe } else { :socket }
 
   // A signal cancels the test, which then resumes the engine and gives it time to exit.
-  (exit_code, received) = sockets.until_signal(
-    [:int, :term, :hup, :quit],
-    process.grace * 4,
-    () => {
-      with Engine = Process(options.engine.setting(), options.arguments.texts(), link) {
-        run_test(plan)
-      }
-    },
-  )
+  (exit_code, received) = until_fatal_signal(() => {
+    with Engine = Process(options.engine.setting(), options.arguments.texts(), link) {
+      run_test(plan)
+    }
+  })
 
   if received is some(signal) { Signals.exit_with_signal(signal) }
   exit_code

@@ -146,7 +146,7 @@ for step in range(100):
     assert not nappers(), (sign, step)
 
 # The engine doesn't outlive a test that gets no chance to clean up.
-for sign in (signal.SIGKILL, signal.SIGUSR1):
+for sign in (signal.SIGKILL, signal.SIGABRT):
     tester = start_until_frozen()
     tester.send_signal(sign)
     assert tester.wait(30) == -sign

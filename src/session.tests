@@ -94,3 +94,8 @@ test "a burst that runs so far over that the reference is used up doesn't pass" 
   burst = trial(Habits { ms_to_stop: 4 }, "200x1ms/3ms")
   expect burst.faults() == [] and burst.verdict.doubts.first() is some(:pauses_missed(_))
 }
+
+test "a burst that runs so far over that part of the watch is lost doesn't pass" {
+  burst = trial(Habits { ms_to_stop: 3 }, "35x1ms/3ms")
+  expect burst.pauses.size == 35 and burst.verdict.outcome() == :unchecked
+}

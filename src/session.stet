@@ -118,6 +118,15 @@ pub fn run(plan: Plan) -> Results {
   claim if succeeds { result.trials.size == 2 + plan.patterns.size }
   claim if succeeds { match_their_runs(result.trials, plan) }
 
+  // Nobody is told that a run was ok unless it got all the sound that they asked to have watched.
+  claim if succeeds {
+    every trial in result.trials {
+      if trial.verdict.outcome() is :passed and trial.pauses.last() is some(last) {
+        trial.received >= due_by(plan.setup.format, last.end + plan.watch)
+      }
+    }
+  }
+
   var trials = List<Trial>()
   (reference, link_frames) = make_reference(plan, edit trials)
   for at, pattern in plan.patterns {

@@ -25,7 +25,7 @@ SPEC.md is a brief, so these were decided here. The owner may want them otherwis
 - A pause is measured from the signal to stop until the signal to go on. One that is shorter than 100 ms may be drawn out to that while the system confirms the stop, and any pause runs over by the time that it takes to look at the engine's threads. A gap counts from the real end of the pause before it.
 - A refill is timed from the end of the last pause until the buffer is within one `--period` of full. "not full" means that it wasn't by the end of the run, which alone is no fault.
 - Samples are compared bit for bit, by their place in the stream. So after a skipped frame, all that follow may count as changed.
-- A run with pauses ends early if it has read as much as the undisturbed runs did. They allow for an overrun of 1 ms for each gap in a burst.
+- A run with pauses ends early if it has read as much as the undisturbed runs did. They allow for an overrun of 1 ms for each gap in a burst. If some of the sound for `--watch` hadn't been read by then, the run is UNCHECKED. Adding a longer pattern makes the undisturbed runs longer.
 - The report says so if the test itself woke 5 ms late or more, or late enough to explain a dropout. The verdict stands.
 - The report lists a run's first ten dropouts, and counts them all. Its times are rounded up to 0.1 ms.
 - Every process that the engine started is frozen, even an orphan or one that left its group. Each is stopped only once its parent has stopped, and is resumed before it. A pause's planned length counts from when the last of them was told to stop. It's confirmed only if /proc shows all of their threads stopped, both as it begins and as it ends. So on a kernel that doesn't list children in /proc, no run with pauses is ok.

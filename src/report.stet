@@ -160,6 +160,7 @@ fn explain(format: Format, doubt: Doubt) -> Text {
     :not_compared(frame) =>
       "the undisturbed runs differ at {place(format, frame)}, so nothing from there on was compared"
     :pauses_missed(made) => "the run was over after {made.with_noun("pause", "pauses")}"
+    :watch_cut_short(missing) => "it had read as much as the undisturbed runs did, with {amount(format, missing)} of the watch to go"
     :not_seen_to_stop =>
       "the system didn't confirm that all of the engine was stopped for each whole pause"
     :nothing_new => "no more was read after the last pause than the link may have held before it"

@@ -61,6 +61,9 @@ test "an overrun, a crash and each doubt are explained" {
   expect crashed.contains("Ended early: the output closed at frame 37 (37.0 ms), with exit code 7.")
   expect crashed.contains("over after 1 pause.") and crashed.contains("no more was read")
 
+  expect report_on(Habits { ms_to_stop: 3 }, ["35x1ms/3ms"])
+    .contains("with 16.0 ms (16 frames) of the watch to go")
+
   noisy = report_on(Habits { noise_from_byte: 50 }, ["5ms"])
   expect noisy.contains("differ at frame 25") and noisy.ends_with("2 ok, 1 UNCHECKED\n")
 }

@@ -1,5 +1,5 @@
 // A whole test: two undisturbed runs, and then a fresh run of the engine for each pattern.
-import ./audio { FrameBytes, due_by }
+import ./audio { due_by }
 import ./buffer { silence_in_replay }
 import ./engine { Ending }
 import ./listener { Pause, Recording, Script, Setup }
@@ -55,7 +55,7 @@ spec fn has_figures_of(trial: Trial, recording: Recording) -> Bool {
 }
 
 // Leaving the samples aside, the run was made in full and nothing went wrong.
-spec fn went_well(recording: Recording, pattern: Pattern?) -> Bool {
+spec fn went_well(recording: Recording, pattern: Pattern?, watch: Duration) -> Bool {
   playback = recording.playback
   playback.buffer.silent == 0
     and not playback.is_closed
@@ -63,14 +63,15 @@ spec fn went_well(recording: Recording, pattern: Pattern?) -> Bool {
     and playback.pauses.all(pause => pause.was_confirmed)
     and (playback.pauses.last() is none
       or playback.pauses.last() is some(last)
-        and playback.buffer.received > last.received + recording.link_frames)
+        and playback.buffer.received > last.received + recording.link_frames
+        and playback.buffer.received >= due_by(playback.format, last.end + watch))
 }
 
-spec fn is_undisturbed_trial(trial: Trial, own: Recording) -> Bool {
+spec fn is_undisturbed_trial(trial: Trial, own: Recording, plan: Plan) -> Bool {
   has_figures_of(trial, own)
     and trial.pattern is none
     and not trial.verdict.has(:changed_data)
-    and (trial.verdict.outcome() is :passed) == went_well(own, none)
+    and (trial.verdict.outcome() is :passed) == went_well(own, none, plan.watch)
 }
 
 // It's judged by its own recording, against those of the two undisturbed runs.
@@ -79,13 +80,15 @@ spec fn is_paused_trial(
   own: Recording,
   first: [u8],
   second: [u8],
-  frame_bytes: FrameBytes,
+  plan: Plan,
 ) -> Bool {
   heard = own.playback.samples
+  frame_bytes = plan.setup.format.frame_bytes()
   has_figures_of(trial, own)
     and trial.verdict.has(:changed_data) == samples.is_changed(heard, first, second, frame_bytes)
     and (trial.verdict.outcome() is :passed)
-      == (went_well(own, trial.pattern) and samples.is_unchanged(heard, first, second, frame_bytes))
+      == (went_well(own, trial.pattern, plan.watch)
+        and samples.is_unchanged(heard, first, second, frame_bytes))
 }
 
 // There's a trial for each run so far, and each is a true account of that run.
@@ -93,19 +96,13 @@ spec fn match_their_runs(trials: [Trial], plan: Plan) -> Bool {
   runs = listener.record.calls
   2 <= trials.size == runs.size
     and runs[0].result is some(first)
-    and is_undisturbed_trial(trials[0], first)
+    and is_undisturbed_trial(trials[0], first, plan)
     and runs[1].result is some(second)
-    and is_undisturbed_trial(trials[1], second)
+    and is_undisturbed_trial(trials[1], second, plan)
     and every at in 2..trials.size {
       runs[at].result is some(own)
         and trials[at].pattern == plan.patterns.get(at - 2)
-        and is_paused_trial(
-          trials[at],
-          own,
-          first.playback.samples,
-          second.playback.samples,
-          plan.setup.format.frame_bytes(),
-        )
+        and is_paused_trial(trials[at], own, first.playback.samples, second.playback.samples, plan)
     }
 }
 
@@ -136,7 +133,7 @@ pub fn run(plan: Plan) -> Results {
     script = Script { lead: plan.lead, pattern, watch: plan.watch, max_frames: reference.frames }
     recording = listener.record(plan.setup, script)
     comparison = reference.judge(recording.playback.samples)
-    trials.push(summarize(recording, pattern, comparison, plan.setup))
+    trials.push(summarize(recording, pattern, comparison, plan))
   }
 
   Results { trials, link_frames }
@@ -147,8 +144,8 @@ fn make_reference(plan: Plan, edit trials: List<Trial>) -> (Reference, Size) {
   second = record_undisturbed(plan)
 
   // These two define the right samples, so only their playback is judged.
-  trials.push(summarize(first, none, :same, plan.setup))
-  trials.push(summarize(second, none, :same, plan.setup))
+  trials.push(summarize(first, none, :same, plan))
+  trials.push(summarize(second, none, :same, plan))
 
   link_frames = first.link_frames
   frame_bytes = plan.setup.format.frame_bytes()
@@ -166,12 +163,7 @@ fn record_undisturbed(plan: Plan) -> Recording {
   recording
 }
 
-fn summarize(
-  recording: Recording,
-  pattern: Pattern?,
-  comparison: Comparison,
-  setup: Setup,
-) -> Trial {
+fn summarize(recording: Recording, pattern: Pattern?, comparison: Comparison, plan: Plan) -> Trial {
   // What's reported as received is all the whole frames that were read.
   claim result.received == recording.playback.samples.size / recording.playback.format.frame_bytes()
 
@@ -186,16 +178,16 @@ fn summarize(
   claim has_figures_of(result, recording) and result.pattern == pattern
   claim result.verdict.change == if comparison is :changed(change) { change } else { none }
   claim (result.verdict.outcome() is :passed)
-    == (went_well(recording, pattern) and comparison is :same)
+    == (went_well(recording, pattern, plan.watch) and comparison is :same)
 
   playback = recording.playback
   buffer = playback.buffer
 
   // An engine that keeps its own time hovers just below full, so within a period counts as full.
-  margin = setup.format.frames_in(setup.period)
+  margin = plan.setup.format.frames_in(plan.setup.period)
   Trial {
     pattern,
-    verdict: verdict.judge(recording, pattern?.count else 0, comparison),
+    verdict: verdict.judge(recording, pattern?.count else 0, plan.watch, comparison),
     pauses: playback.pauses,
     received: buffer.received,
     played: buffer.played,

@@ -1,9 +1,9 @@
 // Decides what a recording shows. It goes by what was measured. Of the plan, it only uses the
-// number of pauses, to tell whether all were made.
+// number of pauses and the time to watch after them, to tell whether the run was made in full.
 import ./audio { due_by }
 import ./buffer { Dropout }
 import ./engine { Ending }
-import ./listener { Recording }
+import ./listener { Playback, Recording }
 import ./samples { Change, Comparison }
 
 pub data Verdict {
@@ -17,6 +17,7 @@ pub data Verdict {
 pub type Doubt =
   | not_compared(from_frame: Size)
   | pauses_missed(made: Size)
+  | watch_cut_short(missing_frames: Size)
   | not_seen_to_stop
   | nothing_new  // All that was read after the last pause may have been written before it.
 
@@ -32,7 +33,12 @@ pub table Outcome | exit_code: u8 {
   unchecked       | 3
 }
 
-pub fn judge(recording: Recording, planned_pauses: Size, comparison: Comparison) -> Verdict {
+pub fn judge(
+  recording: Recording,
+  planned_pauses: Size,
+  watch: Duration,
+  comparison: Comparison,
+) -> Verdict {
   spec playback = recording.playback
 
   // Each fault has its own cause, and no other.
@@ -59,6 +65,7 @@ pub fn judge(recording: Recording, planned_pauses: Size, comparison: Comparison)
       and playback.pauses.all(pause => pause.was_confirmed)
       and if playback.pauses.last() is some(last) {
         playback.buffer.received > last.received + recording.link_frames
+          and playback.buffer.received >= due_by(playback.format, last.end + watch)
       } else {
         true
       })
@@ -67,15 +74,25 @@ pub fn judge(recording: Recording, planned_pauses: Size, comparison: Comparison)
     dropouts: recording.playback.buffer.dropouts(),
     change: if comparison is :changed(change) { change } else { none },
     early_end: if recording.playback.is_closed { recording.ending } else { none },
-    doubts: find_doubts(recording, planned_pauses, comparison),
+    doubts: find_doubts(recording, planned_pauses, watch, comparison),
   }
 }
 
-fn find_doubts(recording: Recording, planned_pauses: Size, comparison: Comparison) -> List<Doubt> {
+fn find_doubts(
+  recording: Recording,
+  planned_pauses: Size,
+  watch: Duration,
+  comparison: Comparison,
+) -> List<Doubt> {
   pauses = recording.playback.pauses
   var doubts = List<Doubt>()
   if comparison is :same_until(frame) { doubts.push(:not_compared(frame)) }
-  if pauses.size < planned_pauses { doubts.push(:pauses_missed(pauses.size)) }
+  if pauses.size < planned_pauses {
+    doubts.push(:pauses_missed(pauses.size))
+  } else if frames_unwatched(recording.playback, watch) is some(missing) {
+    doubts.push(:watch_cut_short(missing))
+  }
+
   if not pauses.all(pause => pause.was_confirmed) { doubts.push(:not_seen_to_stop) }
   if pauses.last() is some(last)
       and recording.playback.buffer.received - last.received <= recording.link_frames {
@@ -83,6 +100,15 @@ fn find_doubts(recording: Recording, planned_pauses: Size, comparison: Compariso
   }
 
   doubts
+}
+
+// Pauses that run over can use up the run's limit on frames before the watch is done. It's enough
+// that the rest of the watch is in the buffer, since that has been compared and can't drop out.
+fn frames_unwatched(playback: Playback, watch: Duration) -> Size? {
+  last = try playback.pauses.last()
+  covered = playback.buffer.received + playback.buffer.silent
+  missing = playback.format.frames_in(last.end + watch) - covered
+  if missing > 0 and not playback.is_closed { missing } else { none }
 }
 
 pub fn Verdict.has(self, fault: Fault) -> Bool {

@@ -99,3 +99,8 @@ test "a burst that runs so far over that part of the watch is lost doesn't pass"
   burst = trial(Habits { ms_to_stop: 3 }, "35x1ms/3ms")
   expect burst.pauses.size == 35 and burst.verdict.outcome() == :unchecked
 }
+
+test "a burst isn't ok just because the link was full when it began" {
+  // In these 25 ms the engine only has time to make 2 frames, and the buffer holds 20.
+  expect trial(Habits { bytes_per_ms: 4 }, "2x12ms/1ms").verdict.outcome() == :unchecked
+}

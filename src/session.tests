@@ -104,3 +104,27 @@ test "a burst isn't ok just because the link was full when it began" {
   // In these 25 ms the engine only has time to make 2 frames, and the buffer holds 20.
   expect trial(Habits { bytes_per_ms: 4 }, "2x12ms/1ms").verdict.outcome() == :unchecked
 }
+
+type Few = Int where 1 <= it <= 4
+type Short = Int where 1 <= it <= 15
+
+test "a pattern is only ok if the engine's own speed would see the buffer through it" (
+  frames_per_ms: Few,
+  count: Few,
+  length: Short,
+  gap: Short,
+) {
+  // This engine writes straight into the buffer.
+  var level = 20, runs_dry = false
+  for _ in 0..count {
+    level -= length
+    if level < 0 { runs_dry = true }
+    level = min(level + gap * (frames_per_ms - 1), 20)
+  }
+
+  burst = trial(Habits { bytes_per_ms: 2 * frames_per_ms }, "{count}x{length}ms/{gap}ms")
+  if runs_dry { expect burst.verdict.outcome() != :passed }
+
+  // The link can't matter if the buffer outlasts the whole pattern.
+  if count * (length + gap) - gap <= 20 { expect burst.verdict.outcome() == :passed }
+}

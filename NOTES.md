@@ -7,6 +7,7 @@ SPEC.md is a brief, so these were decided here. The owner may want them otherwis
 - **What is "the engine"?** The command that's given, and every process that it starts. One that a service runs for it, as with `docker run` or `ssh`, isn't frozen. The test can't tell that client from a real engine, so such a run can be called ok.
 - **What is a sample?** All counts are in frames, which have one sample for each channel.
 - **What if the engine's sound differs between undisturbed runs,** as unseeded noise does? Then a change can't be blamed on a pause. Only the part that two undisturbed runs agree on is compared, and the run isn't called a pass.
+- **Does the link count as buffer?** It holds about 4 KB, or 64 KB with `--pipe`, and the test can't see how full it is. So a burst is UNCHECKED if the buffer had less to spare than the link may have supplied in its gaps. With a buffer smaller than the link, a burst that outlasts the buffer is then never ok, even for a fast engine. The alternative is to pass it, and with it engines that are far too slow.
 - **What size did a trace "need"?** The smallest buffer that, starting full, plays that very trace with no silence. The trace was recorded with the buffer that was given, which held the engine back whenever it was full. So after several dropouts the figure is on the safe side, and a run with a larger buffer may need less.
 
 ## Rules that must always hold

@@ -164,6 +164,7 @@ fn explain(format: Format, doubt: Doubt) -> Text {
     :not_seen_to_stop =>
       "the system didn't confirm that all of the engine was stopped for each whole pause"
     :nothing_new => "no more was read after the last pause than the link may have held before it"
+    :leaned_on_link(count) => "up to {amount(format, count)} of what came between the pauses may have been waiting in the link, and the buffer had less than that to spare"
   }
 }
 

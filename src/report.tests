@@ -64,6 +64,9 @@ test "an overrun, a crash and each doubt are explained" {
   expect report_on(Habits { ms_to_stop: 3 }, ["35x1ms/3ms"])
     .contains("with 16.0 ms (16 frames) of the watch to go")
 
+  expect report_on(Habits { bytes_per_ms: 4 }, ["2x12ms/1ms"])
+    .contains("up to 8.0 ms (8 frames) of what came between the pauses")
+
   noisy = report_on(Habits { noise_from_byte: 50 }, ["5ms"])
   expect noisy.contains("differ at frame 25") and noisy.ends_with("2 ok, 1 UNCHECKED\n")
 }

@@ -64,7 +64,10 @@ spec fn went_well(recording: Recording, pattern: Pattern?, watch: Duration) -> B
     and (playback.pauses.last() is none
       or playback.pauses.last() is some(last)
         and playback.buffer.received > last.received + recording.link_frames
-        and playback.buffer.received >= due_by(playback.format, last.end + watch))
+        and playback.buffer.received >= due_by(playback.format, last.end + watch)
+        and playback.buffer.needed()
+            + min(recording.link_frames, last.received - playback.pauses[0].received)
+          <= playback.buffer.capacity)
 }
 
 spec fn is_undisturbed_trial(trial: Trial, own: Recording, plan: Plan) -> Bool {

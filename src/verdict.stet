@@ -20,6 +20,7 @@ pub type Doubt =
   | watch_cut_short(missing_frames: Size)
   | not_seen_to_stop
   | nothing_new  // All that was read after the last pause may have been written before it.
+  | leaned_on_link(frames: Size)  // This many may have been a head start, and it needed some.
 
 pub table Fault | label: Str {
   dropout       | "DROPOUT"
@@ -66,6 +67,9 @@ pub fn judge(
       and if playback.pauses.last() is some(last) {
         playback.buffer.received > last.received + recording.link_frames
           and playback.buffer.received >= due_by(playback.format, last.end + watch)
+          and playback.buffer.needed()
+              + min(recording.link_frames, last.received - playback.pauses[0].received)
+            <= playback.buffer.capacity
       } else {
         true
       })
@@ -99,7 +103,17 @@ fn find_doubts(
     doubts.push(:nothing_new)
   }
 
+  if decisive_head_start(recording) is some(frames) { doubts.push(:leaned_on_link(frames)) }
   doubts
+}
+
+// What's read in a burst's gaps may have been waiting in the link since before the burst. It's
+// decisive if the buffer would have run dry without it.
+fn decisive_head_start(recording: Recording) -> Size? {
+  Playback { buffer, pauses, .. } = recording.playback
+  read_in_gaps = (try pauses.last()).received - pauses[0].received
+  head_start = min(recording.link_frames, read_in_gaps)
+  if 0 <= buffer.capacity - buffer.needed() < head_start { head_start } else { none }
 }
 
 // Pauses that run over can use up the run's limit on frames before the watch is done. It's enough

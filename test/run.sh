@@ -54,3 +54,7 @@ run 2 head -c 130000 /dev/zero
 has 'with exit code 0, but the test needs'
 run 2 --startup 100ms sleep 60
 has "hadn't filled the buffer after 700ms"
+
+# It was the test that ended this one, so its signal isn't why the sound stopped.
+run 2 sh -c 'exec >&-; sleep 60'
+has 'filled the buffer, with the engine still running$'

@@ -55,6 +55,11 @@ has 'with exit code 0, but the test needs'
 run 2 --startup 100ms sleep 60
 has "hadn't filled the buffer after 700ms"
 
-# It was the test that ended this one, so its signal isn't why the sound stopped.
-run 2 sh -c 'exec >&-; sleep 60'
-has 'filled the buffer, with the engine still running$'
+# An engine's ending is only reported if it's the engine's own, however it would take the test's.
+for on_term in - '' 'exit 5'; do
+  closes='trap "$0" TERM; exec >&-; '
+  run 2 sh -c "$closes"'sleep 60 & wait' "$on_term"
+  has 'filled the buffer, with the engine still running$'
+  run 2 sh -c "$closes"'sleep 0.1; exit 4' "$on_term"
+  has 'filled the buffer, with exit code 4$'
+done

@@ -1,12 +1,13 @@
 // What the test asks of a sound engine. It runs one copy at a time.
 
-pub type Ending = exited(Int) | killed(signal: Int) | unknown
+pub type Ending = exited(Int) | killed(signal: Int) | outlived_output | unknown
 
 pub Ending is Shown {
   fn text(self) -> LogLine {
     match self {
       :exited(code) => "exit code {code}"
       :killed(signal) => "signal {signal}"
+      :outlived_output => "the engine still running"
       :unknown => "no exit status"
     }
   }

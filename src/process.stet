@@ -106,13 +106,13 @@ pub Process is Engine {
     if running.ending is some(ending) { return :ended(ending) }
 
     // One that's on its way out gets to finish, so that its own exit status is what's reported.
-    if running.has_closed {
-      _ = tasks.limit_waits(grace, () => Exec.wait_without_reaping(running.child))
-    }
+    has_outlived_output = running.has_closed
+      and tasks.limit_waits(grace, () => Exec.wait_without_reaping(running.child)) is :timed_out
 
     // It may be stuck in a write, or want to flush its output as it exits.
     output = running.output.id()
     stopped = tasks.cancel_when(() => exec.stop(running.child, :term, grace), () => discard(output))
+    if has_outlived_output { return :ended(:outlived_output) }
     :ended(match stopped {
       :exited(code) => :exited(code)
       :killed(signal) => :killed(signal)

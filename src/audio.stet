@@ -61,6 +61,11 @@ expect Format { rate: 96_000, channels: 6, encoding: :s24 }.frame_bytes() == 18
 expect cd.frames_in(1ms) == 44 and cd.frames_in(24h) == 3_810_240_000
 expect cd.time_of(44_100) == 1s and cd.time_of(1) == 23us
 
+test "a sample has as many bits as its encoding's name says" {
+  encoding = each(Encoding.all)
+  expect encoding.name[1..] == "{encoding.bytes * 8}"
+}
+
 test "a buffer as long as some frames take holds them all" (format: Format, frames: u32) {
   expect format.frames_in(format.time_of(frames)) >= frames
 }

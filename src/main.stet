@@ -55,6 +55,16 @@ type Time = Duration where 100us <= it <= max_run, "has to be from 100us to 24h"
 const could_not_test: u8 = 2
 
 fn make_plan(options: Options) -> Plan {
+  // The test is of the stream, the buffer and the patterns that were asked for.
+  claim if succeeds {
+    format = result.setup.format
+    (format.rate, format.channels, format.encoding)
+        == (options.rate, options.channels, options.format)
+      and (result.setup.buffer, result.setup.period) == (options.buffer, options.period)
+      and (result.lead, result.watch) == (options.lead, options.watch)
+      and (options.pause.is_empty() or result.patterns == options.pause)
+  }
+
   Options { rate, channels, buffer, period, startup, lead, watch, .. } = options
   format = Format { rate, channels, encoding: options.format }
   setup = Setup { format, buffer, period, startup }

@@ -115,6 +115,11 @@ pub fn run(plan: Plan) -> Results {
     setup == plan.setup and script.pattern == plan.patterns.get(listener.record.calls.size - 2)
   }
 
+  // The pauses begin when they were asked to, and are watched for as long.
+  claim before listener.record(_, script) {
+    script.pattern is none or (script.lead == plan.lead and script.watch == plan.watch)
+  }
+
   claim if succeeds { result.trials.size == 2 + plan.patterns.size }
   claim if succeeds { match_their_runs(result.trials, plan) }
 

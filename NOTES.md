@@ -30,7 +30,7 @@ SPEC.md is a brief, so these were decided here. The owner may want them otherwis
 - The report says so if the test itself woke 5 ms late or more, or late enough to explain a dropout. The verdict stands.
 - The report lists a run's first ten dropouts, and counts them all. Its times are rounded up to 0.1 ms.
 - Every process that the engine started is frozen, even an orphan or one that left its group. Each is stopped only once its parent has stopped, and is resumed before it. A pause's planned length counts from when the last of them was told to stop. It's confirmed only if /proc shows all of their threads stopped, both as it begins and as it ends. So on a kernel that doesn't list children in /proc, no run with pauses is ok.
-- After each run the engine gets SIGTERM, and SIGKILL a second later. A process that left its group only gets the SIGKILL. Its input is /dev/null, and its errors go to ours.
+- After each run all of the engine's processes get SIGTERM, and SIGKILL a second later. Its input is /dev/null, and its errors go to ours.
 - After Ctrl-C, or any other fatal signal that can be caught, there's no report. The engine is resumed and ended, and the test ends by that signal.
 - After `kill -9`, a fault's signal such as SIGABRT, a second Ctrl-C or a panic, the engine is killed with no chance to clean up, a moment after the test exits.
 - Two runs' samples are in memory at a time, and a run can't be planned for over 24 hours. Room for a run's samples is set aside before its engine starts. If they don't fit, the program exits with 102.

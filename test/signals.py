@@ -134,6 +134,13 @@ for sign, run in zip(SIGNALS, (1, 3, 2, 3)):
     interrupt(tester, sign)
     assert len(copies()) == run and all_cleaned_up(), (sign, run)
 
+# One that has left the first process's group gets to clean up too.
+tester = launch("--watch", "30s", "setsid", "-w", "sh", "-c", ENGINE, CLEAN_UP, "cat /dev/zero")
+wait_until(copies)
+time.sleep(0.05)
+interrupt(tester, signal.SIGTERM)
+assert all_cleaned_up()
+
 # One that ignores SIGTERM is killed.
 interrupt(start_until_frozen(on_term=""), signal.SIGTERM)
 

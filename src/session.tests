@@ -125,6 +125,8 @@ test "a pattern is only ok if the engine's own speed would see the buffer throug
   burst = trial(Habits { bytes_per_ms: 2 * frames_per_ms }, "{count}x{length}ms/{gap}ms")
   if runs_dry { expect burst.verdict.outcome() != :passed }
 
-  // The link can't matter if the buffer outlasts the whole pattern.
-  if count * (length + gap) - gap <= 20 { expect burst.verdict.outcome() == :passed }
+  // The link can't matter if the buffer outlasts the whole pattern. An engine with no speed to
+  // spare has nothing ready as that ends, so the buffer has to last until the next look too.
+  wait = if frames_per_ms == 1 { 1 } else { 0 }
+  if count * (length + gap) - gap + wait <= 20 { expect burst.verdict.outcome() == :passed }
 }

@@ -6,16 +6,19 @@ SPEC.md is a brief, so these were decided here. The owner may want them otherwis
 - **How does an engine hand over its sound?** It writes raw, interleaved samples to standard output. One that only talks to ALSA, JACK or PipeWire can't be tested.
 - **What is "the engine"?** The command that's given, and every process that it starts. One that a service runs for it, as with `docker run` or `ssh`, isn't frozen. The test can't tell that client from a real engine, so such a run can be called ok.
 - **What is a sample?** All counts are in frames, which have one sample for each channel.
-- **What if the engine's sound differs between undisturbed runs,** as unseeded noise does? Then a change can't be blamed on a pause. Only the part that two undisturbed runs agree on is compared, and the run isn't called a pass.
+- **What if the engine's sound differs between undisturbed runs,** as unseeded noise does? Then a change can't be blamed on a pause. Only the part that two undisturbed runs agree on is compared, and the run isn't called a pass. If those two agree by chance, as with a seed that's the clock's second, a later run has CHANGED DATA, even from before its first pause. It could be UNCHECKED instead.
 - **Does the link count as buffer?** It holds about 4 KB, or 64 KB with `--pipe`, and the test can't see how full it is. So a burst is UNCHECKED if the buffer had less to spare than the link may have supplied in its gaps. With a buffer smaller than the link, a burst that outlasts the buffer is then never ok, even for a fast engine. The alternative is to pass it, and with it engines that are far too slow.
-- **What size did a trace "need"?** The smallest buffer that, starting full, plays that very trace with no silence. The trace was recorded with the buffer that was given, which held the engine back whenever it was full. So after several dropouts the figure is on the safe side, and a run with a larger buffer may need less.
+- **How long is long enough to watch?** A run only shows what happens within `--watch`, which is 1 s whatever the buffer. So it can be ok if the engine hangs and the buffer outlasts the watch, or if the trouble is still behind sound that was made earlier: in the link, or in a pipe inside the engine. The link also covers for an engine that's slow to get going after a pause. The default could grow with the buffer and the link, which would make runs longer, but the test can't see what an engine holds.
+- **What size did a trace "need"?** The smallest buffer that, starting full, plays that very trace with no silence. The trace was recorded with the buffer that was given, which held the engine back whenever it was full. So after several dropouts the figure is on the safe side, and a run with a larger buffer may need less: five pauses of 150 ms on a 100 ms buffer "need" 350 ms, where 151 ms would do. The alternative is to run the pattern again with a larger buffer.
+- **What if the test gets no chance to clean up?** After `kill -9`, a fault's signal such as SIGABRT, a second Ctrl-C, a panic or running out of memory, a helper process named stet-exec kills the engine a moment after the test exits. If that helper is killed too, parts of the engine can be left running or frozen. Ruling that out would take a control group, which needs rights that the test doesn't ask for.
+- **What if the engine won't start for a later run?** The test exits with 2, and the earlier runs aren't reported.
 
 ## Rules that must always hold
 1. No sample is lost or made up: the samples received equal those played plus those still buffered.
 2. I'm told of a dropout exactly when the buffer ran dry, and of changed data exactly when a sample differs. One is never reported as the other.
 3. The buffer size that I'm told a trace needed would have played it with no dropout, and one frame less wouldn't have.
 4. A verdict goes by how long the pauses really lasted, and not by how long they were meant to.
-5. My engine is never left frozen or running after the test exits, however it exits.
+5. My engine is never left frozen or running after the test exits, however it exits, but for the open question above.
 6. A run that couldn't be checked is never called a pass.
 
 ## Other rules
@@ -31,6 +34,5 @@ SPEC.md is a brief, so these were decided here. The owner may want them otherwis
 - The report lists a run's first ten dropouts, and counts them all. Its times are rounded up to 0.1 ms.
 - Every process that the engine started is frozen, even an orphan or one that left its group. Each is stopped only once its parent has stopped, and is resumed before it. A pause's planned length counts from when the last of them was told to stop. It's confirmed only if /proc shows all of their threads stopped, both as it begins and as it ends. So on a kernel that doesn't list children in /proc, no run with pauses is ok.
 - After each run all of the engine's processes get SIGTERM, and SIGKILL a second later. Its input is /dev/null, and its errors go to ours.
-- After Ctrl-C, or any other fatal signal that can be caught, there's no report. The engine is resumed and ended, and the test ends by that signal.
-- After `kill -9`, a fault's signal such as SIGABRT, a second Ctrl-C or a panic, the engine is killed with no chance to clean up, a moment after the test exits.
+- After Ctrl-C, or any other fatal signal that can be caught, there's no report. The engine is resumed and ended, and the test ends by that signal. SIGINT, SIGTERM, SIGHUP, SIGQUIT and SIGXCPU stay ignored if they were when it started.
 - Two runs' samples are in memory at a time, and a run can't be planned for over 24 hours. Room for a run's samples is set aside before its engine starts. If they don't fit, the program exits with 102.

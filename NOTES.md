@@ -10,7 +10,7 @@ SPEC.md is a brief, so these were decided here. The owner may want them otherwis
 - **Does the link count as buffer?** It holds about 4 KB, or 64 KB with `--pipe`, and the test can't see how full it is. So a burst is UNCHECKED if the buffer had less to spare than the link may have supplied in its gaps. With a buffer smaller than the link, a burst that outlasts the buffer is then never ok, even for a fast engine. The alternative is to pass it, and with it engines that are far too slow.
 - **How long is long enough to watch?** A run only shows what happens within `--watch`, which is 1 s whatever the buffer. So it can be ok if the engine hangs and the buffer outlasts the watch, or if the trouble is still behind sound that was made earlier: in the link, or in a pipe inside the engine. The link also covers for an engine that's slow to get going after a pause. The default could grow with the buffer and the link, which would make runs longer, but the test can't see what an engine holds.
 - **What size did a trace "need"?** The smallest buffer that, starting full, plays that very trace with no silence. The trace was recorded with the buffer that was given, which held the engine back whenever it was full. So after several dropouts the figure is on the safe side, and a run with a larger buffer may need less: five pauses of 150 ms on a 100 ms buffer "need" 350 ms, where 151 ms would do. The alternative is to run the pattern again with a larger buffer.
-- **What if the test gets no chance to clean up?** After `kill -9`, a fault's signal such as SIGABRT, a second Ctrl-C, a panic or running out of memory, a helper process named stet-exec kills the engine a moment after the test exits. If that helper is killed too, parts of the engine can be left running or frozen. Ruling that out would take a control group, which needs rights that the test doesn't ask for.
+- **What if the test gets no chance to clean up?** After `kill -9`, a fault's signal such as SIGABRT, a second Ctrl-C, a panic or running out of memory, a helper process named stet-exec kills the engine a moment after the test exits. If that helper is killed too, parts of the engine can be left running or frozen, against rule 5. Ruling that out would take a control group, which needs rights that the test doesn't ask for.
 - **What if the engine won't start for a later run?** The test exits with 2, and the earlier runs aren't reported.
 
 ## Rules that must always hold
@@ -18,7 +18,7 @@ SPEC.md is a brief, so these were decided here. The owner may want them otherwis
 2. I'm told of a dropout exactly when the buffer ran dry, and of changed data exactly when a sample differs. One is never reported as the other.
 3. The buffer size that I'm told a trace needed would have played it with no dropout, and one frame less wouldn't have.
 4. A verdict goes by how long the pauses really lasted, and not by how long they were meant to.
-5. My engine is never left frozen or running after the test exits, however it exits, but for the open question above.
+5. My engine is never left frozen or running after the test exits, however it exits.
 6. A run that couldn't be checked is never called a pass.
 
 ## Other rules

@@ -79,6 +79,8 @@ fn make_plan(options: Options) -> Plan {
 }
 
 fn run_test(plan: Plan) -> u8 {
+  claim before session.run(given) { given == plan }
+
   // What's printed is the report on this test's results.
   claim before report.render(setup, shown) {
     setup == plan.setup and last session.run returned results and identical(results, shown)

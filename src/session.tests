@@ -67,6 +67,12 @@ test "an engine that never repeats its sound isn't blamed for changed data, and 
   expect outcome(noisy, ["5ms", "30ms"]) == :failed
 }
 
+test "a difference that came before any pause isn't changed data, and doesn't pass" {
+  reseeded = Habits { reseeded_from_byte: 0 }
+  expect trial(reseeded, "5ms").verdict.outcome() == :unchecked
+  expect trial(reseeded, "30ms").faults() == [:dropout]
+}
+
 test "a pause that the system didn't confirm doesn't pass" {
   expect outcome(Habits {}, ["5ms"]) == :passed
   expect outcome(Habits { is_seen_to_stop: false }, ["5ms"]) == :unchecked

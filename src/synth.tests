@@ -29,7 +29,8 @@ pub data Habits {
   ms_overslept: Size = 0,  // how late the listener's first wait after a pause ends
   is_seen_to_stop: Bool = true,
   stays_frozen: Bool = true,
-  noise_from_byte: Size = 1 << 40,  // From here on, each run sounds different.
+  noise_from_byte: Size = 1 << 40,     // From here on, each run sounds different.
+  reseeded_from_byte: Size = 1 << 40,  // From here on, all but the first two runs do.
 }
 
 pub type Reaction = carries_on | skips_a_frame | crashes | hangs
@@ -91,7 +92,8 @@ pub Synth is Engine {
     if @has_ended() { return :closed }
     for _ in 0..min(max_bytes, @bytes_made - @bytes_read) {
       skipped = 2 * @skips.count(at => at <= @bytes_read)
-      noise = if @bytes_read >= @habits.noise_from_byte { @starts } else { 0 }
+      is_reseeded = @starts > 2 and @bytes_read >= @habits.reseeded_from_byte
+      noise = if is_reseeded or @bytes_read >= @habits.noise_from_byte { @starts } else { 0 }
       into.push(u8((@bytes_read + skipped + noise) % 251))
       @bytes_read += 1
       @note(:byte_taken)

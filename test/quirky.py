@@ -1,0 +1,36 @@
+"""An engine that writes silence, as 48 kHz stereo s16, in blocks of 1 ms: python3 quirky.py HABIT
+
+It counts its runs in the file `runs`. HABIT is one of:
+  eager     writes as fast as it's read
+  slow      can't work at twice the speed of playback
+  drowsy    takes 200 ms to get going after a pause
+  hanging   stops writing 0.1 s after a pause
+  limited   only starts three times
+  locking   is like limited, and crashes when it's resumed
+  reseeded  sounds different from its third run on
+"""
+import os
+import signal
+import sys
+import time
+
+habit, woke, fill = sys.argv[1], [], 0
+signal.signal(signal.SIGCONT, lambda *_: woke.append(time.monotonic()))
+with open("runs", "a") as runs:
+    runs.write("x")
+run = os.path.getsize("runs")
+if habit == "reseeded" and run >= 3:
+    fill = 1
+if habit in ("locking", "limited") and run >= 4:
+    sys.exit("already running")
+while True:
+    if habit == "slow":
+        time.sleep(0.0005)
+    if woke and habit == "drowsy":
+        woke.clear()
+        time.sleep(0.2)
+    if woke and habit == "hanging" and time.monotonic() > woke[0] + 0.1:
+        time.sleep(60)
+    if woke and habit == "locking":
+        os._exit(7)
+    os.write(1, bytes([fill]) * 192)

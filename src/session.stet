@@ -33,6 +33,11 @@ pub type Trial {
 }
   claim @received == @played + @buffered
 
+  // A pause is never blamed for a frame that was received before it.
+  claim if @verdict.change is some(change) {
+    @pauses.first() is some(first) and change.first >= first.received
+  }
+
 pub data Results { trials: List<Trial>, link_frames: Size }
 
 // The engine ended by itself in an undisturbed run, after this many frames.

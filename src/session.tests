@@ -73,6 +73,14 @@ test "a difference that came before any pause isn't changed data, and doesn't pa
   expect trial(reseeded, "30ms").faults() == [:dropout]
 }
 
+test "the first frame that differs is changed data just if it came after the first pause" {
+  // The buffer holds 20 frames, and 10 more have come in by the end of the lead.
+  frame = each(0..60)
+  judged = trial(Habits { reseeded_from_byte: 2 * frame }, "2x5ms/10ms").verdict
+  expect judged.change?.first == if frame >= 30 { frame } else { none }
+  expect judged.outcome() == if frame >= 30 { :failed } else { :unchecked }
+}
+
 test "a pause that the system didn't confirm doesn't pass" {
   expect outcome(Habits {}, ["5ms"]) == :passed
   expect outcome(Habits { is_seen_to_stop: false }, ["5ms"]) == :unchecked

@@ -6,7 +6,7 @@ SPEC.md is a brief, so these were decided here. The owner may want them otherwis
 - **How does an engine hand over its sound?** It writes raw, interleaved samples to standard output. One that only talks to ALSA, JACK or PipeWire can't be tested.
 - **What is "the engine"?** The command that's given, and every process that it starts. One that a service runs for it, as with `docker run` or `ssh`, isn't frozen. The test can't tell that client from a real engine, so such a run can be called ok.
 - **What is a sample?** All counts are in frames, which have one sample for each channel.
-- **What if the engine's sound differs between undisturbed runs,** as unseeded noise does? Then a change can't be blamed on a pause. Only the part that two undisturbed runs agree on is compared, and the run isn't called a pass. If those two agree by chance, as with a seed that's the clock's second, a later run has CHANGED DATA, even from before its first pause. It could be UNCHECKED instead.
+- **What if the engine's sound differs between undisturbed runs,** as unseeded noise does? Then a change can't be blamed on a pause. Only the part that two undisturbed runs agree on is compared, and the run isn't called a pass.
 - **Does the link count as buffer?** It holds about 4 KB, or 64 KB with `--pipe`, and the test can't see how full it is. So a burst is UNCHECKED if the buffer had less to spare than the link may have supplied in its gaps. With a buffer smaller than the link, a burst that outlasts the buffer is then never ok, even for a fast engine. The alternative is to pass it, and with it engines that are far too slow.
 - **How long is long enough to watch?** A run only shows what happens within `--watch`, which is 1 s whatever the buffer. So it can be ok if the engine hangs and the buffer outlasts the watch, or if the trouble is still behind sound that was made earlier: in the link, or in a pipe inside the engine. The link also covers for an engine that's slow to get going after a pause. The default could grow with the buffer and the link, which would make runs longer, but the test can't see what an engine holds.
 - **What size did a trace "need"?** The smallest buffer that, starting full, plays that very trace with no silence. The trace was recorded with the buffer that was given, which held the engine back whenever it was full. So after several dropouts the figure is on the safe side, and a run with a larger buffer may need less: five pauses of 150 ms on a 100 ms buffer "need" 350 ms, where 151 ms would do. The alternative is to run the pattern again with a larger buffer.
@@ -15,7 +15,7 @@ SPEC.md is a brief, so these were decided here. The owner may want them otherwis
 
 ## Rules that must always hold
 1. No sample is lost or made up: the samples received equal those played plus those still buffered.
-2. I'm told of a dropout exactly when the buffer ran dry, and of changed data exactly when a sample differs. One is never reported as the other.
+2. I'm told of a dropout exactly when the buffer ran dry, and of changed data exactly when a sample differs and the first that does wasn't received before the run's first pause. One is never reported as the other.
 3. The buffer size that I'm told a trace needed would have played it with no dropout, and one frame less wouldn't have.
 4. A verdict goes by how long the pauses really lasted, and not by how long they were meant to.
 5. My engine is never left frozen or running after the test exits, however it exits.
@@ -29,6 +29,7 @@ SPEC.md is a brief, so these were decided here. The owner may want them otherwis
 - A pause is measured from the signal to stop until the signal to go on. One that is shorter than 100 ms may be drawn out to that while the system confirms the stop, and any pause runs over by the time that it takes to look at the engine's threads. A gap counts from the real end of the pause before it.
 - A refill is timed from the end of the last pause until the buffer is within one `--period` of full. "not full" means that it wasn't by the end of the run, which alone is no fault.
 - Samples are compared bit for bit, by their place in the stream. So after a skipped frame, all that follow may count as changed.
+- If the first frame that differs was received before the run's first pause, the engine doesn't repeat itself. The report gives that frame, and the run is UNCHECKED unless it has another fault.
 - A run with pauses ends early if it has read as much as the undisturbed runs did. They allow for an overrun of 1 ms for each gap in a burst. If some of the sound for `--watch` hadn't been read by then, the run is UNCHECKED. Adding a longer pattern makes the undisturbed runs longer.
 - The report says so if the test itself woke 5 ms late or more, or late enough to explain a dropout. The verdict stands.
 - The report lists a run's first ten dropouts, and counts them all. Its times are rounded up to 0.1 ms.

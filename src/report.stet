@@ -159,6 +159,7 @@ fn explain(format: Format, doubt: Doubt) -> Text {
   match doubt {
     :not_compared(frame) =>
       "the undisturbed runs differ at {place(format, frame)}, so nothing from there on was compared"
+    :differed_before_pause(frame) => "the samples differ from the undisturbed runs' at {place(format, frame)}, which came before any pause, so the engine doesn't repeat itself"
     :pauses_missed(made) => "the run was over after {made.with_noun("pause", "pauses")}"
     :watch_cut_short(missing) => "it had read as much as the undisturbed runs did, with {amount(format, missing)} of the watch to go"
     :not_seen_to_stop =>

@@ -71,6 +71,12 @@ test "an overrun, a crash and each doubt are explained" {
   expect noisy.contains("differ at frame 25") and noisy.ends_with("2 ok, 1 UNCHECKED\n")
 }
 
+test "a difference that came before any pause is placed, and isn't called changed data" {
+  reseeded = report_on(Habits { reseeded_from_byte: 50 }, ["5ms"])
+  expect reseeded.contains("at frame 25 (25.0 ms), which came before any pause")
+  expect reseeded.ends_with("2 ok, 1 UNCHECKED\n") and not reseeded.contains("Changed data")
+}
+
 test "a long list of dropouts is cut short, and still adds up" {
   report = report_on(Habits {}, ["12x25ms/10ms"])
   expect report.count("Dropout:") == 10

@@ -62,7 +62,7 @@ pub type Reference {
   claim not agree(@samples, @second, (@repeated + 1) * @frame_bytes)
 
 // Whether both have this many bytes, and those are the same.
-spec fn agree(a: [u8], b: [u8], bytes: Int) -> Bool {
+pub spec fn agree(a: [u8], b: [u8], bytes: Int) -> Bool {
   0 <= bytes <= a.size and bytes <= b.size and a[..bytes] == b[..bytes]
 }
 
@@ -123,6 +123,13 @@ pub fn Reference.judge(self, samples: [u8]) -> Comparison {
         @frame_bytes,
         min(samples.size / @frame_bytes, @repeated),
       )
+  }
+
+  // So they agree up to any frame before that one, and up to none after it.
+  claim if result is :changed(change) {
+    every frames: Size {
+      agree(samples, @samples, frames * @frame_bytes) == (frames <= change.first)
+    }
   }
 
   // The answer only depends on what the three runs hold.

@@ -76,6 +76,7 @@ spec fn went_well(recording: Recording, pattern: Pattern?, watch: Duration) -> B
 }
 
 spec fn is_undisturbed_trial(trial: Trial, own: Recording, plan: Plan) -> Bool {
+  opaque
   has_figures_of(trial, own)
     and trial.pattern is none
     and not trial.verdict.has(:changed_data)
@@ -90,10 +91,14 @@ spec fn is_paused_trial(
   second: [u8],
   plan: Plan,
 ) -> Bool {
+  opaque
   heard = own.playback.samples
   frame_bytes = plan.setup.format.frame_bytes()
   has_figures_of(trial, own)
-    and trial.verdict.has(:changed_data) == samples.is_changed(heard, first, second, frame_bytes)
+    and trial.verdict.has(:changed_data)
+      == (samples.is_changed(heard, first, second, frame_bytes)
+        and trial.pauses.first() is some(pause)
+        and samples.agree(heard, first, pause.received * frame_bytes))
     and (trial.verdict.outcome() is :passed)
       == (went_well(own, trial.pattern, plan.watch)
         and samples.is_unchanged(heard, first, second, frame_bytes))
@@ -145,8 +150,7 @@ pub fn run(plan: Plan) -> Results {
     // It reads no further than the reference goes, since the rest couldn't be compared.
     script = Script { lead: plan.lead, pattern, watch: plan.watch, max_frames: reference.frames }
     recording = listener.record(plan.setup, script)
-    comparison = reference.judge(recording.playback.samples)
-    trials.push(summarize(recording, pattern, comparison, plan))
+    trials.push(summarize_paused(recording, pattern, reference, plan))
   }
 
   Results { trials, link_frames }
@@ -176,6 +180,19 @@ fn record_undisturbed(plan: Plan) -> Recording {
   recording
 }
 
+fn summarize_paused(
+  recording: Recording,
+  pattern: Pattern,
+  reference: Reference,
+  plan: Plan,
+) -> Trial {
+  proved require reference.frame_bytes == plan.setup.format.frame_bytes()
+  claim is_paused_trial(result, recording, reference.samples, reference.second, plan)
+  claim result.pattern == pattern
+
+  summarize(recording, pattern, reference.judge(recording.playback.samples), plan)
+}
+
 fn summarize(recording: Recording, pattern: Pattern?, comparison: Comparison, plan: Plan) -> Trial {
   // What's reported as received is all the whole frames that were read.
   claim result.received == recording.playback.samples.size / recording.playback.format.frame_bytes()
@@ -189,7 +206,12 @@ fn summarize(recording: Recording, pattern: Pattern?, comparison: Comparison, pl
   }
 
   claim has_figures_of(result, recording) and result.pattern == pattern
-  claim result.verdict.change == if comparison is :changed(change) { change } else { none }
+  claim if result.verdict.change is some(change) { comparison == :changed(change) }
+  claim result.verdict.has(:changed_data)
+    == (comparison is :changed(change)
+      and result.pauses.first() is some(first)
+      and change.first >= first.received)
+
   claim (result.verdict.outcome() is :passed)
     == (went_well(recording, pattern, plan.watch) and comparison is :same)
 

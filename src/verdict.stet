@@ -16,6 +16,7 @@ pub data Verdict {
 // Why a run shows less than it was meant to.
 pub type Doubt =
   | not_compared(from_frame: Size)
+  | differed_before_pause(frame: Size)  // So the engine doesn't repeat itself.
   | pauses_missed(made: Size)
   | watch_cut_short(missing_frames: Size)
   | not_seen_to_stop
@@ -44,12 +45,15 @@ pub fn judge(
 
   // Each fault has its own cause, and no other.
   claim result.has(:dropout) == (playback.buffer.silent > 0)
-  claim result.has(:changed_data) == (comparison is :changed(_))
+  claim result.has(:changed_data)
+    == (comparison is :changed(change)
+      and playback.pauses.first() is some(first)
+      and change.first >= first.received)
   claim result.has(:ended_early) == playback.is_closed
 
   // Its figures are the recording's and the comparison's.
   claim result.dropouts.sum(dropout => dropout.frames) == playback.buffer.silent
-  claim if comparison is :changed(change) { result.change == change }
+  claim if result.change is some(change) { comparison == :changed(change) }
 
   // Nobody is told that their buffer outlasted a pause that was really longer.
   claim every pause in playback.pauses {
@@ -76,7 +80,11 @@ pub fn judge(
 
   Verdict {
     dropouts: recording.playback.buffer.dropouts(),
-    change: if comparison is :changed(change) { change } else { none },
+    change: if comparison is :changed(change) and follows_a_pause(recording, change) {
+      change
+    } else {
+      none
+    },
     early_end: if recording.playback.is_closed { recording.ending } else { none },
     doubts: find_doubts(recording, planned_pauses, watch, comparison),
   }
@@ -91,6 +99,10 @@ fn find_doubts(
   pauses = recording.playback.pauses
   var doubts = List<Doubt>()
   if comparison is :same_until(frame) { doubts.push(:not_compared(frame)) }
+  if comparison is :changed(change) and not follows_a_pause(recording, change) {
+    doubts.push(:differed_before_pause(change.first))
+  }
+
   if pauses.size < planned_pauses {
     doubts.push(:pauses_missed(pauses.size))
   } else if frames_unwatched(recording.playback, watch) is some(missing) {
@@ -105,6 +117,10 @@ fn find_doubts(
 
   if decisive_head_start(recording) is some(frames) { doubts.push(:leaned_on_link(frames)) }
   doubts
+}
+
+fn follows_a_pause(recording: Recording, change: Change) -> Bool {
+  recording.playback.pauses.first() is some(first) and change.first >= first.received
 }
 
 // What's read in a burst's gaps may have been waiting in the link since before the burst. It's

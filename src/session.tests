@@ -53,6 +53,12 @@ test "an engine that crashes when it's resumed has ended early" {
   expect crashed.verdict.doubts == [:pauses_missed(1), :nothing_new]
 }
 
+test "a crash is still reported if the engine then won't start again" {
+  locking = Habits { on_resume: :crashes, good_starts: 3, bad_start: :exits_at_once }
+  trials = results(locking, ["5ms", "6ms"]).trials
+  expect trials.map(each => each.faults()) == [[], [], [:ended_early]]
+}
+
 test "an engine that hangs when it's resumed doesn't pass, even if the buffer outlasts the run" {
   hangs = Habits { on_resume: :hangs }
   expect trial(hangs, "5ms").faults() == [:dropout]

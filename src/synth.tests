@@ -29,11 +29,15 @@ pub data Habits {
   ms_overslept: Size = 0,  // how late the listener's first wait after a pause ends
   is_seen_to_stop: Bool = true,
   stays_frozen: Bool = true,
-  noise_from_byte: Size = 1 << 40,     // From here on, each run sounds different.
+  noise_from_byte: Size = 1 << 40,  // From here on, each run sounds different.
+  good_starts: Size = 1 << 40,
+  bad_start: BadStart = :refused,      // how each start after those goes
   reseeded_from_byte: Size = 1 << 40,  // From here on, all but the first two runs do.
 }
 
 pub type Reaction = carries_on | skips_a_frame | crashes | hangs
+
+pub type BadStart = refused | exits_at_once | stays_silent
 
 pub type Event = byte_taken | frozen | resumed | stopped
 
@@ -69,6 +73,10 @@ fn Synth.work(edit self) {
 
 fn Synth.note(edit self, event: Event) { @diary.push((Clock.monotonic(), event)) }
 
+fn Synth.starts_badly(self, how: BadStart) -> Bool {
+  @starts > @habits.good_starts and @habits.bad_start == how
+}
+
 fn Synth.has_ended(self) -> Bool {
   @bytes_read == @habits.total_bytes or (@has_crashed and @bytes_read == @last_byte)
 }
@@ -76,11 +84,12 @@ fn Synth.has_ended(self) -> Bool {
 pub Synth is Engine {
   fn start(edit self) -> Engine.start {
     @starts += 1
+    if @starts_badly(:refused) { return :failed("no such file") }
     @is_running = true
     @bytes_read = 0
     @bytes_made = 0
-    @last_byte = @habits.total_bytes
-    @has_crashed = false
+    @has_crashed = @starts_badly(:exits_at_once)
+    @last_byte = if @has_crashed or @starts_badly(:stays_silent) { 0 } else { @habits.total_bytes }
     @skips = []
     @diary = []
     @worked_until = Clock.monotonic() + @habits.silent_for

@@ -17,3 +17,13 @@ has() { grep -qE -- "$2" "$1" || { echo "expected '$2' in $1:"; cat "$1"; exit 1
 
 run 3 --watch 300ms -p 20ms python3 "$engine" reseeded
 has out 'at frame 0 .* before any pause'
+
+# The runs that were made are reported, though the next one can't begin.
+run 1 --watch 300ms -p 20ms -p 30ms python3 "$engine" locking
+has out '^20ms .* ENDED EARLY$'
+has out '^3 runs: 2 ok, 1 ENDED EARLY; 1 pattern not tried$'
+has err '30ms.* before it had filled the buffer, with exit code 1$'
+
+run 2 --watch 300ms -p 20ms -p 30ms python3 "$engine" limited
+has out '^3 runs: 3 ok; 1 pattern not tried$'
+has err '30ms'

@@ -133,6 +133,9 @@ pub fn run(plan: Plan) -> Results {
   claim if succeeds { result.trials.size == 2 + plan.patterns.size }
   claim if succeeds { match_their_runs(result.trials, plan) }
 
+  // Once a run with pauses has been tried, only an interruption can lose the results.
+  claim if fails { listener.record.calls.size <= 2 or listener.record failed :interrupted }
+
   // Nobody is told that a run was ok unless it got all the sound that they asked to have watched.
   claim if succeeds {
     every trial in result.trials {

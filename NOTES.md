@@ -11,7 +11,6 @@ SPEC.md is a brief, so these were decided here. The owner may want them otherwis
 - **How long is long enough to watch?** A run only shows what happens within `--watch`, which is 1 s whatever the buffer. So it can be ok if the engine hangs and the buffer outlasts the watch, or if the trouble is still behind sound that was made earlier: in the link, or in a pipe inside the engine. The link also covers for an engine that's slow to get going after a pause. The default could grow with the buffer and the link, which would make runs longer, but the test can't see what an engine holds.
 - **What size did a trace "need"?** The smallest buffer that, starting full, plays that very trace with no silence. The trace was recorded with the buffer that was given, which held the engine back whenever it was full. So after several dropouts the figure is on the safe side, and a run with a larger buffer may need less: five pauses of 150 ms on a 100 ms buffer "need" 350 ms, where 151 ms would do. The alternative is to run the pattern again with a larger buffer.
 - **What if the test gets no chance to clean up?** After `kill -9`, a fault's signal such as SIGABRT, a second Ctrl-C, a panic or running out of memory, a helper process named stet-exec kills the engine a moment after the test exits. If that helper is killed too, parts of the engine can be left running or frozen, against rule 5. Ruling that out would take a control group, which needs rights that the test doesn't ask for.
-- **What if the engine won't start for a later run?** The test exits with 2, and the earlier runs aren't reported.
 
 ## Rules that must always hold
 1. No sample is lost or made up: the samples received equal those played plus those still buffered.
@@ -20,9 +19,11 @@ SPEC.md is a brief, so these were decided here. The owner may want them otherwis
 4. A verdict goes by how long the pauses really lasted, and not by how long they were meant to.
 5. My engine is never left frozen or running after the test exits, however it exits.
 6. A run that couldn't be checked is never called a pass.
+7. The test never exits with 0 if a pattern wasn't tried.
 
 ## Other rules
 - Playback begins when the buffer first fills. The engine has `--startup` plus the buffer's length for that.
+- If a run with pauses can't begin, because the engine won't start, ends before the buffer has filled or is too slow to fill it, no further pattern is tried. Standard error names that pattern and the reason. The runs that were made are reported, and the last line counts the patterns that weren't tried, that one included.
 - A frame can't cover time from before it was seen, so a needed size may be up to one `--period` high.
 - During a dropout the listener hears silence. Late samples are then played late, and never thrown away.
 - A dropout lasts until a look at the stream finds all the frames that are due.

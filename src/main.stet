@@ -88,10 +88,12 @@ fn run_test(plan: Plan) -> u8 {
 
   claim before io.write_stdout(bytes) { last report.render returned text and bytes == text.bytes }
 
-  // Success is only reported if every run was ok, and a fault only if one had a fault.
+  // Success is only reported if every pattern was tried and every run was ok, and a fault only if
+  // one had a fault.
   claim (result == 0)
     == (io.write_stdout returned _ and any session.run returned results {
-      results.trials.all(trial => trial.verdict.outcome() is :passed)
+      results.trials.size == 2 + plan.patterns.size
+        and results.trials.all(trial => trial.verdict.outcome() is :passed)
     })
 
   claim (result == 1)
@@ -99,9 +101,11 @@ fn run_test(plan: Plan) -> u8 {
       results.trials.any(trial => trial.verdict.outcome() is :failed)
     })
 
+  claim every session.run returned results { results.untried is none or result is 1 | 2 }
+
   results = session.run(plan) catch e {
     return match e {
-      listener.Failure(failure) => explain(failure, plan)
+      listener.Failure(failure) => complain(explain(failure, plan))
       session.TooShort(short) => {
         played = plan.setup.format.time_of(short.frames)
         wanted = plan.setup.buffer + plan.longest_run()
@@ -112,22 +116,27 @@ fn run_test(plan: Plan) -> u8 {
     }
   }
 
+  if results.untried is some(untried) {
+    _ = complain("couldn't try {untried.first}: {explain(untried.reason, plan)}")
+  }
+
   io.write_stdout(report.render(plan.setup, results)) catch e {
     return complain("the report was lost: {e}")
   }
 
-  verdict.overall(results.trials.map(trial => trial.verdict)).exit_code
+  outcome = verdict.overall(results.trials.map(trial => trial.verdict))
+  if results.untried is none or outcome is :failed { outcome.exit_code } else { could_not_test }
 }
 
-fn explain(failure: listener.Failure, plan: Plan) -> u8 {
-  complain(match failure {
+fn explain(failure: listener.Failure, plan: Plan) -> LogLine {
+  match failure {
     :not_started(reason) => "the engine didn't start: {reason}"
     :ended_unheard(ending) =>
       "the engine's sound ended before it had filled the buffer, with {ending}"
     :too_slow_to_start =>
       "the engine hadn't filled the buffer after {plan.setup.startup + plan.setup.buffer}"
     :interrupted => "interrupted"
-  })
+  }
 }
 
 fn complain(message: LogLine) -> u8 { io.report(could_not_test, "stutter: {message}") }

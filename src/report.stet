@@ -20,7 +20,7 @@ pub fn render(setup: Setup, results: Results) -> Text {
     for line in lines { report.add("  {line}\n") }
   }
 
-  report + "\n" + conclusion(results.trials)
+  report + "\n" + conclusion(results)
 }
 
 fn heading(setup: Setup, link_frames: Size) -> Text {
@@ -169,7 +169,8 @@ fn explain(format: Format, doubt: Doubt) -> Text {
   }
 }
 
-fn conclusion(trials: [Trial]) -> Text {
+fn conclusion(results: Results) -> Text {
+  trials = results.trials
   passed = trials.count(trial => trial.verdict.outcome() is :passed)
   var parts: List<Text> = ["{passed} ok"]
   for fault in Fault.all {
@@ -179,7 +180,9 @@ fn conclusion(trials: [Trial]) -> Text {
 
   unchecked = trials.count(trial => trial.verdict.outcome() is :unchecked)
   if unchecked > 0 { parts.push("{unchecked} UNCHECKED") }
-  "{trials.size} runs: {parts.join(", ")}\n"
+  tally = "{trials.size} runs: {parts.join(", ")}"
+  untried = results.untried else return "{tally}\n"
+  "{tally}; {untried.count.with_noun("pattern", "patterns")} not tried\n"
 }
 
 pub fn ms(time: Duration) -> Text {

@@ -77,6 +77,11 @@ test "a difference that came before any pause is placed, and isn't called change
   expect reseeded.ends_with("2 ok, 1 UNCHECKED\n") and not reseeded.contains("Changed data")
 }
 
+test "the last line counts the patterns that weren't tried" {
+  expect report_on(Habits { good_starts: 3 }, ["30ms", "5ms", "6ms"])
+    .ends_with("\n3 runs: 2 ok, 1 DROPOUT; 2 patterns not tried\n")
+}
+
 test "a long list of dropouts is cut short, and still adds up" {
   report = report_on(Habits {}, ["12x25ms/10ms"])
   expect report.count("Dropout:") == 10

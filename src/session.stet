@@ -38,7 +38,10 @@ pub type Trial {
     @pauses.first() is some(first) and change.first >= first.received
   }
 
-pub data Results { trials: List<Trial>, link_frames: Size }
+pub data Results { trials: List<Trial>, link_frames: Size, untried: Untried? = none }
+
+// The run with the `first` of these patterns couldn't begin, so the test went no further.
+pub data Untried { count: Size, first: Pattern, reason: listener.Failure }
 
 // The engine ended by itself in an undisturbed run, after this many frames.
 pub data TooShort { frames: Size, ending: Ending }
@@ -104,10 +107,10 @@ spec fn is_paused_trial(
         and samples.is_unchanged(heard, first, second, frame_bytes))
 }
 
-// There's a trial for each run so far, and each is a true account of that run.
+// Each trial is a true account of its own run.
 spec fn match_their_runs(trials: [Trial], plan: Plan) -> Bool {
   runs = listener.record.calls
-  2 <= trials.size == runs.size
+  2 <= trials.size <= runs.size
     and runs[0].result is some(first)
     and is_undisturbed_trial(trials[0], first, plan)
     and runs[1].result is some(second)
@@ -130,11 +133,25 @@ pub fn run(plan: Plan) -> Results {
     script.pattern is none or (script.lead == plan.lead and script.watch == plan.watch)
   }
 
-  claim if succeeds { result.trials.size == 2 + plan.patterns.size }
+  // Every pattern has a trial, up to one whose run couldn't begin. None is tried after that.
+  claim if succeeds {
+    if result.untried is some(untried) {
+      untried.count > 0
+        and result.trials.size + untried.count == 2 + plan.patterns.size
+        and plan.patterns.get(result.trials.size - 2) == untried.first
+        and listener.record.calls.size == result.trials.size + 1
+        and listener.record.calls[result.trials.size].result is none
+    } else {
+      result.trials.size == 2 + plan.patterns.size
+    }
+  }
+
   claim if succeeds { match_their_runs(result.trials, plan) }
 
   // Once a run with pauses has been tried, only an interruption can lose the results.
-  claim if fails { listener.record.calls.size <= 2 or listener.record failed :interrupted }
+  claim if fails {
+    listener.record.calls.size <= 2 or listener.record failed :interrupted
+  }
 
   // Nobody is told that a run was ok unless it got all the sound that they asked to have watched.
   claim if succeeds {
@@ -148,11 +165,16 @@ pub fn run(plan: Plan) -> Results {
   var trials = List<Trial>()
   (reference, link_frames) = make_reference(plan, edit trials)
   for at, pattern in plan.patterns {
-    invariant trials.size == 2 + at and match_their_runs(trials, plan)
+    invariant trials.size == listener.record.calls.size == 2 + at and match_their_runs(trials, plan)
 
     // It reads no further than the reference goes, since the rest couldn't be compared.
     script = Script { lead: plan.lead, pattern, watch: plan.watch, max_frames: reference.frames }
-    recording = listener.record(plan.setup, script)
+    recording = listener.record(plan.setup, script) catch reason {
+      if reason is :interrupted { fail reason }
+      untried = Untried { count: plan.patterns.size - at, first: pattern, reason }
+      return Results { trials, link_frames, untried }
+    }
+
     trials.push(summarize_paused(recording, pattern, reference, plan))
   }
 
@@ -160,6 +182,20 @@ pub fn run(plan: Plan) -> Results {
 }
 
 fn make_reference(plan: Plan, edit trials: List<Trial>) -> (Reference, Size) {
+  proved require trials.is_empty()
+  claim listener.record.calls.size <= 2
+  claim if succeeds {
+    runs = listener.record.calls
+    trials.size == runs.size == 2
+      and runs[0].result is some(first)
+      and is_undisturbed_trial(trials[0], first, plan)
+      and runs[1].result is some(second)
+      and is_undisturbed_trial(trials[1], second, plan)
+      and result.0.samples == first.playback.samples
+      and result.0.second == second.playback.samples
+      and result.0.frame_bytes == plan.setup.format.frame_bytes()
+  }
+
   first = record_undisturbed(plan)
   second = record_undisturbed(plan)
 

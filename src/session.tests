@@ -1,4 +1,5 @@
 import sim
+import tasks
 import ./engine { Engine }
 import ./synth { Habits, synth }
 import ./verdict { Fault, Outcome }
@@ -57,6 +58,25 @@ test "a crash is still reported if the engine then won't start again" {
   locking = Habits { on_resume: :crashes, good_starts: 3, bad_start: :exits_at_once }
   trials = results(locking, ["5ms", "6ms"]).trials
   expect trials.map(each => each.faults()) == [[], [], [:ended_early]]
+}
+
+test "no pattern is tried after one whose run can't begin" {
+  bad_start = each(synth.BadStart.all)
+  good_starts = each(2..5)
+  Results { trials, untried, .. } =
+    results(Habits { good_starts, bad_start }, ["1ms", "2ms", "3ms"])
+  expect trials.size == good_starts and Engine.starts == good_starts + 1 and not Engine.is_running
+  expect untried?.count == 5 - good_starts and untried?.first.length == (good_starts - 1) * 1ms
+}
+
+test "there are no results if an undisturbed run can't begin" {
+  expect results(Habits { good_starts: each(0, 1) }, ["5ms"]) fails :not_started(_)
+}
+
+test "there are no results if a run with pauses is interrupted as it begins" {
+  stalls = Habits { good_starts: 2, bad_start: :stays_silent }
+  expect tasks.limit_waits(170ms, () => results(stalls, ["5ms"])) fails :interrupted
+  expect Engine.starts == 3
 }
 
 test "an engine that hangs when it's resumed doesn't pass, even if the buffer outlasts the run" {

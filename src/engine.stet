@@ -14,8 +14,7 @@ pub Ending is Shown {
 }
 
 pub port Engine {
-  // `link_bytes` is about how much the system holds between the engine's writes and our reads.
-  start() within forever -> started(link_bytes: Size) | failed(LogLine)
+  start() within forever -> started | failed(LogLine)
 
   // Appends the bytes that have arrived, without waiting. It's :closed once no more can come.
   read(edit into: List<u8>, max_bytes: Size) -> open | closed

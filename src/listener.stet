@@ -11,6 +11,7 @@ const stop_patience = 100ms
 pub data Setup {
   format: Format,
   buffer: Duration,
+  link_frames: Size,  // about how much the system holds between the engine's writes and our reads
   period: Duration,   // how often the listener looks at the stream
   startup: Duration,  // how long the engine may take to begin its sound
 }
@@ -70,7 +71,7 @@ pub type Failure =
 pub fn record(setup: Setup, script: Script) -> Recording {
   // Whatever happens in the run, an engine that was started is stopped, and one that was frozen is
   // resumed.
-  claim after Engine.start returned :started(_) { Engine.stop called }
+  claim after Engine.start returned :started { Engine.stop called }
   claim after Engine.freeze returned _ { Engine.resume called }
 
   claim if succeeds { is_true_record(result.playback, setup) }
@@ -85,8 +86,8 @@ pub fn record(setup: Setup, script: Script) -> Recording {
   var space = List<u8>()
   space.reserve(script.max_frames * setup.format.frame_bytes())
 
-  link_bytes = match Engine.start() {
-    :started(bytes) => bytes
+  match Engine.start() {
+    :started => {}
     :failed(reason) => fail Failure.not_started(reason)
     :timed_out | :canceled | :malformed => fail Failure.interrupted
   }
@@ -98,7 +99,7 @@ pub fn record(setup: Setup, script: Script) -> Recording {
 
   ending = stop_engine()
   playback = heard else fail Failure.ended_unheard(ending)
-  Recording { playback, link_frames: link_bytes / setup.format.frame_bytes(), ending }
+  Recording { playback, link_frames: setup.link_frames, ending }
 }
 
 // It's played as it was set up, and holds just what was read. Each freeze is on record as the pause

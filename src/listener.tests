@@ -1,11 +1,10 @@
 import sim
 import tasks
 import ./buffer { Dropout }
-import ./synth { Habits, synth }
+import ./synth { Habits, setup, synth }
 
 with Engine = synth()
 
-const setup = Setup { format: synth.format, buffer: 20ms, period: 1ms, startup: 50ms }
 const undisturbed = Script { lead: 200ms, max_frames: 1000 }
 
 fn recorded(habits: Habits, script: Script = undisturbed) -> Recording {

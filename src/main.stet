@@ -54,7 +54,7 @@ type Time = Duration where 100us <= it <= max_run, "has to be from 100us to 24h"
 
 const could_not_test: u8 = 2
 
-fn make_plan(options: Options) -> Plan {
+fn make_plan(options: Options, link_bytes: Size) -> Plan {
   // The test is of the stream, the buffer and the patterns that were asked for.
   claim if succeeds {
     format = result.setup.format
@@ -67,7 +67,7 @@ fn make_plan(options: Options) -> Plan {
 
   Options { rate, channels, buffer, period, startup, lead, watch, .. } = options
   format = Format { rate, channels, encoding: options.format }
-  setup = Setup { format, buffer, period, startup }
+  setup = Setup { format, buffer, link_frames: link_bytes / format.frame_bytes(), period, startup }
   if setup.capacity() <= format.frames_in(period) {
     fail cli.invalid("stutter", "--buffer has to hold more frames than one --period plays")
   }
@@ -160,8 +160,12 @@ fn until_fatal_signal(work: fn() -> u8) -> (u8, SignalKind?) {
 
 fn main() -> u8 {
   options = cli.read<Options>("stutter") catch e { return cli.report(e) }
-  plan = make_plan(options) catch e { return cli.report(e) }
   link: process.Link = if options.pipe { :pipe } else { :socket }
+  link_bytes = process.measure(link) catch process.NoLink {
+    return complain("the engine didn't start: its output couldn't be set up")
+  }
+
+  plan = make_plan(options, link_bytes) catch e { return cli.report(e) }
 
   // A signal cancels the test, which then resumes the engine and gives it time to exit.
   (exit_code, received) = until_fatal_signal(() => {

@@ -35,7 +35,6 @@ pub fn Process.new(program: Setting, arguments: [Text], link: Link) -> Process {
 
 pub Process is Engine {
   fn start(edit self) -> Engine.start {
-    link_bytes = measure(@link) catch NoLink { return :failed("its output couldn't be set up") }
     (ours, theirs) = open(@link) catch NoLink { return :failed("its output couldn't be set up") }
 
     // As a tree, all that the engine started is killed with it, even if this program is killed.
@@ -46,7 +45,7 @@ pub Process is Engine {
       :failed(cause) => return :failed("{cause}")
     }
 
-    :started(link_bytes)
+    :started
   }
 
   fn read(edit self, edit into: List<u8>, max_bytes: Size) -> Engine.read {
@@ -173,7 +172,7 @@ fn discard(output: net.ConnId) {
   _ = tasks.sleep(forever)
 }
 
-type NoLink {}
+pub type NoLink {}
 
 // Returns our end, and then the engine's.
 fn open(link: Link) -> (net.Conn, net.Conn) {
@@ -193,7 +192,7 @@ fn open(link: Link) -> (net.Conn, net.Conn) {
 }
 
 // Fills a spare link, to see how many bytes it holds on this system.
-fn measure(link: Link) -> Size {
+pub fn measure(link: Link) -> Size {
   (_ours, theirs) = open(link)
   filler = List.filled(65_536, u8(0))
   var total: Size = 0

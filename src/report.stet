@@ -12,7 +12,7 @@ const max_listed_dropouts = 10
 const notable_stall = 5ms
 
 pub fn render(setup: Setup, results: Results) -> Text {
-  var report = heading(setup, results.link_frames) + "\n" + overview(setup.format, results.trials)
+  var report = heading(setup) + "\n" + overview(setup.format, results.trials)
   for trial in results.trials {
     lines = details(setup, trial)
     if lines.is_empty() { continue }
@@ -23,12 +23,12 @@ pub fn render(setup: Setup, results: Results) -> Text {
   report + "\n" + conclusion(results)
 }
 
-fn heading(setup: Setup, link_frames: Size) -> Text {
+fn heading(setup: Setup) -> Text {
   format = setup.format
   """
     Stream  {format.rate} Hz, {format.channels.with_noun("channel", "channels")}, {format.encoding.name}
     Buffer  {amount(format, setup.capacity())}, checked every {ms(setup.period)} ms
-    Link    about {amount(format, link_frames)}, which can flatter refills and bursts
+    Link    about {amount(format, setup.link_frames)}, which can flatter refills and bursts
 
     """
 }

@@ -38,7 +38,7 @@ pub type Trial {
     @pauses.first() is some(first) and change.first >= first.received
   }
 
-pub data Results { trials: List<Trial>, link_frames: Size, untried: Untried? = none }
+pub data Results { trials: List<Trial>, untried: Untried? = none }
 
 // The run with the `first` of these patterns couldn't begin, so the test went no further.
 pub data Untried { count: Size, first: Pattern, reason: listener.Failure }
@@ -163,7 +163,7 @@ pub fn run(plan: Plan) -> Results {
   }
 
   var trials = List<Trial>()
-  (reference, link_frames) = make_reference(plan, edit trials)
+  reference = make_reference(plan, edit trials)
   for at, pattern in plan.patterns {
     invariant trials.size == listener.record.calls.size == 2 + at and match_their_runs(trials, plan)
 
@@ -172,16 +172,16 @@ pub fn run(plan: Plan) -> Results {
     recording = listener.record(plan.setup, script) catch reason {
       if reason is :interrupted { fail reason }
       untried = Untried { count: plan.patterns.size - at, first: pattern, reason }
-      return Results { trials, link_frames, untried }
+      return Results { trials, untried }
     }
 
     trials.push(summarize_paused(recording, pattern, reference, plan))
   }
 
-  Results { trials, link_frames }
+  Results { trials }
 }
 
-fn make_reference(plan: Plan, edit trials: List<Trial>) -> (Reference, Size) {
+fn make_reference(plan: Plan, edit trials: List<Trial>) -> Reference {
   proved require trials.is_empty()
   claim listener.record.calls.size <= 2
   claim if succeeds {
@@ -191,9 +191,9 @@ fn make_reference(plan: Plan, edit trials: List<Trial>) -> (Reference, Size) {
       and is_undisturbed_trial(trials[0], first, plan)
       and runs[1].result is some(second)
       and is_undisturbed_trial(trials[1], second, plan)
-      and result.0.samples == first.playback.samples
-      and result.0.second == second.playback.samples
-      and result.0.frame_bytes == plan.setup.format.frame_bytes()
+      and result.samples == first.playback.samples
+      and result.second == second.playback.samples
+      and result.frame_bytes == plan.setup.format.frame_bytes()
   }
 
   first = record_undisturbed(plan)
@@ -203,9 +203,8 @@ fn make_reference(plan: Plan, edit trials: List<Trial>) -> (Reference, Size) {
   trials.push(summarize(first, none, :same, plan))
   trials.push(summarize(second, none, :same, plan))
 
-  link_frames = first.link_frames
   frame_bytes = plan.setup.format.frame_bytes()
-  (Reference(first.playback.samples, second.playback.samples, frame_bytes), link_frames)
+  Reference(first.playback.samples, second.playback.samples, frame_bytes)
 }
 
 fn record_undisturbed(plan: Plan) -> Recording {

@@ -9,10 +9,17 @@ import ./session { Plan }
 
 pub const format = Format { rate: 1000, channels: 1, encoding: :s16 }
 
-// A test with a buffer of 20 ms.
+pub const setup = Setup {
+  format,
+  buffer: 20ms,
+  link_frames: link_bytes / 2,
+  period: 1ms,
+  startup: 50ms,
+}
+
 pub fn plan(patterns: [Str]) -> Plan {
   Plan {
-    setup: Setup { format, buffer: 20ms, period: 1ms, startup: 50ms },
+    setup,
     patterns: patterns.map(text => Pattern.read(text) else panic("it's a pattern")),
     lead: 10ms,
     watch: 50ms,
@@ -93,7 +100,7 @@ pub Synth is Engine {
     @skips = []
     @diary = []
     @worked_until = Clock.monotonic() + @habits.silent_for
-    :started(link_bytes)
+    :started
   }
 
   fn read(edit self, edit into: List<u8>, max_bytes: Size) -> Engine.read {

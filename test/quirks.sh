@@ -33,3 +33,12 @@ stalls='echo >> runs; [ $(wc -l < runs) -le 3 ] || exec sleep 60; exec cat /dev/
 run 2 --startup 500ms --buffer 500ms --watch 100ms -p 20ms -p 2x5ms/5ms -p 40ms sh -c "$stalls"
 has out '^3 runs: 2 ok, 1 UNCHECKED; 2 patterns not tried$'
 has err "2x5ms/5ms.* hadn't filled the buffer after 1s$"
+
+# With no --watch, neither the buffer nor the link outlasts the run. This pipe holds over 2 s.
+run 1 -b 1s --lead 20ms -p 20ms python3 "$engine" hanging
+has out '^20ms .* DROPOUT$'
+run 1 --pipe -r 16000 -c 1 -b 300ms --lead 20ms -p 20ms python3 "$engine" hanging
+has out '^20ms .* DROPOUT$'
+
+# A --watch that's given is used as it is.
+run 0 -b 1s --lead 20ms --watch 300ms -p 20ms python3 "$engine" hanging

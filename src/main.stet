@@ -27,7 +27,7 @@ data Options {
   buffer: Time = 100ms,           // how much the listener's buffer holds
   pause: List<Pattern>,           // a pause to try, as 50ms, or a burst, as 5x20ms/10ms
   lead: Time = 250ms,             // how long to play before the first pause
-  watch: Time = 1s,               // how long to play after the last
+  watch: Time?,                   // how long to play after the last
   period: Time = 1ms,             // how often the listener looks at the stream
   startup: Time = 10s,            // how long the engine may take to begin
   pipe: Bool,                     // give the engine a pipe, and not a small socket
@@ -61,11 +61,20 @@ fn make_plan(options: Options, link_bytes: Size) -> Plan {
     (format.rate, format.channels, format.encoding)
         == (options.rate, options.channels, options.format)
       and (result.setup.buffer, result.setup.period) == (options.buffer, options.period)
-      and (result.lead, result.watch) == (options.lead, options.watch)
+      and result.setup.link_frames == link_bytes / format.frame_bytes()
+      and result.lead == options.lead
+      and (options.watch is none or result.watch == options.watch)
       and (options.pause.is_empty() or result.patterns == options.pause)
   }
 
-  Options { rate, channels, buffer, period, startup, lead, watch, .. } = options
+  // Unless the user chose otherwise, a full buffer and a full link are played out a second before
+  // the watch ends, so they can't hide an engine that hangs.
+  claim if succeeds and options.watch is none {
+    audio.due_by(result.setup.format, result.watch - 1s)
+      >= audio.due_by(result.setup.format, options.buffer) + result.setup.link_frames
+  }
+
+  Options { rate, channels, buffer, period, startup, lead, .. } = options
   format = Format { rate, channels, encoding: options.format }
   setup = Setup { format, buffer, link_frames: link_bytes / format.frame_bytes(), period, startup }
   if setup.capacity() <= format.frames_in(period) {
@@ -73,6 +82,7 @@ fn make_plan(options: Options, link_bytes: Size) -> Plan {
   }
 
   patterns = if options.pause.is_empty() { pattern.survey(buffer) } else { copy options.pause }
+  watch = options.watch else 1s
   plan = Plan { setup, patterns, lead, watch }
   if plan.longest_run() > max_run { fail cli.invalid("stutter", "a run can't last over 24h") }
   plan

@@ -8,7 +8,6 @@ SPEC.md is a brief, so these were decided here. The owner may want them otherwis
 - **What is a sample?** All counts are in frames, which have one sample for each channel.
 - **What if the engine's sound differs between undisturbed runs,** as unseeded noise does? Then a change can't be blamed on a pause. Only the part that two undisturbed runs agree on is compared, and the run isn't called a pass.
 - **Does the link count as buffer?** It holds about 4 KB, or 64 KB with `--pipe`, and the test can't see how full it is. So a burst is UNCHECKED if the buffer had less to spare than the link may have supplied in its gaps. With a buffer smaller than the link, a burst that outlasts the buffer is then never ok, even for a fast engine. The alternative is to pass it, and with it engines that are far too slow.
-- **How long is long enough to watch?** A run only shows what happens within `--watch`, which is 1 s whatever the buffer. So it can be ok if the engine hangs and the buffer outlasts the watch, or if the trouble is still behind sound that was made earlier: in the link, or in a pipe inside the engine. The link also covers for an engine that's slow to get going after a pause. The default could grow with the buffer and the link, which would make runs longer, but the test can't see what an engine holds.
 - **What size did a trace "need"?** The smallest buffer that, starting full, plays that very trace with no silence. The trace was recorded with the buffer that was given, which held the engine back whenever it was full. So after several dropouts the figure is on the safe side, and a run with a larger buffer may need less: five pauses of 150 ms on a 100 ms buffer "need" 350 ms, where 151 ms would do. The alternative is to run the pattern again with a larger buffer.
 - **What if the test gets no chance to clean up?** After `kill -9`, a fault's signal such as SIGABRT, a second Ctrl-C, a panic or running out of memory, a helper process named stet-exec kills the engine a moment after the test exits. If that helper is killed too, parts of the engine can be left running or frozen, against rule 5. Ruling that out would take a control group, which needs rights that the test doesn't ask for.
 

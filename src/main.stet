@@ -27,10 +27,11 @@ data Options {
   buffer: Time = 100ms,           // how much the listener's buffer holds
   pause: List<Pattern>,           // a pause to try, as 50ms, or a burst, as 5x20ms/10ms
   lead: Time = 250ms,             // how long to play before the first pause
-  watch: Time?,                   // how long to play after the last
-  period: Time = 1ms,             // how often the listener looks at the stream
-  startup: Time = 10s,            // how long the engine may take to begin
-  pipe: Bool,                     // give the engine a pipe, and not a small socket
+  // how long to play after the last (by default, 1s more than the buffer and the link hold)
+  watch: Time?,
+  period: Time = 1ms,   // how often the listener looks at the stream
+  startup: Time = 10s,  // how long the engine may take to begin
+  pipe: Bool,           // give the engine a pipe, and not a small socket
 }
 
 Options is cli.Cli {
@@ -82,7 +83,7 @@ fn make_plan(options: Options, link_bytes: Size) -> Plan {
   }
 
   patterns = if options.pause.is_empty() { pattern.survey(buffer) } else { copy options.pause }
-  watch = options.watch else 1s
+  watch = options.watch else (1s + buffer + format.time_of(setup.link_frames))
   plan = Plan { setup, patterns, lead, watch }
   if plan.longest_run() > max_run { fail cli.invalid("stutter", "a run can't last over 24h") }
   plan

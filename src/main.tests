@@ -25,3 +25,9 @@ test "a command line that makes no sense is refused" with scenarios {
 
   expect_refusal(arguments, message)
 }
+
+test "the help says how long the watch is" with scenarios {
+  scenarios.run(main, autostart: false, () => {
+    expect run_command("--help").stdout.contains("1s more than the buffer and the link hold")
+  })
+}

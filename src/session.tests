@@ -145,6 +145,14 @@ test "a burst isn't ok just because the link was full when it began" {
   expect trial(Habits { bytes_per_ms: 4 }, "2x12ms/1ms").verdict.outcome() == :unchecked
 }
 
+test "the link doesn't cover for an engine that's slow to get going" {
+  expect trial(Habits { ms_to_wake: 12 }, "10ms").verdict.outcome() == :unchecked
+}
+
+test "the link doesn't count against an engine that refills the buffer by itself" {
+  expect trial(Habits {}, "4x15ms/10ms").verdict.outcome() == :passed
+}
+
 type Few = Int where 1 <= it <= 4
 type Short = Int where 1 <= it <= 15
 

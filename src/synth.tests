@@ -31,6 +31,7 @@ pub data Habits {
   silent_for: Duration = 0s,
   total_bytes: Size = 1 << 40,
   on_resume: Reaction = :carries_on,
+  ms_to_wake: Size = 0,  // how long it takes to get going after a pause
   ms_to_find: Size = 0,  // how long it takes to tell the last of its processes to stop
   ms_to_stop: Size = 0,
   ms_overslept: Size = 0,  // how late the listener's first wait after a pause ends
@@ -141,6 +142,7 @@ pub Synth is Engine {
     @is_frozen = false
     @note(:resumed)
     @next_oversleep = @habits.ms_overslept
+    @worked_until = Clock.monotonic() + @habits.ms_to_wake * 1ms
     match @habits.on_resume {
       :carries_on => {}
       :skips_a_frame => @skips.push(@bytes_made)

@@ -1,19 +1,6 @@
 #!/bin/sh
 # Runs the built program, $PROGRAM, on real engines that it could easily misjudge.
-set -eu
-engine=$(dirname "$0")/quirky.py
-
-# run CODE ARGUMENT...: saves the report in `out` and the errors in `err`, and checks the exit code.
-run() {
-  expected=$1
-  shift
-  code=0
-  rm -f runs
-  "$PROGRAM" "$@" > out 2> err || code=$?
-  [ "$code" = "$expected" ] || { echo "$*: exit code $code, not $expected"; cat out err; exit 1; }
-}
-
-has() { grep -qE -- "$2" "$1" || { echo "expected '$2' in $1:"; cat "$1"; exit 1; }; }
+. "$(dirname "$0")/checks.sh"
 
 run 3 --watch 300ms -p 20ms python3 "$engine" reseeded
 has out 'at frame 0 .* before any pause'

@@ -1,0 +1,15 @@
+# What quirks.sh and link.sh share.
+set -eu
+engine=$(dirname "$0")/quirky.py
+
+# run CODE ARGUMENT...: saves the report in `out` and the errors in `err`, and checks the exit code.
+run() {
+  expected=$1
+  shift
+  code=0
+  rm -f runs
+  "$PROGRAM" "$@" > out 2> err || code=$?
+  [ "$code" = "$expected" ] || { echo "$*: exit code $code, not $expected"; cat out err; exit 1; }
+}
+
+has() { grep -qE -- "$2" "$1" || { echo "expected '$2' in $1:"; cat "$1"; exit 1; }; }

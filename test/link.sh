@@ -1,0 +1,12 @@
+#!/bin/sh
+# Checks that the built program, $PROGRAM, judges an engine by its own writing, and not by its link.
+. "$(dirname "$0")/checks.sh"
+
+# Each of these links holds more than the buffer.
+run 0 -r 8000 -c 1 --watch 500ms -p 5x25ms/100ms cat /dev/zero
+run 0 --pipe --watch 600ms -p 5x25ms/100ms python3 "$engine" eager
+
+run 3 --pipe --watch 600ms -p 50ms python3 "$engine" drowsy
+has out 'Unchecked: the link carried it'
+run 3 --pipe --lead 700ms --watch 600ms -p 6x50ms/1ms python3 "$engine" slow
+has out 'Unchecked: the link carried it'

@@ -153,28 +153,48 @@ test "the link doesn't count against an engine that refills the buffer by itself
   expect trial(Habits {}, "4x15ms/10ms").verdict.outcome() == :passed
 }
 
+// Tries one pattern over a link of any size, and watches for longer than that and the buffer.
+fn trial_over(link_frames: Size, habits: Habits, pattern: Str) -> Trial {
+  sim.set_max_delay(0ms)
+  Engine.habits = Habits { ..habits, link_bytes: 2 * link_frames }
+  setup = Setup { ..synth.setup, link_frames }
+  run(Plan {
+    ..synth.plan([pattern]),
+    setup,
+    lead: 70ms,
+    watch: 40ms + link_frames * 1ms,
+  }).trials[2]
+}
+
 type Few = Int where 1 <= it <= 4
 type Short = Int where 1 <= it <= 15
+type Some = Int where 0 <= it <= 12
+type LinkFrames = Int where 12 <= it <= 60
 
-test "a pattern is only ok if the engine's own speed would see the buffer through it" (
+test "a pattern is ok just if the engine's own writing would see the buffer through it" (
+  link_frames: LinkFrames,
   frames_per_ms: Few,
+  ready_frames: Some,
+  ms_to_wake: Some,
   count: Few,
   length: Short,
   gap: Short,
 ) {
-  // This engine writes straight into the buffer.
-  var level = 20, runs_dry = false
-  for _ in 0..count {
-    level -= length
-    if level < 0 { runs_dry = true }
-    level = min(level + gap * (frames_per_ms - 1), 20)
+  // This engine has no link, and what doesn't fit in the buffer is lost at each pause.
+  var level = 20, lowest = 20
+  for pause in 1..=count {
+    running = if pause < count { gap } else { 40 }
+    asleep = min(ms_to_wake, running)
+    frozen_level = min(level, 20) - length
+    waking_level = frozen_level + ready_frames - asleep
+    lowest = min(lowest, min(frozen_level, waking_level))
+    level = waking_level + (running - asleep) * (frames_per_ms - 1)
   }
 
-  burst = trial(Habits { bytes_per_ms: 2 * frames_per_ms }, "{count}x{length}ms/{gap}ms")
-  if runs_dry { expect burst.verdict.outcome() != :passed }
+  habits = Habits { bytes_per_ms: 2 * frames_per_ms, ready_bytes: 2 * ready_frames, ms_to_wake }
+  outcome = trial_over(link_frames, habits, "{count}x{length}ms/{gap}ms").verdict.outcome()
 
-  // The link can't matter if the buffer outlasts the whole pattern. An engine with no speed to
-  // spare has nothing ready as that ends, so the buffer has to last until the next look too.
-  wait = if frames_per_ms == 1 { 1 } else { 0 }
-  if count * (length + gap) - gap + wait <= 20 { expect burst.verdict.outcome() == :passed }
+  // A period is one frame, and that much doubt may go against the engine.
+  if lowest < 0 { expect outcome != :passed }
+  if lowest >= 1 { expect outcome == :passed }
 }

@@ -12,7 +12,7 @@ pub const format = Format { rate: 1000, channels: 1, encoding: :s16 }
 pub const setup = Setup {
   format,
   buffer: 20ms,
-  link_frames: link_bytes / 2,
+  link_frames: Habits {}.link_bytes / 2,
   period: 1ms,
   startup: 50ms,
 }
@@ -28,11 +28,13 @@ pub fn plan(patterns: [Str]) -> Plan {
 
 pub data Habits {
   bytes_per_ms: Size = 8,  // 2 is just fast enough
+  link_bytes: Size = 16,   // the most that it can make ahead of the listener
   silent_for: Duration = 0s,
   total_bytes: Size = 1 << 40,
   on_resume: Reaction = :carries_on,
-  ms_to_wake: Size = 0,  // how long it takes to get going after a pause
-  ms_to_find: Size = 0,  // how long it takes to tell the last of its processes to stop
+  ready_bytes: Size = 0,  // a block that it writes the moment that it's resumed
+  ms_to_wake: Size = 0,   // how long it then takes to get going
+  ms_to_find: Size = 0,   // how long it takes to tell the last of its processes to stop
   ms_to_stop: Size = 0,
   ms_overslept: Size = 0,  // how late the listener's first wait after a pause ends
   is_seen_to_stop: Bool = true,
@@ -48,9 +50,6 @@ pub type Reaction = carries_on | skips_a_frame | crashes | hangs
 pub type BadStart = refused | exits_at_once | stays_silent
 
 pub type Event = byte_taken | frozen | resumed | stopped
-
-// The most that it can make ahead of the listener.
-const link_bytes = 16
 
 pub shared type Synth {
   pub habits: Habits = Habits {},
@@ -74,9 +73,12 @@ fn Synth.work(edit self) {
   ms = (Clock.monotonic() - @worked_until).ms()
   if ms <= 0 { return }
   @worked_until += ms * 1ms
-  if @is_frozen { return }
-  limit = min(@bytes_read + link_bytes, @last_byte)
-  @bytes_made = min(@bytes_made + ms * @habits.bytes_per_ms, limit)
+  if not @is_frozen { @write(ms * @habits.bytes_per_ms) }
+}
+
+fn Synth.write(edit self, bytes: Size) {
+  limit = min(@bytes_read + @habits.link_bytes, @last_byte)
+  @bytes_made = min(@bytes_made + bytes, limit)
 }
 
 fn Synth.note(edit self, event: Event) { @diary.push((Clock.monotonic(), event)) }
@@ -142,6 +144,7 @@ pub Synth is Engine {
     @is_frozen = false
     @note(:resumed)
     @next_oversleep = @habits.ms_overslept
+    @write(@habits.ready_bytes)
     @worked_until = Clock.monotonic() + @habits.ms_to_wake * 1ms
     match @habits.on_resume {
       :carries_on => {}

@@ -198,3 +198,20 @@ test "a pattern is ok just if the engine's own writing would see the buffer thro
   if lowest < 0 { expect outcome != :passed }
   if lowest >= 1 { expect outcome == :passed }
 }
+
+type Many = Int where 1 <= it <= 12
+
+test "however long a burst is, a fault at its last pause is found behind the link" (
+  link_frames: LinkFrames,
+  count: Many,
+  gap: Short,
+) {
+  (on_resume, fault) = each(
+    (synth.Reaction.skips_a_frame, Fault.changed_data),
+    (:hangs, :dropout),
+    (:crashes, :ended_early),
+  )
+
+  habits = Habits { bytes_per_ms: 2 * link_frames, on_resume, calm_resumes: count - 1 }
+  expect trial_over(link_frames, habits, "{count}x2ms/{gap}ms").faults() == [fault]
+}

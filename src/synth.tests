@@ -32,9 +32,10 @@ pub data Habits {
   silent_for: Duration = 0s,
   total_bytes: Size = 1 << 40,
   on_resume: Reaction = :carries_on,
-  ready_bytes: Size = 0,  // a block that it writes the moment that it's resumed
-  ms_to_wake: Size = 0,   // how long it then takes to get going
-  ms_to_find: Size = 0,   // how long it takes to tell the last of its processes to stop
+  calm_resumes: Size = 0,  // how many go by before it reacts
+  ready_bytes: Size = 0,   // a block that it writes the moment that it's resumed
+  ms_to_wake: Size = 0,    // how long it then takes to get going
+  ms_to_find: Size = 0,    // how long it takes to tell the last of its processes to stop
   ms_to_stop: Size = 0,
   ms_overslept: Size = 0,  // how late the listener's first wait after a pause ends
   is_seen_to_stop: Bool = true,
@@ -60,6 +61,7 @@ pub shared type Synth {
   pub diary: List<(MonotonicTime, Event)> = [],  // the latest run, as the engine saw it
   bytes_made: Size = 0,
   last_byte: Size = 0,
+  resumes: Size = 0,
   has_crashed: Bool = false,
   next_oversleep: Size = 0,
   skips: List<Size> = [],  // where in the stream it left a frame out
@@ -100,6 +102,7 @@ pub Synth is Engine {
     @bytes_made = 0
     @has_crashed = @starts_badly(:exits_at_once)
     @last_byte = if @has_crashed or @starts_badly(:stays_silent) { 0 } else { @habits.total_bytes }
+    @resumes = 0
     @skips = []
     @diary = []
     @worked_until = Clock.monotonic() + @habits.silent_for
@@ -146,6 +149,8 @@ pub Synth is Engine {
     @next_oversleep = @habits.ms_overslept
     @write(@habits.ready_bytes)
     @worked_until = Clock.monotonic() + @habits.ms_to_wake * 1ms
+    @resumes += 1
+    if @resumes <= @habits.calm_resumes { return }
     match @habits.on_resume {
       :carries_on => {}
       :skips_a_frame => @skips.push(@bytes_made)

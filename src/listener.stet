@@ -1,8 +1,9 @@
 // Runs the engine once, and plays what it writes through the model buffer in real time, while
 // it freezes and resumes the engine.
-import ./audio { Format, due_by }
+import ./audio { Format, FrameBytes, due_by }
 import ./buffer { Buffer }
 import ./engine { Ending, Engine }
+import ./link { Link }
 import ./pattern { Pattern }
 
 // How long the system gets to confirm a stop, even if that draws a shorter pause out.
@@ -19,15 +20,26 @@ pub data Setup {
 pub fn Setup.capacity(self) -> Size { @format.frames_in(@buffer) }
 
 // What one run is to do: play for `lead`, make the pauses, and play for `watch` after the last.
-// It ends sooner if `max_frames` are received.
-pub data Script { lead: Duration, pattern: Pattern? = none, watch: Duration = 0s, max_frames: Size }
+// It ends sooner if `max_frames` are read.
+pub data Script {
+  lead: Duration,
+  pattern: Pattern? = none,
+  watch: Duration = 0s,
+  max_frames: Size,
+  // Up to this many that were waiting in the link don't count toward that. A run with no pauses
+  // reads them once it has played, if they come within another `lead`.
+  extra_frames: Size = 0,
+}
+
+fn Script.most_frames(self) -> Size { @max_frames + @extra_frames }
 
 // A pause as the clock measured it, from the signal to stop until the signal to go on.
 pub data Pause {
   start: Duration,
   end: Duration,
   was_confirmed: Bool,  // whether all of the engine was seen stopped, at both ends
-  received: Size,       // how many frames had been read by then
+  received: Size,       // how many frames the buffer had received by then
+  written: Size,        // how many had been read by its end, with those that waited in the link
   step: Size,           // the step of the trace that came right after it
 }
 
@@ -37,14 +49,31 @@ pub type Playback {
   pub readonly format: Format,
   pub readonly began: MonotonicTime,
   pub readonly buffer: Buffer,
-  pub readonly samples: List<u8>,
+  // A twin of the buffer that gets only the engine's own writing, and nothing that was waiting in
+  // the link at a freeze. The engine is read as fast as this one has room.
+  pub readonly unaided: Buffer,
+  pub readonly samples: List<u8>,    // all that was read, in order
+  pub readonly set_aside: Size = 0,  // how many of those frames the twin doesn't get
+  link: Link,
   pub readonly pauses: List<Pause> = [],
   pub readonly is_closed: Bool = false,  // whether the engine's output ended before the run did
   // The most that this program overslept. The engine can't be blamed for that.
   pub readonly longest_stall: Duration = 0s,
 }
-  // The buffer's count is of the very bytes that were read from the engine.
-  claim @buffer.received == @samples.size / @format.frame_bytes()
+  // Neither buffer gets a frame that wasn't read from the engine.
+  claim @unaided.received + @set_aside <= @samples.size / @format.frame_bytes()
+  claim @buffer.received + @link.head_start <= @unaided.received + @set_aside
+
+  // The twin is asked for the same frames, and is never better off.
+  claim @unaided.capacity == @buffer.capacity
+  claim @unaided.played + @unaided.silent == @buffer.played + @buffer.silent
+  claim @unaided.buffered <= @buffer.buffered and @unaided.played <= @buffer.played
+
+  // Of all that was written before a resume, the twin gets no more than it could have played or
+  // held by the time of the freeze.
+  claim every pause in @pauses {
+    pause.written - @set_aside <= due_by(@format, pause.start) + @buffer.capacity
+  }
 
   // The frames that the trace has asked for are the ones that its times call for, at every step.
   claim @buffer.played + @buffer.silent == due_by(@format, @buffer.time())
@@ -59,6 +88,8 @@ pub type Playback {
     pause.step < @buffer.trace.size
       and @buffer.trace[pause.step].due >= due_by(@format, pause.length())
   }
+
+pub fn Playback.frames_read(self) -> Size { @samples.size / @format.frame_bytes() }
 
 pub data Recording { playback: Playback, link_frames: Size, ending: Ending }
 
@@ -77,14 +108,14 @@ pub fn record(setup: Setup, script: Script) -> Recording {
   claim if succeeds { is_true_record(result.playback, setup) }
 
   // The claims on these functions cover every read, every step of the trace and every freeze.
-  claim never uses Engine.read except [fill, Playback.step]
+  claim never uses Engine.read except [read_until, empty_link, Playback.step]
   claim never uses Buffer.advance except [Playback.step]
   claim never uses Engine.freeze except [make_pause]
 
   // Growing the list during playback would stall the listener. And running out of memory exits at
   // once, so it had better happen while there's no engine to stop.
   var space = List<u8>()
-  space.reserve(script.max_frames * setup.format.frame_bytes())
+  space.reserve(script.most_frames() * setup.format.frame_bytes())
 
   match Engine.start() {
     :started => {}
@@ -134,19 +165,19 @@ fn listen(setup: Setup, script: Script, take space: List<u8>) -> Playback? {
 
   var playback = try fill(setup, space)
   var expected_by = 0s, turn_ends = script.lead
-  playback.step(script.max_frames)
+  playback.step(playback.limit(script))
   loop {
     invariant is_true_record(playback, setup)
     invariant after Engine.freeze returned _ { Engine.resume called }
 
     now = playback.buffer.time()
     playback.longest_stall = max(playback.longest_stall, now - expected_by)
-    if playback.is_closed or playback.buffer.received >= script.max_frames { break }
+    if playback.is_closed or playback.frames_read() >= playback.limit(script) { break }
 
     if now >= turn_ends {
       pattern = script.pattern else break
       if playback.pauses.size == pattern.count { break }
-      pause = playback.pause(pattern.length, script.max_frames)
+      pause = playback.pause(pattern.length, script)
 
       // This counts from the real end, so a pause that overran doesn't eat into the next gap.
       is_last = playback.pauses.size == pattern.count
@@ -156,22 +187,36 @@ fn listen(setup: Setup, script: Script, take space: List<u8>) -> Playback? {
     }
 
     expected_by = min(now + setup.period, turn_ends)
-    if playback.buffer.buffered == playback.buffer.capacity {
+    if playback.unaided.buffered == playback.unaided.capacity {
       sleep(expected_by - now)
     } else {
       // The link is small, so an engine could only refill slowly if it was read once a period.
       wait_for_output(expected_by - now)
     }
 
-    playback.step(script.max_frames)
+    playback.step(playback.limit(script))
+  }
+
+  if script.pattern is none and script.extra_frames > 0 {
+    playback.read_on(script.most_frames(), script.lead)
   }
 
   playback
 }
 
+// How many frames may have been read by now.
+fn Playback.limit(self, script: Script) -> Size {
+  script.max_frames + min(@set_aside, script.extra_frames)
+}
+
+// Reads as fast as the engine writes, and plays none of it. It's no fault if less comes.
+fn Playback.read_on(edit self, max_frames: Size, longest: Duration) {
+  _ = read_until(edit @samples, max_frames * @format.frame_bytes(), longest)
+}
+
 // Makes a pause, and then plays the frames that came due during it.
-fn Playback.pause(edit self, length: Duration, max_frames: Size) -> Pause {
-  claim before make_pause(began, planned, _) { began == old @began and planned == length }
+fn Playback.pause(edit self, length: Duration, script: Script) -> Pause {
+  claim before make_pause(began, planned) { began == old @began and planned == length }
   claim if succeeds {
     @pauses == old @pauses + [result] and are_as_measured([result])
   }
@@ -179,8 +224,15 @@ fn Playback.pause(edit self, length: Duration, max_frames: Size) -> Pause {
   claim if succeeds { result.received == old @buffer.received }
 
   last_step = @buffer.time()
-  pause = make_pause(@began, length, @buffer)
-  @step(max_frames)
+  pause =
+    make_pause(@began, length, @buffer, edit @samples, @format.frame_bytes(), script.most_frames())
+
+  // Frames that the twin had room for weren't waiting. They just came after its last look.
+  room = @unaided.room_after(@format.frames_in(pause.start) - @unaided.asked())
+  waiting = max(pause.written - @set_aside - @unaided.received - room, 0)
+  @set_aside += waiting
+  @link.hold(waiting)
+  @step(@limit(script))
   if not (last_step <= pause.start <= pause.end <= @buffer.time()) {
     panic("the monotonic clock never goes back")
   }
@@ -190,9 +242,22 @@ fn Playback.pause(edit self, length: Duration, max_frames: Size) -> Pause {
   pause
 }
 
-fn make_pause(began: MonotonicTime, length: Duration, buffer: Buffer) -> Pause {
-  // Nothing is read during a pause, or what's waiting in the link would act as a second buffer.
-  claim Engine.read never called
+fn make_pause(
+  began: MonotonicTime,
+  length: Duration,
+  buffer: Buffer,
+  edit samples: List<u8>,
+  frame_bytes: FrameBytes,
+  max_frames: Size,
+) -> Pause {
+  // The link is emptied while the engine is frozen, so all that's read later was written later.
+  claim before Engine.read(_, _) {
+    Engine.freeze returned :frozen(_) and Engine.resume never called
+  }
+
+  claim after Engine.freeze returned :frozen(_) { empty_link called }
+  claim if succeeds { result.written == samples.size / frame_bytes }
+
   claim Engine.freeze.calls.size == 1
   claim after Engine.freeze returned _ { Engine.resume called }
 
@@ -213,6 +278,7 @@ fn make_pause(began: MonotonicTime, length: Duration, buffer: Buffer) -> Pause {
 
   start = time_since(began)
   frozen = Engine.freeze(max(length, stop_patience))
+  if frozen is :frozen(_) { empty_link(edit samples, max_frames * frame_bytes) }
 
   // Every process gets the whole pause, even one that took a while to find.
   since = if frozen is :frozen(time) { time } else { began + start }
@@ -224,7 +290,28 @@ fn make_pause(began: MonotonicTime, length: Duration, buffer: Buffer) -> Pause {
   end = time_since(began)
   if slept is not :woke { fail Failure.interrupted }
   was_confirmed = frozen is :frozen(_) and checked is :still_frozen
-  Pause { start, end, was_confirmed, received: buffer.received, step: buffer.trace.size }
+  written = samples.size / frame_bytes
+  Pause { start, end, was_confirmed, received: buffer.received, written, step: buffer.trace.size }
+}
+
+fn empty_link(edit samples: List<u8>, max_bytes: Size) {
+  while samples.size < max_bytes {
+    had = samples.size
+    if Engine.read(edit samples, max_bytes - had) is :closed or samples.size == had { return }
+  }
+}
+
+type Reading = complete | closed | late
+
+fn read_until(edit samples: List<u8>, wanted: Size, longest: Duration) -> Reading {
+  deadline = Clock.monotonic() + longest
+  loop {
+    if Engine.read(edit samples, wanted - samples.size) is :closed { return :closed }
+    if samples.size == wanted { return :complete }
+    time_left = deadline - Clock.monotonic()
+    if time_left <= 0s { return :late }
+    wait_for_output(time_left)
+  }
 }
 
 // Reads until the buffer is full for the first time.
@@ -236,34 +323,33 @@ fn fill(setup: Setup, take samples: List<u8>) -> Playback? {
   wanted = capacity * setup.format.frame_bytes()
 
   // An engine that keeps its own time needs the buffer's length just to fill it.
-  deadline = Clock.monotonic() + setup.startup + setup.buffer
-  loop {
-    if Engine.read(edit samples, wanted - samples.size) is :closed { return none }
-    if samples.size == wanted { break }
-    time_left = deadline - Clock.monotonic()
-    if time_left <= 0s { fail Failure.too_slow_to_start }
-    wait_for_output(time_left)
+  match read_until(edit samples, wanted, setup.startup + setup.buffer) {
+    :complete => {}
+    :closed => return none
+    :late => fail Failure.too_slow_to_start
   }
 
   Playback {
     format: setup.format,
     began: Clock.monotonic(),
     buffer: Buffer.full(capacity),
+    unaided: Buffer.full(capacity),
     samples,
+    link: Link(setup.link_frames),
   }
 }
 
 // Plays the frames that have come due by now, and reads as many as then fit. What's due comes
 // from the clock, so a late step can't slow playback down.
 fn Playback.step(edit self, max_frames: Size) {
-  // The trace gains one step. Its time is the clock's, and its arrivals are the frames that this
-  // read completed.
+  // The trace gains one step, whose time is the clock's.
   claim @buffer.trace.size == (old @buffer.trace).size + 1
   claim @buffer.trace[..@buffer.trace.size - 1] == old @buffer.trace
   claim last Clock.monotonic returned time and @buffer.time() == time - old @began
-  claim @buffer.trace.last() is some(step)
-    and step.arrived
-      == @samples.size / @format.frame_bytes() - (old @samples).size / @format.frame_bytes()
+
+  // The twin has then received every whole frame that wasn't set aside.
+  claim @set_aside == old @set_aside
+  claim @unaided.received + @set_aside == @samples.size / @format.frame_bytes()
 
   // The samples only change by that read, which adds to those that were there.
   claim Engine.read.calls.size <= 1 and @samples.starts_with(old @samples)
@@ -275,21 +361,24 @@ fn Playback.step(edit self, max_frames: Size) {
   // The engine is never blamed for frames that weren't asked for.
   claim every Engine.read(_, max_bytes) returned _ {
     (old @samples).size + max_bytes
-      == min(@buffer.played + @buffer.capacity, max_frames) * @format.frame_bytes()
+      == min(@set_aside + @unaided.played + @unaided.capacity, max_frames) * @format.frame_bytes()
   }
 
-  claim Engine.read called or @buffer.buffered == @buffer.capacity or @buffer.received >= max_frames
+  claim Engine.read called or @unaided.buffered == @unaided.capacity or @frames_read() >= max_frames
 
   now = time_since(@began)
-  frame_bytes = @format.frame_bytes()
   due = @format.frames_in(now) - @buffer.asked()
-  received = @buffer.received
-  room = min(@buffer.room_after(due), max_frames - received)
+  taken = @set_aside + @unaided.received
+  target = min(taken + @unaided.room_after(due), max_frames)
 
   // The start of a frame may have been read already.
-  wanted = (received + room) * frame_bytes - @samples.size
+  wanted = target * @format.frame_bytes() - @samples.size
   if wanted > 0 and Engine.read(edit @samples, wanted) is :closed { @is_closed = true }
-  @buffer.advance(now, due, @samples.size / frame_bytes - received)
+
+  frames_read = @samples.size / @format.frame_bytes()
+  written = frames_read - taken
+  @unaided.advance(now, due, written)
+  @buffer.advance(now, due, @link.deliver(written, frames_read == target, @buffer.room_after(due)))
 }
 
 fn time_since(began: MonotonicTime) -> Duration {

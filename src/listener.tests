@@ -99,7 +99,7 @@ test "a run that's canceled at any moment resumes the engine and stops it" {
 type Short = Int where 1 <= it <= 40
 type Speed = Int where 1 <= it <= 9
 
-test "whatever the engine does, every frame that's read is played or still buffered" (
+test "whatever the engine does, every frame that's read is played, buffered or on its way" (
   bytes_per_ms: Speed,
   on_resume: synth.Reaction,
   count: Speed,
@@ -107,8 +107,14 @@ test "whatever the engine does, every frame that's read is played or still buffe
   gap: Short,
 ) {
   script = pausing("{count}x{length}ms/{gap}ms")
-  buffer = recorded(Habits { bytes_per_ms, on_resume }, script).playback.buffer
-  expect Engine.bytes_read / 2 == buffer.played + buffer.buffered
+  playback = recorded(Habits { bytes_per_ms, on_resume }, script).playback
+  Playback { buffer, unaided, set_aside, samples, .. } = playback
+  expect Engine.bytes_read / 2 == unaided.played + unaided.buffered + set_aside
+  expect 0 <= Engine.bytes_read / 2 - (buffer.played + buffer.buffered) <= set_aside
+  if on_resume is not :skips_a_frame {
+    expect samples == List.filled_by(Engine.bytes_read, at => u8(at % 251))
+  }
+
   expect buffer.needed() >= length
   expect not Engine.is_frozen and not Engine.is_running
 }

@@ -111,7 +111,9 @@ fn details(setup: Setup, trial: Trial) -> List<Text> {
   }
 
   if trial.verdict.early_end is some(ending) {
-    lines.push("Ended early: the output closed at {place(format, trial.received)}, with {ending}.")
+    lines.push(
+      "Ended early: the output closed at {place(format, trial.frames_read)}, with {ending}."
+    )
   }
 
   for doubt in trial.verdict.doubts { lines.push("Unchecked: {explain(format, doubt)}.") }
@@ -165,7 +167,7 @@ fn explain(format: Format, doubt: Doubt) -> Text {
     :not_seen_to_stop =>
       "the system didn't confirm that all of the engine was stopped for each whole pause"
     :nothing_new => "no more was read after the last pause than the link may have held before it"
-    :leaned_on_link(count) => "up to {amount(format, count)} of what came between the pauses may have been waiting in the link, and the buffer had less than that to spare"
+    :carried_by_link(silence) => "the link carried it, as the engine's own writing would have left {amount(format, silence)} of silence"
   }
 }
 

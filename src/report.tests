@@ -48,7 +48,7 @@ test "the whole report" {
 test "changed data is named apart from a dropout" {
   skips = Habits { on_resume: :skips_a_frame }
   report = report_on(skips, ["5ms"])
-  expect report.contains("Changed data: 48 frames unlike the undisturbed run, starting at frame 37")
+  expect report.contains("Changed data: 55 frames unlike the undisturbed run, starting at frame 37")
   expect report.ends_with("3 runs: 2 ok, 1 CHANGED DATA\n") and not report.contains("DROPOUT")
   expect report_on(skips, ["30ms"]).contains("  DROPOUT, CHANGED DATA\n")
 }
@@ -65,7 +65,7 @@ test "an overrun, a crash and each doubt are explained" {
     .contains("with 16.0 ms (16 frames) of the watch to go")
 
   expect report_on(Habits { bytes_per_ms: 4 }, ["2x12ms/1ms"])
-    .contains("up to 8.0 ms (8 frames) of what came between the pauses")
+    .contains("the link carried it, as the engine's own writing would have left 4.0 ms (4 frames)")
 
   noisy = report_on(Habits { noise_from_byte: 50 }, ["5ms"])
   expect noisy.contains("differ at frame 25") and noisy.ends_with("2 ok, 1 UNCHECKED\n")
@@ -106,15 +106,47 @@ fn times_of(wanted: synth.Event) -> List<Int> {
   })
 }
 
+// How many frames reach the buffer of 20 in each millisecond, by the engine's diary. What's taken
+// from a frozen engine waits for the resume, and no more than the link's 8 frames can wait.
+fn arrivals() -> List<Int> {
+  (began, _) = Engine.diary.filter(((_, event)) => event is :byte_taken)[39]
+  end = times_of(:stopped)[0]
+  var waited = List.filled(end + 1, 0), written = List.filled(end + 1, 0), bytes = 0
+  for (time, event) in Engine.diary {
+    if event is not :byte_taken | :byte_taken_frozen { continue }
+    bytes += 1
+    if bytes <= 40 or bytes % 2 == 1 { continue }
+    at = (time - began).ms()
+    if event is :byte_taken {
+      written[at] += 1
+    } else {
+      waited[times_of(:resumed).first_where(resume => resume >= at) else end] += 1
+    }
+  }
+
+  var arrived = List.filled(end + 1, 0), level = 20, in_link = 0
+  for at in 1..=end {
+    level = max(level - 1, 0)
+    if is_frozen_at(at) { continue }
+    in_link = min(in_link + waited[at], 8) + written[at]
+    arrived[at] = min(in_link, 20 - level)
+    level += arrived[at]
+    in_link = min(in_link - arrived[at], 8)
+  }
+
+  arrived
+}
+
+fn is_frozen_at(time: Int) -> Bool {
+  times_of(:frozen).count(at => at < time) > times_of(:resumed).count(at => at <= time)
+}
+
 data Heard { silent: Int, levels: List<Int> }
 
-// Plays the engine's diary through a buffer of this size, a millisecond at a time.
+// Plays those arrivals through a buffer of this size, a millisecond at a time.
 fn replay(size: Int) -> Heard {
-  var arrivals = List.filled(times_of(:stopped)[0] + 1, 0)
-  for at, time in times_of(:byte_taken)[40..] { arrivals[time] += at % 2 }
-
   var heard = Heard { silent: 0, levels: [size] }, level = size
-  for arrived in arrivals[1..] {
+  for arrived in arrivals()[1..] {
     if level == 0 { heard.silent += 1 } else { level -= 1 }
     level = min(level + arrived, size)
     heard.levels.push(level)
@@ -150,7 +182,7 @@ test "a row's figures are what the engine itself saw happen" (
   expect replay(size).silent == 0 and replay(size - 1).silent > 0
 
   heard = replay(20)
-  received = Engine.bytes_read / 2
+  received = 20 + arrivals().sum()
   played = heard.levels.size - 1 - heard.silent
   expect frames == "{received} = {played} + {heard.levels[heard.levels.size - 1]}"
   expect (verdict == "DROPOUT") == (heard.silent > 0)

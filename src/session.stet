@@ -19,11 +19,22 @@ pub fn Plan.longest_run(self) -> Duration {
   @lead + (lengths.max() else 0s) + @watch
 }
 
+// How many frames a buffer takes in over the longest run.
+fn Plan.max_frames(self) -> Size { @setup.capacity() + @setup.format.frames_in(@longest_run()) }
+
+// Each pause empties the link, which lets a fast engine get that much further ahead of playback.
+// The undisturbed runs read as far, so that what it writes after the last pause can be compared.
+fn Plan.most_ahead(self) -> Size {
+  // The link may hold a part of a frame too.
+  (@patterns.map(pattern => pattern.count).max() else 0) * (@setup.link_frames + 1)
+}
+
 // What's kept of one run. An undisturbed one has no pattern.
 pub type Trial {
   pub readonly pattern: Pattern?,
   pub readonly verdict: Verdict,
   pub readonly pauses: List<Pause>,
+  pub readonly frames_read: Size,  // those received, and any that were still on their way
   pub readonly received: Size,
   pub readonly played: Size,
   pub readonly buffered: Size,
@@ -50,7 +61,8 @@ pub data TooShort { frames: Size, ending: Ending }
 spec fn has_figures_of(trial: Trial, recording: Recording) -> Bool {
   playback = recording.playback
   trace = playback.buffer.trace
-  trial.received == playback.samples.size / playback.format.frame_bytes()
+  trial.frames_read == playback.samples.size / playback.format.frame_bytes()
+    and trial.received == playback.buffer.received
     and trial.played == playback.buffer.played
     and trial.pauses == playback.pauses
     and (every size: Size {
@@ -65,17 +77,14 @@ spec fn has_figures_of(trial: Trial, recording: Recording) -> Bool {
 // Leaving the samples aside, the run was made in full and nothing went wrong.
 spec fn went_well(recording: Recording, pattern: Pattern?, watch: Duration) -> Bool {
   playback = recording.playback
-  playback.buffer.silent == 0
+  playback.unaided.silent == 0
     and not playback.is_closed
     and playback.pauses.size >= (pattern?.count else 0)
     and playback.pauses.all(pause => pause.was_confirmed)
     and (playback.pauses.last() is none
       or playback.pauses.last() is some(last)
         and playback.buffer.received > last.received + recording.link_frames
-        and playback.buffer.received >= due_by(playback.format, last.end + watch)
-        and playback.buffer.needed()
-            + min(recording.link_frames, last.received - playback.pauses[0].received)
-          <= playback.buffer.capacity)
+        and playback.unaided.received >= due_by(playback.format, last.end + watch))
 }
 
 spec fn is_undisturbed_trial(trial: Trial, own: Recording, plan: Plan) -> Bool {
@@ -164,11 +173,14 @@ pub fn run(plan: Plan) -> Results {
 
   var trials = List<Trial>()
   reference = make_reference(plan, edit trials)
+
+  // A run reads no further than the reference goes, since the rest couldn't be compared.
+  max_frames = min(plan.max_frames(), reference.frames)
+  extra_frames = reference.frames - max_frames
   for at, pattern in plan.patterns {
     invariant trials.size == listener.record.calls.size == 2 + at and match_their_runs(trials, plan)
 
-    // It reads no further than the reference goes, since the rest couldn't be compared.
-    script = Script { lead: plan.lead, pattern, watch: plan.watch, max_frames: reference.frames }
+    script = Script { lead: plan.lead, pattern, watch: plan.watch, max_frames, extra_frames }
     recording = listener.record(plan.setup, script) catch reason {
       if reason is :interrupted { fail reason }
       untried = Untried { count: plan.patterns.size - at, first: pattern, reason }
@@ -208,9 +220,13 @@ fn make_reference(plan: Plan, edit trials: List<Trial>) -> Reference {
 }
 
 fn record_undisturbed(plan: Plan) -> Recording {
-  length = plan.longest_run()
-  max_frames = plan.setup.capacity() + plan.setup.format.frames_in(length)
-  recording = listener.record(plan.setup, Script { lead: length, max_frames })
+  script = Script {
+    lead: plan.longest_run(),
+    max_frames: plan.max_frames(),
+    extra_frames: plan.most_ahead(),
+  }
+
+  recording = listener.record(plan.setup, script)
   if recording.playback.is_closed {
     fail TooShort { frames: recording.playback.buffer.received, ending: recording.ending }
   }
@@ -232,8 +248,8 @@ fn summarize_paused(
 }
 
 fn summarize(recording: Recording, pattern: Pattern?, comparison: Comparison, plan: Plan) -> Trial {
-  // What's reported as received is all the whole frames that were read.
-  claim result.received == recording.playback.samples.size / recording.playback.format.frame_bytes()
+  // No frame is reported as received that wasn't read.
+  claim result.received <= result.frames_read
 
   // Nobody is told that their buffer was big enough for a run that dropped out, or the reverse.
   claim (result.needed > recording.playback.buffer.capacity) == result.verdict.has(:dropout)
@@ -262,6 +278,7 @@ fn summarize(recording: Recording, pattern: Pattern?, comparison: Comparison, pl
     pattern,
     verdict: verdict.judge(recording, pattern?.count else 0, plan.watch, comparison),
     pauses: playback.pauses,
+    frames_read: playback.frames_read(),
     received: buffer.received,
     played: buffer.played,
     buffered: buffer.buffered,

@@ -153,6 +153,13 @@ test "the link doesn't count against an engine that refills the buffer by itself
   expect trial(Habits {}, "4x15ms/10ms").verdict.outcome() == :passed
 }
 
+test "a block that came just before a freeze is the engine's own, if the buffer had room for it" {
+  // This engine never catches up, so the buffer only lasts if it gets those blocks.
+  expect trial(Habits { bytes_per_ms: 2 }, "10x2ms/2ms").verdict.outcome() != :passed
+  caught = Habits { bytes_per_ms: 2, is_caught_writing: true }
+  expect trial(caught, "10x2ms/2ms").verdict.outcome() == :passed
+}
+
 // Tries one pattern over a link of any size, and watches for longer than that and the buffer.
 fn trial_over(link_frames: Size, habits: Habits, pattern: Str) -> Trial {
   sim.set_max_delay(0ms)

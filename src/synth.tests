@@ -37,7 +37,8 @@ pub data Habits {
   ms_to_wake: Size = 0,    // how long it then takes to get going
   ms_to_find: Size = 0,    // how long it takes to tell the last of its processes to stop
   ms_to_stop: Size = 0,
-  ms_overslept: Size = 0,  // how late the listener's first wait after a pause ends
+  ms_overslept: Size = 0,           // how late the listener's first wait after a pause ends
+  is_caught_writing: Bool = false,  // whether its next block comes just as it's being frozen
   is_seen_to_stop: Bool = true,
   stays_frozen: Bool = true,
   noise_from_byte: Size = 1 << 40,  // From here on, each run sounds different.
@@ -50,7 +51,7 @@ pub type Reaction = carries_on | skips_a_frame | crashes | hangs
 
 pub type BadStart = refused | exits_at_once | stays_silent
 
-pub type Event = byte_taken | frozen | resumed | stopped
+pub type Event = byte_taken | byte_taken_frozen | frozen | resumed | stopped
 
 pub shared type Synth {
   pub habits: Habits = Habits {},
@@ -118,7 +119,7 @@ pub Synth is Engine {
       noise = if is_reseeded or @bytes_read >= @habits.noise_from_byte { @starts } else { 0 }
       into.push(u8((@bytes_read + skipped + noise) % 251))
       @bytes_read += 1
-      @note(:byte_taken)
+      @note(if @is_frozen { :byte_taken_frozen } else { :byte_taken })
     }
 
     :open
@@ -131,6 +132,7 @@ pub Synth is Engine {
 
   fn freeze(edit self, _patience: Duration) -> Engine.freeze {
     @work()
+    if @habits.is_caught_writing { @write(@habits.bytes_per_ms) }
     @is_frozen = true
     @note(:frozen)
     since = Clock.monotonic() + @habits.ms_to_find * 1ms

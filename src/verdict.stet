@@ -21,7 +21,7 @@ pub type Doubt =
   | watch_cut_short(missing_frames: Size)
   | not_seen_to_stop
   | nothing_new  // All that was read after the last pause may have been written before it.
-  | leaned_on_link(frames: Size)  // This many may have been a head start, and it needed some.
+  | carried_by_link(silent_frames: Size)  // what the listener would have heard without it
 
 pub table Fault | label: Str {
   dropout       | "DROPOUT"
@@ -63,17 +63,14 @@ pub fn judge(
 
   // A run passes if, and only if, it was carried out in full and nothing went wrong.
   claim (result.outcome() is :passed)
-    == (playback.buffer.silent == 0
+    == (playback.unaided.silent == 0
       and comparison is :same
       and not playback.is_closed
       and playback.pauses.size >= planned_pauses
       and playback.pauses.all(pause => pause.was_confirmed)
       and if playback.pauses.last() is some(last) {
         playback.buffer.received > last.received + recording.link_frames
-          and playback.buffer.received >= due_by(playback.format, last.end + watch)
-          and playback.buffer.needed()
-              + min(recording.link_frames, last.received - playback.pauses[0].received)
-            <= playback.buffer.capacity
+          and playback.unaided.received >= due_by(playback.format, last.end + watch)
       } else {
         true
       })
@@ -115,7 +112,8 @@ fn find_doubts(
     doubts.push(:nothing_new)
   }
 
-  if decisive_head_start(recording) is some(frames) { doubts.push(:leaned_on_link(frames)) }
+  Playback { buffer, unaided, .. } = recording.playback
+  if buffer.silent == 0 and unaided.silent > 0 { doubts.push(:carried_by_link(unaided.silent)) }
   doubts
 }
 
@@ -123,20 +121,12 @@ fn follows_a_pause(recording: Recording, change: Change) -> Bool {
   recording.playback.pauses.first() is some(first) and change.first >= first.received
 }
 
-// What's read in a burst's gaps may have been waiting in the link since before the burst. It's
-// decisive if the buffer would have run dry without it.
-fn decisive_head_start(recording: Recording) -> Size? {
-  Playback { buffer, pauses, .. } = recording.playback
-  read_in_gaps = (try pauses.last()).received - pauses[0].received
-  head_start = min(recording.link_frames, read_in_gaps)
-  if 0 <= buffer.capacity - buffer.needed() < head_start { head_start } else { none }
-}
-
 // Pauses that run over can use up the run's limit on frames before the watch is done. It's enough
-// that the rest of the watch is in the buffer, since that has been compared and can't drop out.
+// that the rest of the watch is in the unaided buffer, since that has been compared and can't drop
+// out.
 fn frames_unwatched(playback: Playback, watch: Duration) -> Size? {
   last = try playback.pauses.last()
-  covered = playback.buffer.received + playback.buffer.silent
+  covered = playback.unaided.received + playback.unaided.silent
   missing = playback.format.frames_in(last.end + watch) - covered
   if missing > 0 and not playback.is_closed { missing } else { none }
 }

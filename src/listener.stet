@@ -148,6 +148,12 @@ spec fn holds_all_that_was_read(samples: [u8]) -> Bool {
   last Engine.read(into, _) returned _ and samples == into
 }
 
+// The samples were only added to, and only by reads.
+spec fn only_gained_reads(samples: [u8], earlier: [u8]) -> Bool {
+  samples.starts_with(earlier)
+    and if Engine.read never called { samples == earlier } else { holds_all_that_was_read(samples) }
+}
+
 spec fn are_as_measured(pauses: [Pause]) -> Bool {
   pauses.size == make_pause.calls.size
     and every at, pause in pauses { make_pause.calls[at].result == pause }
@@ -171,7 +177,7 @@ fn listen(setup: Setup, script: Script, take space: List<u8>) -> Playback? {
     invariant after Engine.freeze returned _ { Engine.resume called }
 
     now = playback.buffer.time()
-    playback.longest_stall = max(playback.longest_stall, now - expected_by)
+    playback.note_stall(now - expected_by)
     if playback.is_closed or playback.frames_read() >= playback.limit(script) { break }
 
     if now >= turn_ends {
@@ -204,6 +210,8 @@ fn listen(setup: Setup, script: Script, take space: List<u8>) -> Playback? {
   playback
 }
 
+fn Playback.note_stall(edit self, length: Duration) { @longest_stall = max(@longest_stall, length) }
+
 // How many frames may have been read by now.
 fn Playback.limit(self, script: Script) -> Size {
   script.max_frames + min(@set_aside, script.extra_frames)
@@ -211,6 +219,8 @@ fn Playback.limit(self, script: Script) -> Size {
 
 // Reads as fast as the engine writes, and plays none of it. It's no fault if less comes.
 fn Playback.read_on(edit self, max_frames: Size, longest: Duration) {
+  claim only_gained_reads(@samples, old @samples)
+
   _ = read_until(edit @samples, max_frames * @format.frame_bytes(), longest)
 }
 
@@ -222,6 +232,15 @@ fn Playback.pause(edit self, length: Duration, script: Script) -> Pause {
   }
 
   claim if succeeds { result.received == old @buffer.received }
+  claim Engine.freeze.calls.size == 1
+  claim @buffer.capacity == old @buffer.capacity and only_gained_reads(@samples, old @samples)
+
+  // Nothing is set aside that the twin could have played or held when the pause began.
+  claim if succeeds and @set_aside != old @set_aside {
+    due = due_by(@format, result.start) - (old @unaided.played + old @unaided.silent)
+    result.written - @set_aside
+      == old @unaided.played + min(due, old @unaided.buffered) + @unaided.capacity
+  }
 
   last_step = @buffer.time()
   pause =
@@ -256,6 +275,7 @@ fn make_pause(
   }
 
   claim after Engine.freeze returned :frozen(_) { empty_link called }
+  claim only_gained_reads(samples, old samples)
   claim if succeeds { result.written == samples.size / frame_bytes }
 
   claim Engine.freeze.calls.size == 1
@@ -295,7 +315,11 @@ fn make_pause(
 }
 
 fn empty_link(edit samples: List<u8>, max_bytes: Size) {
+  claim only_gained_reads(samples, old samples)
+
   while samples.size < max_bytes {
+    invariant only_gained_reads(samples, old samples)
+
     had = samples.size
     if Engine.read(edit samples, max_bytes - had) is :closed or samples.size == had { return }
   }
@@ -304,8 +328,12 @@ fn empty_link(edit samples: List<u8>, max_bytes: Size) {
 type Reading = complete | closed | late
 
 fn read_until(edit samples: List<u8>, wanted: Size, longest: Duration) -> Reading {
+  claim samples.starts_with(old samples) and holds_all_that_was_read(samples)
+
   deadline = Clock.monotonic() + longest
   loop {
+    invariant samples.starts_with(old samples)
+
     if Engine.read(edit samples, wanted - samples.size) is :closed { return :closed }
     if samples.size == wanted { return :complete }
     time_left = deadline - Clock.monotonic()
@@ -317,7 +345,7 @@ fn read_until(edit samples: List<u8>, wanted: Size, longest: Duration) -> Readin
 // Reads until the buffer is full for the first time.
 fn fill(setup: Setup, take samples: List<u8>) -> Playback? {
   proved require samples.is_empty()
-  claim if succeeds and result is some(heard) { holds_all_that_was_read(heard.samples) }
+  claim if succeeds and result is some(heard) { is_true_record(heard, setup) }
 
   capacity = setup.capacity()
   wanted = capacity * setup.format.frame_bytes()
@@ -347,15 +375,19 @@ fn Playback.step(edit self, max_frames: Size) {
   claim @buffer.trace[..@buffer.trace.size - 1] == old @buffer.trace
   claim last Clock.monotonic returned time and @buffer.time() == time - old @began
 
-  // The twin has then received every whole frame that wasn't set aside.
+  // The twin plays what it had, and then receives every whole frame that wasn't set aside.
   claim @set_aside == old @set_aside
+  claim @unaided.silent - old @unaided.silent
+    == max(@buffer.asked() - (old @buffer).asked() - old @unaided.buffered, 0)
   claim @unaided.received + @set_aside == @samples.size / @format.frame_bytes()
 
+  // The buffer gets as many, if they fit.
+  claim @buffer.buffered == @buffer.capacity
+    or @buffer.received - old @buffer.received >= @unaided.received - old @unaided.received
+
   // The samples only change by that read, which adds to those that were there.
-  claim Engine.read.calls.size <= 1 and @samples.starts_with(old @samples)
-  claim if Engine.read never called { @samples == old @samples }
+  claim Engine.read.calls.size <= 1 and only_gained_reads(@samples, old @samples)
   claim before Engine.read(into, _) { into == old @samples }
-  claim Engine.read never called or holds_all_that_was_read(@samples)
   claim @is_closed == (old @is_closed or Engine.read returned :closed)
 
   // The engine is never blamed for frames that weren't asked for.

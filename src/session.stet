@@ -131,6 +131,13 @@ spec fn match_their_runs(trials: [Trial], plan: Plan) -> Bool {
     }
 }
 
+spec fn is_watched_if_ok(trial: Trial, plan: Plan) -> Bool {
+  opaque
+  if trial.verdict.outcome() is :passed and trial.pauses.last() is some(last) {
+    trial.received >= due_by(plan.setup.format, last.end + plan.watch)
+  }
+}
+
 pub fn run(plan: Plan) -> Results {
   // The engine runs twice undisturbed, and then with each pattern in turn.
   claim before listener.record(setup, script) {
@@ -148,11 +155,13 @@ pub fn run(plan: Plan) -> Results {
       untried.count > 0
         and result.trials.size + untried.count == 2 + plan.patterns.size
         and plan.patterns.get(result.trials.size - 2) == untried.first
-        and listener.record.calls.size == result.trials.size + 1
-        and listener.record.calls[result.trials.size].result is none
     } else {
       result.trials.size == 2 + plan.patterns.size
     }
+  }
+
+  claim if succeeds and result.untried is not none {
+    listener.record.calls.size == result.trials.size + 1 and listener.record failed _
   }
 
   claim if succeeds { match_their_runs(result.trials, plan) }
@@ -164,11 +173,7 @@ pub fn run(plan: Plan) -> Results {
 
   // Nobody is told that a run was ok unless it got all the sound that they asked to have watched.
   claim if succeeds {
-    every trial in result.trials {
-      if trial.verdict.outcome() is :passed and trial.pauses.last() is some(last) {
-        trial.received >= due_by(plan.setup.format, last.end + plan.watch)
-      }
-    }
+    every trial in result.trials { is_watched_if_ok(trial, plan) }
   }
 
   var trials = List<Trial>()
@@ -179,6 +184,7 @@ pub fn run(plan: Plan) -> Results {
   extra_frames = reference.frames - max_frames
   for at, pattern in plan.patterns {
     invariant trials.size == listener.record.calls.size == 2 + at and match_their_runs(trials, plan)
+    invariant every trial in trials { is_watched_if_ok(trial, plan) }
 
     script = Script { lead: plan.lead, pattern, watch: plan.watch, max_frames, extra_frames }
     recording = listener.record(plan.setup, script) catch reason {
@@ -187,7 +193,9 @@ pub fn run(plan: Plan) -> Results {
       return Results { trials, untried }
     }
 
-    trials.push(summarize_paused(recording, pattern, reference, plan))
+    trial = summarize_paused(recording, pattern, reference, plan)
+    prove is_watched_if_ok(trial, plan)
+    trials.push(trial)
   }
 
   Results { trials }
@@ -196,6 +204,7 @@ pub fn run(plan: Plan) -> Results {
 fn make_reference(plan: Plan, edit trials: List<Trial>) -> Reference {
   proved require trials.is_empty()
   claim listener.record.calls.size <= 2
+  claim every trial in trials { is_watched_if_ok(trial, plan) }
   claim if succeeds {
     runs = listener.record.calls
     trials.size == runs.size == 2
@@ -243,6 +252,7 @@ fn summarize_paused(
   proved require reference.frame_bytes == plan.setup.format.frame_bytes()
   claim is_paused_trial(result, recording, reference.samples, reference.second, plan)
   claim result.pattern == pattern
+  claim if recording.playback.format == plan.setup.format { is_watched_if_ok(result, plan) }
 
   summarize(recording, pattern, reference.judge(recording.playback.samples), plan)
 }
@@ -260,6 +270,7 @@ fn summarize(recording: Recording, pattern: Pattern?, comparison: Comparison, pl
   }
 
   claim has_figures_of(result, recording) and result.pattern == pattern
+  claim if recording.playback.format == plan.setup.format { is_watched_if_ok(result, plan) }
   claim if result.verdict.change is some(change) { comparison == :changed(change) }
   claim result.verdict.has(:changed_data)
     == (comparison is :changed(change)

@@ -61,6 +61,15 @@ pub fn judge(
       >= due_by(playback.format, pause.length()) - playback.buffer.capacity
   }
 
+  // Nobody is told that a run was ok if only the link kept its buffer going: a buffer's worth and
+  // what the engine wrote after a pause are enough for all that was played from that pause on.
+  claim if result.outcome() is :passed {
+    playback.buffer.silent == 0 and every pause in playback.pauses {
+      due_by(playback.format, playback.buffer.time()) - due_by(playback.format, pause.start)
+        <= playback.buffer.capacity + playback.frames_read() - pause.written
+    }
+  }
+
   // A run passes if, and only if, it was carried out in full and nothing went wrong.
   claim (result.outcome() is :passed)
     == (playback.unaided.silent == 0

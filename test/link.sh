@@ -10,3 +10,6 @@ run 3 --pipe --watch 600ms -p 50ms python3 "$engine" drowsy
 has out 'Unchecked: the link carried it'
 run 3 --pipe --lead 700ms --watch 600ms -p 6x50ms/1ms python3 "$engine" slow
 has out 'Unchecked: the link carried it'
+
+# What's taken from the link at each freeze keeps its place in the tone.
+run 0 --pipe -b 600ms --watch 400ms -p 20x5ms/10ms python3 "$(dirname "$0")/engine.py" eager

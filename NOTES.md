@@ -1,14 +1,10 @@
 # Notes
 
 ## Open questions
-SPEC.md is a brief, so these were decided here. The owner may want them otherwise.
+These were decided here. The owner may want them otherwise.
 
-- **How does an engine hand over its sound?** It writes raw, interleaved samples to standard output. One that only talks to ALSA, JACK or PipeWire can't be tested.
-- **What is "the engine"?** The command that's given, and every process that it starts. One that a service runs for it, as with `docker run` or `ssh`, isn't frozen. The test can't tell that client from a real engine, so such a run can be called ok.
-- **What is a sample?** All counts are in frames, which have one sample for each channel.
-- **What if the engine's sound differs between undisturbed runs,** as unseeded noise does? Then a change can't be blamed on a pause. Only the part that two undisturbed runs agree on is compared, and the run isn't called a pass.
-- **What size did a trace "need"?** The smallest buffer that, starting full, plays that very trace with no silence. The trace was recorded with the buffer that was given, which held the engine back whenever it was full. So after several dropouts the figure is on the safe side, and a run with a larger buffer may need less: five pauses of 150 ms on a 100 ms buffer "need" 350 ms, where 151 ms would do. The alternative is to run the pattern again with a larger buffer.
-- **What if the test gets no chance to clean up?** After `kill -9`, a fault's signal such as SIGABRT, a second Ctrl-C, a panic or running out of memory, a helper process named stet-exec kills the engine a moment after the test exits. If that helper is killed too, parts of the engine can be left running or frozen, against rule 5. Ruling that out would take a control group, which needs rights that the test doesn't ask for.
+- **Should a `--watch` that's shorter than the link still be UNCHECKED?** A run is, if the buffer received no more after the last pause than the link holds. That reason was to stay, though the link's size then counts against a healthy engine. The test now sees what's written after a pause, so it could ask just that some of that was compared.
+- **Is a frame that was waiting in the link at the first pause "before" it?** It hadn't been received, so a difference that begins there is CHANGED DATA. But it was written before the pause, which can't have caused it. It could be UNCHECKED instead.
 
 ## Rules that must always hold
 1. No sample is lost, repeated, reordered or made up: the samples received equal those played plus those still buffered.
@@ -21,23 +17,28 @@ SPEC.md is a brief, so these were decided here. The owner may want them otherwis
 8. A run is never ok if only the link kept its buffer from running dry.
 
 ## Other rules
+- The engine writes raw, interleaved samples to standard output. One that only talks to ALSA, JACK or PipeWire can't be tested.
+- The engine is the command that's given, and every process that it starts. One that a service runs for it, as with `docker run` or `ssh`, isn't frozen. The test can't tell that client from a real engine, so such a run can be called ok.
+- All counts are in frames, which have one sample for each channel.
 - Playback begins when the buffer first fills. The engine has `--startup` plus the buffer's length for that.
 - If a run with pauses can't begin, because the engine won't start, ends before the buffer has filled or is too slow to fill it, no further pattern is tried. Standard error names that pattern and the reason. The runs that were made are reported, and the last line counts the patterns that weren't tried, that one included.
+- A trace "needed" the smallest buffer that, starting full, plays that very trace with no silence. The trace was recorded with the buffer that was given, which held the engine back whenever it was full. So after several dropouts the figure is on the safe side: five pauses of 150 ms on a 100 ms buffer "need" 350 ms, where 151 ms would do.
 - A frame can't cover time from before it was seen, so a needed size may be up to one `--period` high.
 - Sound that was waiting in the link at a freeze gives the engine no credit. What it writes once it's resumed is its own, even a block that it had ready. So is what it wrote just before the freeze, if the buffer had room for that. If the buffer didn't run dry, but would have on the engine's own writing, the run is UNCHECKED. Up to one `--period` of doubt goes against the engine.
 - The buffer still gets what was waiting, in order, but the link never counts for more than its size. Whatever an engine has written since it last fell behind is taken to have been in the link too. So one that stalls long after a pause, with the link only partly full, may be a DROPOUT where the link would just have carried it.
-- A run is UNCHECKED if the buffer received no more after the last pause than the link holds.
 - During a dropout the listener hears silence. Late samples are then played late, and never thrown away.
 - A dropout lasts until a look at the stream finds all the frames that are due.
 - A pause is measured from the signal to stop until the signal to go on. One that is shorter than 100 ms may be drawn out to that while the system confirms the stop, and any pause runs over by the time that it takes to look at the engine's threads. A gap counts from the real end of the pause before it.
 - A refill is timed from the end of the last pause until the buffer is within one `--period` of full. "not full" means that it wasn't by the end of the run, which alone is no fault.
 - Samples are compared bit for bit, by their place in the stream. So after a skipped frame, all that follow may count as changed.
+- If the undisturbed runs differ, as unseeded noise does, only the part that they agree on is compared, and a run that goes beyond it isn't called a pass.
 - If the first frame that differs was received before the run's first pause, the engine doesn't repeat itself. The report gives that frame, and the run is UNCHECKED unless it has another fault.
 - A run with pauses ends early if it has read as much as the undisturbed runs did, leaving aside what waited in the link. They allow for an overrun of 1 ms for each gap in a burst. If some of the sound for `--watch` hadn't been read by then, the run is UNCHECKED. Adding a longer pattern makes the undisturbed runs longer.
-- The link is emptied at each freeze, so a fast engine can get one link further ahead of playback at each pause. To compare that sound, an undisturbed run reads on after playing: a link's worth for each pause of the longest burst, for at most the run's length again. If the engine's sound ends too soon for that, a run can be UNCHECKED.
+- The link is emptied at each freeze, so a fast engine can get one link further ahead of playback at each pause. To compare that sound, an undisturbed run reads on after playing: a link's worth for each pause of the longest burst, for at most the run's length again. With `--pipe`, that takes up to 128 KB of memory for each pause. If the engine's sound ends too soon for that, a run can be UNCHECKED.
 - The report says so if the test itself woke 5 ms late or more, or late enough to explain a dropout. The verdict stands.
 - The report lists a run's first ten dropouts, and counts them all. Its times are rounded up to 0.1 ms.
 - Every process that the engine started is frozen, even an orphan or one that left its group. Each is stopped only once its parent has stopped, and is resumed before it. A pause's planned length counts from when the last of them was told to stop. It's confirmed only if /proc shows all of their threads stopped, both as it begins and as it ends. So on a kernel that doesn't list children in /proc, no run with pauses is ok.
 - After each run all of the engine's processes get SIGTERM, and SIGKILL a second later. Its input is /dev/null, and its errors go to ours.
 - After Ctrl-C, or any other fatal signal that can be caught, there's no report. The engine is resumed and ended, and the test ends by that signal. SIGINT, SIGTERM, SIGHUP, SIGQUIT and SIGXCPU stay ignored if they were when it started.
+- Rule 5 has a limit. After `kill -9`, a fault's signal such as SIGABRT, a second Ctrl-C, a panic or running out of memory, a helper process named stet-exec kills the engine a moment after the test exits. If that helper is killed too, parts of the engine can be left running or frozen.
 - Two runs' samples are in memory at a time, and a run can't be planned for over 24 hours. Room for a run's samples is set aside before its engine starts. If they don't fit, the program exits with 102.

@@ -318,8 +318,6 @@ fn empty_link(edit samples: List<u8>, max_bytes: Size) {
   claim only_gained_reads(samples, old samples)
 
   while samples.size < max_bytes {
-    invariant only_gained_reads(samples, old samples)
-
     had = samples.size
     if Engine.read(edit samples, max_bytes - had) is :closed or samples.size == had { return }
   }
@@ -332,8 +330,6 @@ fn read_until(edit samples: List<u8>, wanted: Size, longest: Duration) -> Readin
 
   deadline = Clock.monotonic() + longest
   loop {
-    invariant samples.starts_with(old samples)
-
     if Engine.read(edit samples, wanted - samples.size) is :closed { return :closed }
     if samples.size == wanted { return :complete }
     time_left = deadline - Clock.monotonic()

@@ -166,6 +166,8 @@ pub fn run(plan: Plan) -> Results {
 
   claim if succeeds { match_their_runs(result.trials, plan) }
 
+  claim if succeeds and result.untried is none { listener.record.calls.size == result.trials.size }
+
   // Once a run with pauses has been tried, only an interruption can lose the results.
   claim if fails {
     listener.record.calls.size <= 2 or listener.record failed :interrupted

@@ -3,25 +3,26 @@
 ## Open questions
 These were decided here. The owner may want them otherwise.
 
-- **Should a `--watch` that's shorter than the link still be UNCHECKED?** A run is, if the buffer received no more after the last pause than the link holds. That reason was to stay, though the link's size then counts against a healthy engine. The test now sees what's written after a pause, so it could ask just that some of that was compared.
-- **Is a frame that was waiting in the link at the first pause "before" it?** It hadn't been received, so a difference that begins there is CHANGED DATA. But it was written before the pause, which can't have caused it. It could be UNCHECKED instead.
+- **Should `--brief` say anything of a dropout in an undisturbed run?** It prints only the answer lines, and the exit code is 1, so nothing would say why. Rule 2 says that I'm told of a dropout, so standard error gets a line for it.
 
 ## Rules that must always hold
 1. No sample is lost, repeated, reordered or made up: the samples received equal those played plus those still buffered.
-2. I'm told of a dropout exactly when the buffer ran dry, and of changed data exactly when a sample differs and the first that does wasn't received before the run's first pause. One is never reported as the other.
+2. I'm told of a dropout exactly when the buffer ran dry, and of changed data exactly when a sample differs and the first that does was neither received nor waiting in the link at the run's first pause. One is never reported as the other.
 3. The buffer size that I'm told a trace needed would have played it with no dropout, and one frame less wouldn't have.
 4. A verdict goes by how long the pauses really lasted, and not by how long they were meant to.
 5. My engine is never left frozen or running after the test exits, however it exits.
 6. A run that couldn't be checked is never called a pass.
 7. The test never exits with 0 if a pattern wasn't tried.
 8. A run is never ok if only the link kept its buffer from running dry.
+9. A buffer or pause given as an answer was really run `--repeat` times, and every run of its search at it or at an easier value was ok.
+10. A search never hides changed data or a crash, whichever value it came at.
 
 ## Other rules
 - The engine writes raw, interleaved samples to standard output. One that only talks to ALSA, JACK or PipeWire can't be tested.
 - The engine is the command that's given, and every process that it starts. One that a service runs for it, as with `docker run` or `ssh`, isn't frozen. The test can't tell that client from a real engine, so such a run can be called ok.
 - All counts are in frames, which have one sample for each channel.
 - Playback begins when the buffer first fills. The engine has `--startup` plus the buffer's length for that.
-- If a run with pauses can't begin, because the engine won't start, ends before the buffer has filled or is too slow to fill it, no further pattern is tried. Standard error names that pattern and the reason. The runs that were made are reported, and the last line counts the patterns that weren't tried, that one included.
+- If a run with pauses can't begin, because the engine won't start, ends before the buffer has filled or is too slow to fill it, no further run is made. Standard error names its pattern and the reason. The runs that were made are reported, and the last line counts the patterns that weren't tried. That one is among them, even if some of its runs were made, and it has no answer line.
 - A trace "needed" the smallest buffer that, starting full, plays that very trace with no silence. The trace was recorded with the buffer that was given, which held the engine back whenever it was full. So after several dropouts the figure is on the safe side: five pauses of 150 ms on a 100 ms buffer "need" 350 ms, where 151 ms would do.
 - A frame can't cover time from before it was seen, so a needed size may be up to one `--period` high.
 - Sound that was waiting in the link at a freeze gives the engine no credit. What it writes once it's resumed is its own, even a block that it had ready. So is what it wrote just before the freeze, if the buffer had room for that. If the buffer didn't run dry, but would have on the engine's own writing, the run is UNCHECKED. Up to one `--period` of doubt goes against the engine.
@@ -32,9 +33,16 @@ These were decided here. The owner may want them otherwise.
 - A refill is timed from the end of the last pause until the buffer is within one `--period` of full. "not full" means that it wasn't by the end of the run, which alone is no fault.
 - Samples are compared bit for bit, by their place in the stream. So after a skipped frame, all that follow may count as changed.
 - If the undisturbed runs differ, as unseeded noise does, only the part that they agree on is compared, and a run that goes beyond it isn't called a pass.
-- If the first frame that differs was received before the run's first pause, the engine doesn't repeat itself. The report gives that frame, and the run is UNCHECKED unless it has another fault.
-- A run with pauses ends early if it has read as much as the undisturbed runs did, leaving aside what waited in the link. They allow for an overrun of 1 ms for each gap in a burst. If some of the sound for `--watch` hadn't been read by then, the run is UNCHECKED. Adding a longer pattern makes the undisturbed runs longer.
+- If the first frame that differs was received before the run's first pause, or was waiting in the link at it, the engine doesn't repeat itself. The report gives that frame, and the run is UNCHECKED unless it has another fault. A frame only counts as waiting if all of it was in the link, and the engine was seen to stop.
+- A run is UNCHECKED if the buffer received no more after the last pause than the link holds, as with a `--watch` that's shorter than the link.
+- A run with pauses ends early if it has read as much as the undisturbed runs did, leaving aside what waited in the link. They allow for the last repeat's lead, and for an overrun of 1 ms for each gap in a burst. If some of the sound for `--watch` hadn't been read by then, the run is UNCHECKED. Adding a longer pattern makes the undisturbed runs longer.
 - The link is emptied at each freeze, so a fast engine can get one link further ahead of playback at each pause. To compare that sound, an undisturbed run reads on after playing: a link's worth for each pause of the longest burst, for at most the run's length again. With `--pipe`, that takes up to 128 KB of memory for each pause. If the engine's sound ends too soon for that, a run can be UNCHECKED.
+- Each repeat's lead is 7 ms longer than the one before. A search begins again from `--lead` at each value. Without `--find`, all the repeats are run, whatever their verdicts.
+- A search's values are the positive multiples of `--step`, up to `-b` or the pattern's own pause. A buffer that `--period` forbids is left out. If any pattern has no values, nothing is run. Like the other times, `--step` is from 100us to 24h.
+- A search tries the easiest value first, and ends if that fails. Then it keeps trying the middle of the values that are left, so it tries at most 1 + log2(V) of V, rounded up. A value fails at its first run that isn't ok, even if that's only UNCHECKED.
+- A run at a tried buffer goes by that buffer in everything: its default watch, its time to start and its verdict. The undisturbed runs and the report's heading go by `-b`.
+- An answer gives a pause as it was planned. Its runs are judged by the measured pauses, which are a little longer.
+- A search's dropouts are only spelled out for the run that its answer line cites, so for none if it's unfinished. Those of the undisturbed runs always are.
 - The report says so if the test itself woke 5 ms late or more, or late enough to explain a dropout. The verdict stands.
 - The report lists a run's first ten dropouts, and counts them all. Its times are rounded up to 0.1 ms.
 - Every process that the engine started is frozen, even an orphan or one that left its group. Each is stopped only once its parent has stopped, and is resumed before it. A pause's planned length counts from when the last of them was told to stop. It's confirmed only if /proc shows all of their threads stopped, both as it begins and as it ends. So on a kernel that doesn't list children in /proc, no run with pauses is ok.

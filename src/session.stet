@@ -44,9 +44,9 @@ pub type Trial {
 }
   claim @received == @played + @buffered
 
-  // A pause is never blamed for a frame that was received before it.
+  // A pause is never blamed for a frame that was received before it, or was waiting in the link.
   claim if @verdict.change is some(change) {
-    @pauses.first() is some(first) and change.first >= first.received
+    @pauses.first() is some(first) and change.first >= first.written
   }
 
 pub data Results { trials: List<Trial>, untried: Untried? = none }
@@ -110,7 +110,7 @@ spec fn is_paused_trial(
     and trial.verdict.has(:changed_data)
       == (samples.is_changed(heard, first, second, frame_bytes)
         and trial.pauses.first() is some(pause)
-        and samples.agree(heard, first, pause.received * frame_bytes))
+        and samples.agree(heard, first, pause.written * frame_bytes))
     and (trial.verdict.outcome() is :passed)
       == (went_well(own, trial.pattern, plan.watch)
         and samples.is_unchanged(heard, first, second, frame_bytes))
@@ -277,7 +277,7 @@ fn summarize(recording: Recording, pattern: Pattern?, comparison: Comparison, pl
   claim result.verdict.has(:changed_data)
     == (comparison is :changed(change)
       and result.pauses.first() is some(first)
-      and change.first >= first.received)
+      and change.first >= first.written)
 
   claim (result.verdict.outcome() is :passed)
     == (went_well(recording, pattern, plan.watch) and comparison is :same)

@@ -99,12 +99,14 @@ test "a difference that came before any pause isn't changed data, and doesn't pa
   expect trial(reseeded, "30ms").faults() == [:dropout]
 }
 
-test "the first frame that differs is changed data just if it came after the first pause" {
-  // The buffer holds 20 frames, and 10 more have come in by the end of the lead.
+test "the first frame that differs is changed data just if it was written after the first pause" {
+  // The buffer holds 20 frames, 10 more have come in by the end of the lead, and 7 wait in the
+  // link.
   frame = each(0..60)
   judged = trial(Habits { reseeded_from_byte: 2 * frame }, "2x5ms/10ms").verdict
-  expect judged.change?.first == if frame >= 30 { frame } else { none }
-  expect judged.outcome() == if frame >= 30 { :failed } else { :unchecked }
+  expect judged.change?.first == if frame >= 37 { frame } else { none }
+  expect judged.outcome() == if frame >= 37 { :failed } else { :unchecked }
+  expect judged.doubts == if frame >= 37 { [] } else { [:differed_before_pause(frame)] }
 }
 
 test "a pause that the system didn't confirm doesn't pass" {

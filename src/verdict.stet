@@ -48,7 +48,7 @@ pub fn judge(
   claim result.has(:changed_data)
     == (comparison is :changed(change)
       and playback.pauses.first() is some(first)
-      and change.first >= first.received)
+      and change.first >= first.written)
   claim result.has(:ended_early) == playback.is_closed
 
   // Its figures are the recording's and the comparison's.
@@ -126,8 +126,9 @@ fn find_doubts(
   doubts
 }
 
+// A frame that was waiting in the link at the first pause came before it.
 fn follows_a_pause(recording: Recording, change: Change) -> Bool {
-  recording.playback.pauses.first() is some(first) and change.first >= first.received
+  recording.playback.pauses.first() is some(first) and change.first >= first.written
 }
 
 // Pauses that run over can use up the run's limit on frames before the watch is done. It's enough

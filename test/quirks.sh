@@ -5,6 +5,10 @@
 run 3 --watch 300ms -p 20ms python3 "$engine" reseeded
 has out 'at frame 0 .* before any pause'
 
+# This difference is waiting in the pipe at the pause.
+run 3 --pipe --lead 50ms --watch 500ms -p 20ms python3 "$engine" drifting
+has out 'at frame 14400 .* before any pause'
+
 # The runs that were made are reported, though the next one can't begin.
 run 1 --watch 300ms -p 20ms -p 30ms python3 "$engine" locking
 has out '^20ms .* ENDED EARLY$'

@@ -8,13 +8,14 @@ It counts its runs in the file `runs`. HABIT is one of:
   limited   only starts three times
   locking   is like limited, and crashes when it's resumed
   reseeded  sounds different from its third run on
+  drifting  does too, but only after 300 ms
 """
 import os
 import signal
 import sys
 import time
 
-habit, woke, fill = sys.argv[1], [], 0
+habit, woke, block, fill = sys.argv[1], [], 0, 0
 signal.signal(signal.SIGCONT, lambda *_: woke.append(time.monotonic()))
 with open("runs", "a") as runs:
     runs.write("x")
@@ -33,4 +34,7 @@ while True:
         time.sleep(60)
     if woke and habit == "locking":
         os._exit(7)
+    if habit == "drifting" and run >= 3 and block == 300:
+        fill = 1
     os.write(1, bytes([fill]) * 192)
+    block += 1

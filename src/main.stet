@@ -11,9 +11,10 @@ import ./audio { Format }
 import ./engine { Engine }
 import ./listener { Setup }
 import ./pattern { Pattern, Span }
+import ./plan { Plan }
 import ./process { Process }
 import ./report
-import ./session { Plan }
+import ./session
 import ./verdict
 
 // Freezes a sound engine for planned moments, and reports dropouts and changed samples.

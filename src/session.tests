@@ -1,6 +1,7 @@
 import sim
 import tasks
 import ./engine { Engine }
+import ./listener { Setup }
 import ./synth { Habits, synth }
 import ./verdict { Fault, Outcome }
 

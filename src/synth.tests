@@ -5,7 +5,7 @@ import ./audio { Format }
 import ./engine { Engine }
 import ./listener { Setup }
 import ./pattern { Pattern }
-import ./session { Plan }
+import ./plan { Plan }
 
 pub const format = Format { rate: 1000, channels: 1, encoding: :s16 }
 

@@ -11,7 +11,7 @@ import ./audio { Format }
 import ./engine { Engine }
 import ./listener { Setup }
 import ./pattern { Pattern, Span }
-import ./plan { Plan }
+import ./plan { Plan, Repeats }
 import ./process { Process }
 import ./report
 import ./session
@@ -22,12 +22,13 @@ import ./verdict
 data Options {
   engine: cli.Setting,
   arguments: cli.Rest,
-  rate: audio.Rate = 48_000,      // frames a second
-  channels: audio.Channels = 2,   // samples in a frame
+  rate: audio.Rate = 48_000,  // frames a second
+  channels: audio.Channels = 2,  // samples in a frame
   format: audio.Encoding = :s16,  // the type of a sample
-  buffer: Time = 100ms,           // how much the listener's buffer holds
-  pause: List<Pattern>,           // a pause to try, as 50ms, or a burst, as 5x20ms/10ms
-  lead: Time = 250ms,             // how long to play before the first pause
+  buffer: Time = 100ms,  // how much the listener's buffer holds
+  pause: List<Pattern>,  // a pause to try, as 50ms, or a burst, as 5x20ms/10ms
+  repeat: Repeats = 1,  // how many times to run each pattern, with 7ms more lead each time
+  lead: Time = 250ms,  // how long to play before the first pause
   // how long to play after the last (by default, 1s more than the buffer and the link hold)
   watch: Time?,
   period: Time = 1ms,   // how often the listener looks at the stream
@@ -43,6 +44,7 @@ Options is cli.Cli {
   format as "-f --format"
   buffer as "-b --buffer TIME"
   pause as "-p --pause PATTERN"
+  repeat as "--repeat N"
   lead as "--lead TIME"
   watch as "--watch TIME"
   period as "--period TIME"
@@ -65,6 +67,7 @@ fn make_plan(options: Options, link_bytes: Size) -> Plan {
       and (result.setup.buffer, result.setup.period) == (options.buffer, options.period)
       and result.setup.link_frames == link_bytes / format.frame_bytes()
       and result.lead == options.lead
+      and result.repeats == options.repeat
       and (options.watch is none or result.watch == options.watch)
       and (options.pause.is_empty() or result.patterns == options.pause)
   }
@@ -85,7 +88,7 @@ fn make_plan(options: Options, link_bytes: Size) -> Plan {
 
   patterns = if options.pause.is_empty() { pattern.survey(buffer) } else { copy options.pause }
   watch = options.watch else (1s + buffer + format.time_of(setup.link_frames))
-  plan = Plan { setup, patterns, lead, watch }
+  plan = Plan { setup, patterns, lead, watch, repeats: options.repeat }
   if plan.longest_run() > max_run { fail cli.invalid("stutter", "a run can't last over 24h") }
   plan
 }
@@ -94,8 +97,8 @@ fn run_test(plan: Plan) -> u8 {
   claim before session.run(given) { given == plan }
 
   // What's printed is the report on this test's results.
-  claim before report.render(setup, shown) {
-    setup == plan.setup and last session.run returned results and identical(results, shown)
+  claim before report.render(given, shown) {
+    given == plan and last session.run returned results and identical(results, shown)
   }
 
   claim before io.write_stdout(bytes) { last report.render returned text and bytes == text.bytes }
@@ -104,7 +107,7 @@ fn run_test(plan: Plan) -> u8 {
   // one had a fault.
   claim (result == 0)
     == (io.write_stdout returned _ and any session.run returned results {
-      results.trials.size == 2 + plan.patterns.size
+      results.trials.size == 2 + plan.patterns.size * plan.repeats
         and results.trials.all(trial => trial.verdict.outcome() is :passed)
     })
 
@@ -132,7 +135,7 @@ fn run_test(plan: Plan) -> u8 {
     _ = complain("couldn't try {untried.first}: {explain(untried.reason, plan)}")
   }
 
-  io.write_stdout(report.render(plan.setup, results)) catch e {
+  io.write_stdout(report.render(plan, results)) catch e {
     return complain("the report was lost: {e}")
   }
 

@@ -17,6 +17,9 @@ test "a command line that makes no sense is refused" with scenarios {
     ("--channels 0 synth", "--channels"),
     ("--format s12 synth", "--format"),
     ("--pause 5x20ms synth", "COUNTxLENGTH/GAP"),
+    ("--repeat 0 synth", "--repeat"),
+    ("--repeat 101 synth", "--repeat"),
+    ("--repeat 100 --lead 86398s --watch 1s -p 500ms synth", "over 24h"),
     ("--watch 0s synth", "from 100us to 24h"),
     ("--buffer 1ms synth", "more frames than one --period"),
     ("--rate 5 synth", "more frames than one --period"),

@@ -2,7 +2,23 @@
 import ./listener { Setup }
 import ./pattern { Pattern }
 
-pub data Plan { setup: Setup, patterns: List<Pattern>, lead: Duration, watch: Duration }
+pub type Repeats = Int where 1 <= it <= 100
+
+pub data Plan {
+  setup: Setup,
+  patterns: List<Pattern>,
+  lead: Duration,
+  watch: Duration,
+  repeats: Repeats = 1,
+}
+
+// One run with pauses. `place` is its pattern's in the plan, and `repeat` counts from 0.
+pub data Attempt { place: Size, pattern: Pattern, repeat: Size }
+
+// Each repeat's pauses land this much later, and so elsewhere in the engine's cycle.
+const lead_shift = 7ms
+
+pub fn Plan.lead_of(self, repeat: Size) -> Duration { @lead + lead_shift * repeat }
 
 // Each pause and gap runs a little over. Without room for that, a long burst would use up the
 // undisturbed runs' samples before it was done.
@@ -11,7 +27,7 @@ const overrun_allowance = 1ms
 // How long the longest run plays. The undisturbed ones play for that long too.
 pub fn Plan.longest_run(self) -> Duration {
   lengths = @patterns.map(pattern => pattern.duration() + overrun_allowance * (pattern.count - 1))
-  @lead + (lengths.max() else 0s) + @watch
+  @lead_of(@repeats - 1) + (lengths.max() else 0s) + @watch
 }
 
 // How many frames a buffer takes in over the longest run.

@@ -2,6 +2,7 @@
 import unicode
 import ./audio { Format }
 import ./listener { Setup }
+import ./plan { Plan }
 import ./session { Results, Trial }
 import ./verdict { Doubt, Fault, Outcome }
 
@@ -11,12 +12,13 @@ const max_listed_dropouts = 10
 // An idle desktop often wakes a program a millisecond or two late.
 const notable_stall = 5ms
 
-pub fn render(setup: Setup, results: Results) -> Text {
+pub fn render(plan: Plan, results: Results) -> Text {
+  setup = plan.setup
   var report = heading(setup) + "\n" + overview(setup.format, results.trials)
   for trial in results.trials {
     lines = details(setup, trial)
     if lines.is_empty() { continue }
-    report.add("\n{name(trial)}\n")
+    report.add("\n{title(plan, trial)}\n")
     for line in lines { report.add("  {line}\n") }
   }
 
@@ -72,7 +74,13 @@ fn row(format: Format, trial: Trial) -> List<Text> {
 }
 
 fn name(trial: Trial) -> Text {
-  if trial.pattern is some(pattern) { "{pattern}" } else { "undisturbed" }
+  if trial.attempt is some(attempt) { "{attempt.pattern}" } else { "undisturbed" }
+}
+
+// Tells a run apart from the others of its pattern.
+fn title(plan: Plan, trial: Trial) -> Text {
+  attempt = trial.attempt else return name(trial)
+  if plan.repeats == 1 { name(trial) } else { "{name(trial)}, repeat {attempt.repeat + 1}" }
 }
 
 // The length of a single pause, or a burst's count with its shortest and longest.
@@ -122,7 +130,7 @@ fn details(setup: Setup, trial: Trial) -> List<Text> {
 
 // Every pause runs a little over. This points out one that's over by a tenth and a millisecond.
 fn overrun(trial: Trial) -> Text? {
-  planned = try trial.pattern?.length
+  planned = try trial.attempt?.pattern.length
   longest = try trial.pauses.map(pause => pause.length()).max()
   if longest <= planned + planned / 10 + 1ms { return none }
   "A pause that was planned as {ms(planned)} ms lasted {ms(longest)} ms, and is judged as that."

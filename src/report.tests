@@ -5,12 +5,13 @@ import ./synth { Habits, synth }
 
 with Engine = synth()
 
-fn report_on(habits: Habits, patterns: [Str]) -> Text {
+fn report_with(habits: Habits, plan: Plan) -> Text {
   sim.set_max_delay(0ms)
   Engine.habits = habits
-  plan = synth.plan(patterns)
-  render(plan.setup, session.run(plan))
+  render(plan, session.run(plan))
 }
+
+fn report_on(habits: Habits, patterns: [Str]) -> Text { report_with(habits, synth.plan(patterns)) }
 
 test ms {
   0s      => "0.0"
@@ -80,6 +81,17 @@ test "a difference that came before any pause is placed, and isn't called change
 test "the last line counts the patterns that weren't tried" {
   expect report_on(Habits { good_starts: 3 }, ["30ms", "5ms", "6ms"])
     .ends_with("\n3 runs: 2 ok, 1 DROPOUT; 2 patterns not tried\n")
+}
+
+test "each repeat has its own row, and its own details" {
+  report = report_with(Habits {}, Plan { ..synth.plan(["30ms"]), repeats: 2 })
+  expect report.count("  DROPOUT\n") == 2 and report.ends_with("4 runs: 2 ok, 2 DROPOUT\n")
+  expect report.contains(
+    "\n30ms, repeat 1\n  Dropout: 10.0 ms (10 frames) of silence, 30.0 ms into"
+  )
+  expect report.contains(
+    "\n30ms, repeat 2\n  Dropout: 10.0 ms (10 frames) of silence, 37.0 ms into"
+  )
 }
 
 test "a long list of dropouts is cut short, and still adds up" {

@@ -1,16 +1,17 @@
-// A whole test: two undisturbed runs, and then a fresh run of the engine for each pattern.
+// A whole test: two undisturbed runs, and then a fresh run of the engine for each repeat of each
+// pattern.
 import ./audio { due_by }
 import ./buffer { silence_in_replay }
 import ./engine { Ending }
 import ./listener { Pause, Recording, Script }
 import ./pattern { Pattern }
-import ./plan { Plan }
+import ./plan { Attempt, Plan }
 import ./samples { Comparison, Reference }
 import ./verdict { Verdict }
 
-// What's kept of one run. An undisturbed one has no pattern.
+// What's kept of one run. An undisturbed one has no attempt.
 pub type Trial {
-  pub readonly pattern: Pattern?,
+  pub readonly attempt: Attempt?,
   pub readonly verdict: Verdict,
   pub readonly pauses: List<Pause>,
   pub readonly frames_read: Size,  // those received, and any that were still on their way
@@ -30,7 +31,7 @@ pub type Trial {
 
 pub data Results { trials: List<Trial>, untried: Untried? = none }
 
-// The run with the `first` of these patterns couldn't begin, so the test went no further.
+// A run with the `first` of these patterns couldn't begin, so the test went no further.
 pub data Untried { count: Size, first: Pattern, reason: listener.Failure }
 
 // The engine ended by itself in an undisturbed run, after this many frames.
@@ -54,11 +55,11 @@ spec fn has_figures_of(trial: Trial, recording: Recording) -> Bool {
 }
 
 // Leaving the samples aside, the run was made in full and nothing went wrong.
-spec fn went_well(recording: Recording, pattern: Pattern?, watch: Duration) -> Bool {
+spec fn went_well(recording: Recording, attempt: Attempt?, watch: Duration) -> Bool {
   playback = recording.playback
   playback.unaided.silent == 0
     and not playback.is_closed
-    and playback.pauses.size >= (pattern?.count else 0)
+    and playback.pauses.size >= (attempt?.pattern.count else 0)
     and playback.pauses.all(pause => pause.was_confirmed)
     and (playback.pauses.last() is none
       or playback.pauses.last() is some(last)
@@ -69,7 +70,7 @@ spec fn went_well(recording: Recording, pattern: Pattern?, watch: Duration) -> B
 spec fn is_undisturbed_trial(trial: Trial, own: Recording, plan: Plan) -> Bool {
   opaque
   has_figures_of(trial, own)
-    and trial.pattern is none
+    and trial.attempt is none
     and not trial.verdict.has(:changed_data)
     and (trial.verdict.outcome() is :passed) == went_well(own, none, plan.watch)
 }
@@ -91,7 +92,7 @@ spec fn is_paused_trial(
         and trial.pauses.first() is some(pause)
         and samples.agree(heard, first, pause.written * frame_bytes))
     and (trial.verdict.outcome() is :passed)
-      == (went_well(own, trial.pattern, plan.watch)
+      == (went_well(own, trial.attempt, plan.watch)
         and samples.is_unchanged(heard, first, second, frame_bytes))
 }
 
@@ -105,9 +106,18 @@ spec fn match_their_runs(trials: [Trial], plan: Plan) -> Bool {
     and is_undisturbed_trial(trials[1], second, plan)
     and every at in 2..trials.size {
       runs[at].result is some(own)
-        and trials[at].pattern == plan.patterns.get(at - 2)
         and is_paused_trial(trials[at], own, first.playback.samples, second.playback.samples, plan)
     }
+}
+
+// After the undisturbed runs come all the repeats of each pattern in turn.
+spec fn are_in_order(trials: [Trial], plan: Plan) -> Bool {
+  every at in 2..trials.size {
+    trials[at].attempt is some(attempt)
+      and plan.patterns.get(attempt.place) == attempt.pattern
+      and attempt.repeat < plan.repeats
+      and at == 2 + attempt.place * plan.repeats + attempt.repeat
+  }
 }
 
 spec fn is_watched_if_ok(trial: Trial, plan: Plan) -> Bool {
@@ -118,24 +128,18 @@ spec fn is_watched_if_ok(trial: Trial, plan: Plan) -> Bool {
 }
 
 pub fn run(plan: Plan) -> Results {
-  // The engine runs twice undisturbed, and then with each pattern in turn.
-  claim before listener.record(setup, script) {
-    setup == plan.setup and script.pattern == plan.patterns.get(listener.record.calls.size - 2)
-  }
+  // The claims on these functions cover every run.
+  claim never uses listener.record except [record_undisturbed, run_once]
+  claim if succeeds { are_in_order(result.trials, plan) }
 
-  // The pauses begin when they were asked to, and are watched for as long.
-  claim before listener.record(_, script) {
-    script.pattern is none or (script.lead == plan.lead and script.watch == plan.watch)
-  }
-
-  // Every pattern has a trial, up to one whose run couldn't begin. None is tried after that.
+  // Every pattern has all its trials, up to one whose run couldn't begin. None is tried after that.
   claim if succeeds {
     if result.untried is some(untried) {
-      untried.count > 0
-        and result.trials.size + untried.count == 2 + plan.patterns.size
-        and plan.patterns.get(result.trials.size - 2) == untried.first
+      finished = plan.patterns.size - untried.count
+      plan.patterns.get(finished) == untried.first
+        and 0 <= result.trials.size - 2 - finished * plan.repeats < plan.repeats
     } else {
-      result.trials.size == 2 + plan.patterns.size
+      result.trials.size == 2 + plan.patterns.size * plan.repeats
     }
   }
 
@@ -159,27 +163,46 @@ pub fn run(plan: Plan) -> Results {
 
   var trials = List<Trial>()
   reference = make_reference(plan, edit trials)
-
-  // A run reads no further than the reference goes, since the rest couldn't be compared.
-  max_frames = min(plan.max_frames(), reference.frames)
-  extra_frames = reference.frames - max_frames
-  for at, pattern in plan.patterns {
-    invariant trials.size == listener.record.calls.size == 2 + at and match_their_runs(trials, plan)
-    invariant every trial in trials { is_watched_if_ok(trial, plan) }
-
-    script = Script { lead: plan.lead, pattern, watch: plan.watch, max_frames, extra_frames }
-    recording = listener.record(plan.setup, script) catch reason {
+  for place, pattern in plan.patterns {
+    run_repeats(plan, place, reference, edit trials) catch reason {
       if reason is :interrupted { fail reason }
-      untried = Untried { count: plan.patterns.size - at, first: pattern, reason }
+      untried = Untried { count: plan.patterns.size - place, first: pattern, reason }
       return Results { trials, untried }
     }
-
-    trial = summarize_paused(recording, pattern, reference, plan)
-    prove is_watched_if_ok(trial, plan)
-    trials.push(trial)
   }
 
   Results { trials }
+}
+
+fn run_repeats(plan: Plan, place: Size, reference: Reference, edit trials: List<Trial>) {
+  for repeat in 0..plan.repeats {
+    attempt = Attempt { place, pattern: plan.patterns[place], repeat }
+    trials.push(run_once(plan, attempt, reference))
+  }
+}
+
+fn run_once(plan: Plan, attempt: Attempt, reference: Reference) -> Trial {
+  // The pauses are the attempt's. They begin when they were asked to, and are watched for as long.
+  claim before listener.record(setup, script) {
+    setup == plan.setup
+      and script.pattern == attempt.pattern
+      and script.lead == plan.lead + 7ms * attempt.repeat
+      and script.watch == plan.watch
+  }
+
+  claim if succeeds { result.attempt == attempt }
+
+  // A run reads no further than the reference goes, since the rest couldn't be compared.
+  max_frames = min(plan.max_frames(), reference.frames)
+  script = Script {
+    lead: plan.lead_of(attempt.repeat),
+    pattern: attempt.pattern,
+    watch: plan.watch,
+    max_frames,
+    extra_frames: reference.frames - max_frames,
+  }
+
+  summarize_paused(listener.record(plan.setup, script), attempt, reference, plan)
 }
 
 fn make_reference(plan: Plan, edit trials: List<Trial>) -> Reference {
@@ -210,6 +233,8 @@ fn make_reference(plan: Plan, edit trials: List<Trial>) -> Reference {
 }
 
 fn record_undisturbed(plan: Plan) -> Recording {
+  claim before listener.record(setup, script) { setup == plan.setup and script.pattern is none }
+
   script = Script {
     lead: plan.longest_run(),
     max_frames: plan.max_frames(),
@@ -226,19 +251,19 @@ fn record_undisturbed(plan: Plan) -> Recording {
 
 fn summarize_paused(
   recording: Recording,
-  pattern: Pattern,
+  attempt: Attempt,
   reference: Reference,
   plan: Plan,
 ) -> Trial {
   proved require reference.frame_bytes == plan.setup.format.frame_bytes()
   claim is_paused_trial(result, recording, reference.samples, reference.second, plan)
-  claim result.pattern == pattern
+  claim result.attempt == attempt
   claim if recording.playback.format == plan.setup.format { is_watched_if_ok(result, plan) }
 
-  summarize(recording, pattern, reference.judge(recording.playback.samples), plan)
+  summarize(recording, attempt, reference.judge(recording.playback.samples), plan)
 }
 
-fn summarize(recording: Recording, pattern: Pattern?, comparison: Comparison, plan: Plan) -> Trial {
+fn summarize(recording: Recording, attempt: Attempt?, comparison: Comparison, plan: Plan) -> Trial {
   // No frame is reported as received that wasn't read.
   claim result.received <= result.frames_read
 
@@ -250,7 +275,7 @@ fn summarize(recording: Recording, pattern: Pattern?, comparison: Comparison, pl
     result.needed >= due_by(recording.playback.format, pause.length())
   }
 
-  claim has_figures_of(result, recording) and result.pattern == pattern
+  claim has_figures_of(result, recording) and result.attempt == attempt
   claim if recording.playback.format == plan.setup.format { is_watched_if_ok(result, plan) }
   claim if result.verdict.change is some(change) { comparison == :changed(change) }
   claim result.verdict.has(:changed_data)
@@ -259,7 +284,7 @@ fn summarize(recording: Recording, pattern: Pattern?, comparison: Comparison, pl
       and change.first >= first.written)
 
   claim (result.verdict.outcome() is :passed)
-    == (went_well(recording, pattern, plan.watch) and comparison is :same)
+    == (went_well(recording, attempt, plan.watch) and comparison is :same)
 
   playback = recording.playback
   buffer = playback.buffer
@@ -267,8 +292,8 @@ fn summarize(recording: Recording, pattern: Pattern?, comparison: Comparison, pl
   // An engine that keeps its own time hovers just below full, so within a period counts as full.
   margin = plan.setup.format.frames_in(plan.setup.period)
   Trial {
-    pattern,
-    verdict: verdict.judge(recording, pattern?.count else 0, plan.watch, comparison),
+    attempt,
+    verdict: verdict.judge(recording, attempt?.pattern.count else 0, plan.watch, comparison),
     pauses: playback.pauses,
     frames_read: playback.frames_read(),
     received: buffer.received,

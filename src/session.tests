@@ -7,10 +7,14 @@ import ./verdict { Fault, Outcome }
 
 with Engine = synth()
 
-fn results(habits: Habits, patterns: [Str]) -> Results {
+fn results_with(habits: Habits, plan: Plan) -> Results {
   sim.set_max_delay(0ms)
   Engine.habits = habits
-  run(synth.plan(patterns))
+  run(plan)
+}
+
+fn results(habits: Habits, patterns: [Str]) -> Results {
+  results_with(habits, synth.plan(patterns))
 }
 
 fn trial(habits: Habits, pattern: Str) -> Trial { results(habits, [pattern]).trials[2] }
@@ -26,6 +30,26 @@ test "each pattern gets a fresh engine, after two undisturbed runs" {
   expect Engine.starts == 5 and not Engine.is_running
   expect trials.map(each => each.needed) == [1, 1, 5, 30, 9]
   expect trials.map(each => each.verdict.outcome()) == [:passed, :passed, :passed, :failed, :passed]
+}
+
+test "a pattern's repeats come in a row, each 7 ms later, whatever their verdicts" {
+  trials = results_with(Habits {}, Plan { ..synth.plan(["30ms", "5ms"]), repeats: 3 }).trials[2..]
+  expect Engine.starts == 8
+  expect trials.map(each => each.pauses[0].start.ms()) == [10, 17, 24, 10, 17, 24]
+  expect trials.map(each => each.needed) == [30, 30, 30, 5, 5, 5]
+}
+
+test "the undisturbed runs are long enough for the last of 100 repeats" {
+  trials = results_with(Habits {}, Plan { ..synth.plan(["5ms"]), repeats: 100 }).trials
+  expect trials.size == 102 and trials.all(each => each.verdict.outcome() is :passed)
+}
+
+test "a pattern counts as not tried if one of its repeats can't begin" {
+  Results { trials, untried, .. } = results_with(
+    Habits { good_starts: 5 },
+    Plan { ..synth.plan(["1ms", "2ms", "3ms"]), repeats: 2 },
+  )
+  expect trials.size == 5 and untried?.count == 2 and untried?.first.length == 2ms
 }
 
 test "a dropout and changed data are different faults" {

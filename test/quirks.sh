@@ -9,6 +9,9 @@ has out 'at frame 0 .* before any pause'
 run 3 --pipe --lead 50ms --watch 500ms -p 20ms python3 "$engine" drifting
 has out 'at frame 14400 .* before any pause'
 
+run 1 --repeat 3 --lead 30ms --watch 200ms -p 20ms python3 "$engine" unlucky
+has out '^5 runs: 4 ok, 1 ENDED EARLY$'
+
 # The runs that were made are reported, though the next one can't begin.
 run 1 --watch 300ms -p 20ms -p 30ms python3 "$engine" locking
 has out '^20ms .* ENDED EARLY$'

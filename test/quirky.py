@@ -7,6 +7,7 @@ It counts its runs in the file `runs`. HABIT is one of:
   hanging   stops writing 0.1 s after a pause
   limited   only starts three times
   locking   is like limited, and crashes when it's resumed
+  unlucky   crashes when it's resumed, but only in its fifth run
   reseeded  sounds different from its third run on
   drifting  does too, but only after 300 ms
 """
@@ -32,7 +33,7 @@ while True:
         time.sleep(0.2)
     if woke and habit == "hanging" and time.monotonic() > woke[0] + 0.1:
         time.sleep(60)
-    if woke and habit == "locking":
+    if woke and (habit == "locking" or habit == "unlucky" and run == 5):
         os._exit(7)
     if habit == "drifting" and run >= 3 and block == 300:
         fill = 1

@@ -19,6 +19,15 @@ pub data Setup {
 
 pub fn Setup.capacity(self) -> Size { @format.frames_in(@buffer) }
 
+// A buffer has to hold more frames than one period plays.
+pub fn Setup.least_buffer(self) -> Duration {
+  claim every buffer: Duration {
+    (buffer >= result) == (due_by(@format, buffer) > due_by(@format, @period))
+  }
+
+  @format.time_of(@format.frames_in(@period) + 1)
+}
+
 // What one run is to do: play for `lead`, make the pauses, and play for `watch` after the last.
 // It ends sooner if `max_frames` are read.
 pub data Script {
@@ -96,7 +105,7 @@ pub data Recording { playback: Playback, link_frames: Size, ending: Ending }
 pub type Failure =
   | not_started(LogLine)
   | ended_unheard(Ending)  // Its output ended before the buffer had filled once.
-  | too_slow_to_start
+  | too_slow_to_start(waited: Duration)
   | interrupted
 
 pub fn record(setup: Setup, script: Script) -> Recording {
@@ -347,10 +356,11 @@ fn fill(setup: Setup, take samples: List<u8>) -> Playback? {
   wanted = capacity * setup.format.frame_bytes()
 
   // An engine that keeps its own time needs the buffer's length just to fill it.
-  match read_until(edit samples, wanted, setup.startup + setup.buffer) {
+  patience = setup.startup + setup.buffer
+  match read_until(edit samples, wanted, patience) {
     :complete => {}
     :closed => return none
-    :late => fail Failure.too_slow_to_start
+    :late => fail Failure.too_slow_to_start(patience)
   }
 
   Playback {

@@ -43,7 +43,7 @@ test "the end of the output ends the run, and isn't a dropout" {
 }
 
 test "an engine that never fills the buffer is stopped" {
-  expect recorded(Habits { silent_for: 1h }) fails :too_slow_to_start
+  expect recorded(Habits { silent_for: 1h }) fails :too_slow_to_start(70ms)
   expect not Engine.is_running
   expect recorded(Habits { total_bytes: 39 }) fails :ended_unheard(:exited(7))
 }

@@ -68,26 +68,18 @@ fn make_plan(options: Options, link_bytes: Size) -> Plan {
       and result.setup.link_frames == link_bytes / format.frame_bytes()
       and result.lead == options.lead
       and result.repeats == options.repeat
-      and (options.watch is none or result.watch == options.watch)
+      and result.watch == options.watch
       and (options.pause.is_empty() or result.patterns == options.pause)
   }
 
-  // Unless the user chose otherwise, a full buffer and a full link are played out a second before
-  // the watch ends, so they can't hide an engine that hangs.
-  claim if succeeds and options.watch is none {
-    audio.due_by(result.setup.format, result.watch - 1s)
-      >= audio.due_by(result.setup.format, options.buffer) + result.setup.link_frames
-  }
-
-  Options { rate, channels, buffer, period, startup, lead, .. } = options
+  Options { rate, channels, buffer, period, startup, lead, watch, .. } = options
   format = Format { rate, channels, encoding: options.format }
   setup = Setup { format, buffer, link_frames: link_bytes / format.frame_bytes(), period, startup }
-  if setup.capacity() <= format.frames_in(period) {
+  if buffer < setup.least_buffer() {
     fail cli.invalid("stutter", "--buffer has to hold more frames than one --period plays")
   }
 
   patterns = if options.pause.is_empty() { pattern.survey(buffer) } else { copy options.pause }
-  watch = options.watch else (1s + buffer + format.time_of(setup.link_frames))
   plan = Plan { setup, patterns, lead, watch, repeats: options.repeat }
   if plan.longest_run() > max_run { fail cli.invalid("stutter", "a run can't last over 24h") }
   plan
@@ -120,7 +112,7 @@ fn run_test(plan: Plan) -> u8 {
 
   results = session.run(plan) catch e {
     return match e {
-      listener.Failure(failure) => complain(explain(failure, plan))
+      listener.Failure(failure) => complain(explain(failure))
       session.TooShort(short) => {
         played = plan.setup.format.time_of(short.frames)
         wanted = plan.setup.buffer + plan.longest_run()
@@ -132,7 +124,7 @@ fn run_test(plan: Plan) -> u8 {
   }
 
   if results.untried is some(untried) {
-    _ = complain("couldn't try {untried.first}: {explain(untried.reason, plan)}")
+    _ = complain("couldn't try {untried.first}: {explain(untried.reason)}")
   }
 
   io.write_stdout(report.render(plan, results)) catch e {
@@ -143,13 +135,12 @@ fn run_test(plan: Plan) -> u8 {
   if results.untried is none or outcome is :failed { outcome.exit_code } else { could_not_test }
 }
 
-fn explain(failure: listener.Failure, plan: Plan) -> LogLine {
+fn explain(failure: listener.Failure) -> LogLine {
   match failure {
     :not_started(reason) => "the engine didn't start: {reason}"
     :ended_unheard(ending) =>
       "the engine's sound ended before it had filled the buffer, with {ending}"
-    :too_slow_to_start =>
-      "the engine hadn't filled the buffer after {plan.setup.startup + plan.setup.buffer}"
+    :too_slow_to_start(waited) => "the engine hadn't filled the buffer after {waited}"
     :interrupted => "interrupted"
   }
 }

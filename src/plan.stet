@@ -1,6 +1,8 @@
 // What a whole test is to do, and how much sound that takes.
+import ./audio { due_by }
 import ./listener { Setup }
 import ./pattern { Pattern }
+import ./search { Goal, Search, Value }
 
 pub type Repeats = Int where 1 <= it <= 100
 
@@ -8,12 +10,52 @@ pub data Plan {
   setup: Setup,
   patterns: List<Pattern>,
   lead: Duration,
-  watch: Duration,
+  watch: Duration?,  // If it's none, it follows the run's buffer.
   repeats: Repeats = 1,
+  goal: Goal? = none,  // what to search for with each pattern
 }
 
 // One run with pauses. `place` is its pattern's in the plan, and `repeat` counts from 0.
-pub data Attempt { place: Size, pattern: Pattern, repeat: Size }
+pub data Attempt { place: Size, pattern: Pattern, value: Value?, repeat: Size }
+
+// The pauses to make, which are the pattern's own unless a length is being tried.
+pub fn Attempt.pauses(self) -> Pattern {
+  if @value is some(Value { target: :pause, time }) {
+    Pattern { ..@pattern, length: time }
+  } else {
+    @pattern
+  }
+}
+
+// The plan's own setup, unless a buffer is being tried. An undisturbed run has no attempt.
+pub fn Plan.setup_of(self, attempt: Attempt?) -> Setup {
+  if attempt?.value is some(Value { target: :buffer, time }) {
+    Setup { ..@setup, buffer: time }
+  } else {
+    @setup
+  }
+}
+
+pub fn Plan.watch_of(self, attempt: Attempt?) -> Duration {
+  claim @watch is none or result == @watch
+
+  // Unless the user chose otherwise, a full buffer and a full link are played out a second before
+  // the watch ends, so they can't hide an engine that hangs.
+  claim if @watch is none {
+    due_by(@setup.format, result - 1s)
+      >= due_by(@setup.format, @setup_of(attempt).buffer) + @setup.link_frames
+  }
+
+  @watch else (1s + @setup_of(attempt).buffer + @setup.format.time_of(@setup.link_frames))
+}
+
+// It's none if there's no value to try.
+pub fn Plan.search_of(self, goal: Goal, pattern: Pattern) -> Search? {
+  match goal.target {
+    :buffer => Search.between(goal, @setup.least_buffer(), @setup.buffer)
+    :pause => Search.between(goal, 1us, pattern.length)
+  }
+}
 
 // Each repeat's pauses land this much later, and so elsewhere in the engine's cycle.
 const lead_shift = 7ms
@@ -24,10 +66,11 @@ pub fn Plan.lead_of(self, repeat: Size) -> Duration { @lead + lead_shift * repea
 // undisturbed runs' samples before it was done.
 const overrun_allowance = 1ms
 
-// How long the longest run plays. The undisturbed ones play for that long too.
+// How long the longest run plays. The undisturbed ones play for that long too. No value that a
+// search tries makes a run longer.
 pub fn Plan.longest_run(self) -> Duration {
   lengths = @patterns.map(pattern => pattern.duration() + overrun_allowance * (pattern.count - 1))
-  @lead_of(@repeats - 1) + (lengths.max() else 0s) + @watch
+  @lead_of(@repeats - 1) + (lengths.max() else 0s) + @watch_of(none)
 }
 
 // How many frames a buffer takes in over the longest run.

@@ -12,6 +12,10 @@ pub data Goal { target: Target, step: Span }
 
 pub data Value { target: Target, time: Span }
 
+pub Value is Shown {
+  fn text(self) -> Text { "{@target.name} {@time}" }
+}
+
 // For claims: a smaller buffer is harder, and so is a longer pause.
 pub spec fn hardness(value: Value) -> Int {
   match value.target {

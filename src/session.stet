@@ -1,5 +1,5 @@
 // A whole test: two undisturbed runs, and then a fresh run of the engine for each repeat of each
-// pattern.
+// pattern. A search makes those repeats at each value that it tries.
 import ./audio { due_by }
 import ./buffer { silence_in_replay }
 import ./engine { Ending }
@@ -7,6 +7,7 @@ import ./listener { Pause, Recording, Script }
 import ./pattern { Pattern }
 import ./plan { Attempt, Plan }
 import ./samples { Comparison, Reference }
+import ./search { Goal, Value }
 import ./verdict { Verdict }
 
 // What's kept of one run. An undisturbed one has no attempt.
@@ -29,7 +30,14 @@ pub type Trial {
     @pauses.first() is some(first) and change.first >= first.written
   }
 
-pub data Results { trials: List<Trial>, untried: Untried? = none }
+// There's an answer for each search that was finished, in the patterns' order.
+pub data Results { trials: List<Trial>, answers: List<Answer>, untried: Untried? = none }
+
+pub data Answer {
+  pattern: Pattern,
+  passed: Value?,  // the hardest value that passed
+  failed: Trial?,  // the run that failed at the next harder one, or at the easiest if none passed
+}
 
 // A run with the `first` of these patterns couldn't begin, so the test went no further.
 pub data Untried { count: Size, first: Pattern, reason: listener.Failure }
@@ -72,7 +80,7 @@ spec fn is_undisturbed_trial(trial: Trial, own: Recording, plan: Plan) -> Bool {
   has_figures_of(trial, own)
     and trial.attempt is none
     and not trial.verdict.has(:changed_data)
-    and (trial.verdict.outcome() is :passed) == went_well(own, none, plan.watch)
+    and (trial.verdict.outcome() is :passed) == went_well(own, none, plan.watch_of(none))
 }
 
 // It's judged by its own recording, against those of the two undisturbed runs.
@@ -92,7 +100,7 @@ spec fn is_paused_trial(
         and trial.pauses.first() is some(pause)
         and samples.agree(heard, first, pause.written * frame_bytes))
     and (trial.verdict.outcome() is :passed)
-      == (went_well(own, trial.attempt, plan.watch)
+      == (went_well(own, trial.attempt, plan.watch_of(trial.attempt))
         and samples.is_unchanged(heard, first, second, frame_bytes))
 }
 
@@ -123,17 +131,17 @@ spec fn are_in_order(trials: [Trial], plan: Plan) -> Bool {
 spec fn is_watched_if_ok(trial: Trial, plan: Plan) -> Bool {
   opaque
   if trial.verdict.outcome() is :passed and trial.pauses.last() is some(last) {
-    trial.received >= due_by(plan.setup.format, last.end + plan.watch)
+    trial.received >= due_by(plan.setup.format, last.end + plan.watch_of(trial.attempt))
   }
 }
 
 pub fn run(plan: Plan) -> Results {
   // The claims on these functions cover every run.
   claim never uses listener.record except [record_undisturbed, run_once]
-  claim if succeeds { are_in_order(result.trials, plan) }
+  claim if succeeds and plan.goal is none { are_in_order(result.trials, plan) }
 
   // Every pattern has all its trials, up to one whose run couldn't begin. None is tried after that.
-  claim if succeeds {
+  claim if succeeds and plan.goal is none {
     if result.untried is some(untried) {
       finished = plan.patterns.size - untried.count
       plan.patterns.get(finished) == untried.first
@@ -161,33 +169,68 @@ pub fn run(plan: Plan) -> Results {
     every trial in result.trials { is_watched_if_ok(trial, plan) }
   }
 
-  var trials = List<Trial>()
+  var trials = List<Trial>(), answers = List<Answer>()
   reference = make_reference(plan, edit trials)
   for place, pattern in plan.patterns {
-    run_repeats(plan, place, reference, edit trials) catch reason {
+    {
+      if plan.goal is some(goal) {
+        answers.push(run_search(plan, place, goal, reference, edit trials))
+      } else {
+        run_repeats(plan, place, none, reference, edit trials)
+      }
+    } catch reason {
       if reason is :interrupted { fail reason }
       untried = Untried { count: plan.patterns.size - place, first: pattern, reason }
-      return Results { trials, untried }
+      return Results { trials, answers, untried }
     }
   }
 
-  Results { trials }
+  Results { trials, answers }
 }
 
-fn run_repeats(plan: Plan, place: Size, reference: Reference, edit trials: List<Trial>) {
+fn run_search(
+  plan: Plan,
+  place: Size,
+  goal: Goal,
+  reference: Reference,
+  edit trials: List<Trial>,
+) -> Answer {
+  pattern = plan.patterns[place]
+  var search = plan.search_of(goal, pattern) else panic("a range with no values is refused")
+  var answer = Answer { pattern, passed: none, failed: none }
+  while search.next() is some(value) {
+    run_repeats(plan, place, value, reference, edit trials)
+    last = trials[trials.size - 1]
+    has_passed = last.verdict.outcome() is :passed
+    search.note(has_passed)
+    if has_passed { answer.passed = value } else { answer.failed = last }
+  }
+
+  answer
+}
+
+// A value that's being tried has failed as soon as one of its runs isn't ok, so that's its last.
+fn run_repeats(
+  plan: Plan,
+  place: Size,
+  value: Value?,
+  reference: Reference,
+  edit trials: List<Trial>,
+) {
+  pattern = plan.patterns[place]
   for repeat in 0..plan.repeats {
-    attempt = Attempt { place, pattern: plan.patterns[place], repeat }
-    trials.push(run_once(plan, attempt, reference))
+    trials.push(run_once(plan, Attempt { place, pattern, value, repeat }, reference))
+    if value is not none and trials[trials.size - 1].verdict.outcome() is not :passed { return }
   }
 }
 
 fn run_once(plan: Plan, attempt: Attempt, reference: Reference) -> Trial {
   // The pauses are the attempt's. They begin when they were asked to, and are watched for as long.
   claim before listener.record(setup, script) {
-    setup == plan.setup
-      and script.pattern == attempt.pattern
+    setup == plan.setup_of(attempt)
+      and script.pattern == attempt.pauses()
       and script.lead == plan.lead + 7ms * attempt.repeat
-      and script.watch == plan.watch
+      and script.watch == plan.watch_of(attempt)
   }
 
   claim if succeeds { result.attempt == attempt }
@@ -196,13 +239,13 @@ fn run_once(plan: Plan, attempt: Attempt, reference: Reference) -> Trial {
   max_frames = min(plan.max_frames(), reference.frames)
   script = Script {
     lead: plan.lead_of(attempt.repeat),
-    pattern: attempt.pattern,
-    watch: plan.watch,
+    pattern: attempt.pauses(),
+    watch: plan.watch_of(attempt),
     max_frames,
     extra_frames: reference.frames - max_frames,
   }
 
-  summarize_paused(listener.record(plan.setup, script), attempt, reference, plan)
+  summarize_paused(listener.record(plan.setup_of(attempt), script), attempt, reference, plan)
 }
 
 fn make_reference(plan: Plan, edit trials: List<Trial>) -> Reference {
@@ -284,7 +327,7 @@ fn summarize(recording: Recording, attempt: Attempt?, comparison: Comparison, pl
       and change.first >= first.written)
 
   claim (result.verdict.outcome() is :passed)
-    == (went_well(recording, attempt, plan.watch) and comparison is :same)
+    == (went_well(recording, attempt, plan.watch_of(attempt)) and comparison is :same)
 
   playback = recording.playback
   buffer = playback.buffer
@@ -293,7 +336,12 @@ fn summarize(recording: Recording, attempt: Attempt?, comparison: Comparison, pl
   margin = plan.setup.format.frames_in(plan.setup.period)
   Trial {
     attempt,
-    verdict: verdict.judge(recording, attempt?.pattern.count else 0, plan.watch, comparison),
+    verdict: verdict.judge(
+      recording,
+      attempt?.pattern.count else 0,
+      plan.watch_of(attempt),
+      comparison,
+    ),
     pauses: playback.pauses,
     frames_read: playback.frames_read(),
     received: buffer.received,

@@ -2,6 +2,7 @@ import sim
 import tasks
 import ./engine { Engine }
 import ./listener { Setup }
+import ./search { Target }
 import ./synth { Habits, synth }
 import ./verdict { Fault, Outcome }
 
@@ -248,4 +249,88 @@ test "however long a burst is, a fault at its last pause is found behind the lin
 
   habits = Habits { bytes_per_ms: 2 * link_frames, on_resume, calm_resumes: count - 1 }
   expect trial_over(link_frames, habits, "{count}x2ms/{gap}ms").faults() == [fault]
+}
+
+fn Trial.time(self) -> Duration? { @attempt?.value?.time }
+
+// The values of the runs with pauses, in milliseconds.
+fn Results.tried(self) -> List<Int> { @trials.filter_map(each => each.time()?.ms()) }
+
+// What passed, and what failed.
+fn Answer.times(self) -> (Duration?, Duration?) { (@passed?.time, @failed?.time()) }
+
+test "each pattern has its own search for the smallest buffer" {
+  found = results_with(Habits {}, synth.search(:buffer, 2ms, ["9ms", "30ms"]))
+  expect found.tried() == [20, 20, 10, 10, 4, 6, 8, 20] and Engine.starts == 10
+  expect found.answers.map(answer => answer.times()) == [(10ms, 8ms), (none, 20ms)]
+  expect found.trials[2..].map(each => each.pauses[0].start.ms())
+    == [10, 17, 10, 17, 10, 10, 10, 10]
+}
+
+test "a search for the longest pause keeps the pattern's count and gap" {
+  found = results_with(Habits {}, synth.search(:pause, 6ms, ["2x35ms/15ms", "13ms"]))
+  expect found.answers.map(answer => answer.times()) == [(18ms, 24ms), (12ms, none)]
+  expect found.trials[2].pauses.map(pause => (pause.start, pause.end))
+    == [(10ms, 16ms), (31ms, 37ms)]
+}
+
+test "a buffer that the period forbids isn't tried" {
+  found = results_with(Habits {}, synth.search(:buffer, 500us, ["1ms"]))
+  expect found.answers[0].times() == (2ms, none)
+}
+
+test "the default watch follows the buffer that's tried, and one that's given doesn't" {
+  plan = synth.search(:buffer, 10ms, ["5ms"])
+  expect results_with(Habits {}, plan).trials[2..].map(each => each.played) == [65, 72, 65, 72]
+  expect results_with(Habits {}, Plan { ..plan, watch: none }).trials.map(each => each.played)
+    == [1050, 1050, 1043, 1050, 1033, 1040]
+}
+
+test "a value fails if only its last repeat does" {
+  once = Habits { on_resume: :skips_a_frame, calm_starts: [3, 4, 5, 7, 8] }
+  found = results_with(once, synth.search(:buffer, 5ms, ["2ms"]))
+  expect found.tried() == [20, 20, 10, 10, 15, 15] and found.answers[0].times() == (15ms, 10ms)
+  expect found.answers[0].failed == found.trials[5] and found.trials[5].faults() == [:changed_data]
+}
+
+test "a search that a run can't begin in has no answer, and keeps its runs" {
+  stalls = Habits { good_starts: 5, bad_start: :stays_silent }
+  found = results_with(stalls, synth.search(:buffer, 10ms, ["30ms", "5ms", "6ms"]))
+  expect found.tried() == [20, 20, 20] and found.answers.size == 1
+  expect found.untried?.count == 2 and found.untried?.reason == :too_slow_to_start(60ms)
+}
+
+type Start = Int where 3 <= it <= 20
+
+test "however the runs go, an answer is a step from what failed, and all up to it was ok" (
+  target: Target,
+  step: Few,
+  repeats: Few,
+  on_resume: synth.Reaction,
+  bad_starts: List<Start>,
+  length: Short,
+) {
+  calm_starts =
+    List.filled_by(40, start => Size(start)).filter(start => bad_starts.all(bad => bad != start))
+  plan = Plan { ..synth.search(target, step * 1ms, ["{length + 10}ms"]), repeats }
+  found = results_with(Habits { on_resume, calm_starts }, plan)
+  runs = found.trials[2..]
+  (passed, failed) = found.answers[0].times()
+  (easiest, hardest, stride) = match target {
+    :buffer => (20 / step * step * 1ms, max(step, 2) * 1ms, -step * 1ms)
+    :pause => (step * 1ms, (length + 10) / step * step * 1ms, step * 1ms)
+  }
+
+  expect found.answers[0].failed?.verdict.outcome() != :passed
+  best = passed else {
+    expect failed == easiest
+    return
+  }
+
+  expect failed == if best == hardest { none } else { best + stride }
+  expect runs.count(each => each.time() == best) == repeats
+  for each in runs {
+    time = each.time() else panic("a search's run has a value")
+    if (best - time) / stride >= 0 { expect each.verdict.outcome() == :passed }
+  }
 }

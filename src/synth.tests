@@ -4,8 +4,9 @@ import sim
 import ./audio { Format }
 import ./engine { Engine }
 import ./listener { Setup }
-import ./pattern { Pattern }
+import ./pattern { Pattern, Span }
 import ./plan { Plan }
+import ./search { Goal, Target }
 
 pub const format = Format { rate: 1000, channels: 1, encoding: :s16 }
 
@@ -26,16 +27,21 @@ pub fn plan(patterns: [Str]) -> Plan {
   }
 }
 
+pub fn search(target: Target, step: Span, patterns: [Str]) -> Plan {
+  Plan { ..plan(patterns), repeats: 2, goal: Goal { target, step } }
+}
+
 pub data Habits {
   bytes_per_ms: Size = 8,  // 2 is just fast enough
   link_bytes: Size = 16,   // the most that it can make ahead of the listener
   silent_for: Duration = 0s,
   total_bytes: Size = 1 << 40,
   on_resume: Reaction = :carries_on,
-  calm_resumes: Size = 0,  // how many go by before it reacts
-  ready_bytes: Size = 0,   // a block that it writes the moment that it's resumed
-  ms_to_wake: Size = 0,    // how long it then takes to get going
-  ms_to_find: Size = 0,    // how long it takes to tell the last of its processes to stop
+  calm_resumes: Size = 0,        // how many go by before it reacts
+  calm_starts: List<Size> = [],  // the runs, counted from 1, in which it never does
+  ready_bytes: Size = 0,         // a block that it writes the moment that it's resumed
+  ms_to_wake: Size = 0,          // how long it then takes to get going
+  ms_to_find: Size = 0,          // how long it takes to tell the last of its processes to stop
   ms_to_stop: Size = 0,
   ms_overslept: Size = 0,           // how late the listener's first wait after a pause ends
   is_caught_writing: Bool = false,  // whether its next block comes just as it's being frozen
@@ -152,7 +158,7 @@ pub Synth is Engine {
     @write(@habits.ready_bytes)
     @worked_until = Clock.monotonic() + @habits.ms_to_wake * 1ms
     @resumes += 1
-    if @resumes <= @habits.calm_resumes { return }
+    if @resumes <= @habits.calm_resumes or @habits.calm_starts.has(@starts) { return }
     match @habits.on_resume {
       :carries_on => {}
       :skips_a_frame => @skips.push(@bytes_made)

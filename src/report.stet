@@ -1,9 +1,10 @@
-// Words the results: a table with a row for each run, and then the details of any trouble.
+// Words the results: a table with a row for each run, the details of any trouble, and what each
+// search found.
 import unicode
 import ./audio { Format }
 import ./listener { Setup }
 import ./plan { Plan }
-import ./session { Results, Trial }
+import ./session { Answer, Results, Trial }
 import ./verdict { Doubt, Fault, Outcome }
 
 // A slow engine can drop out thousands of times. The table counts them all.
@@ -13,16 +14,18 @@ const max_listed_dropouts = 10
 const notable_stall = 5ms
 
 pub fn render(plan: Plan, results: Results) -> Text {
-  setup = plan.setup
-  var report = heading(setup) + "\n" + overview(setup.format, results.trials)
+  var report = heading(plan.setup) + "\n" + overview(plan, results.trials)
   for trial in results.trials {
-    lines = details(setup, trial)
+    // A search causes dropouts on purpose, so only those that an answer rests on are spelled out.
+    lists_dropouts = trial.attempt?.value is none
+      or results.answers.any(answer => answer.failed?.attempt == trial.attempt)
+    lines = details(plan.setup_of(trial.attempt), trial, lists_dropouts)
     if lines.is_empty() { continue }
     report.add("\n{title(plan, trial)}\n")
     for line in lines { report.add("  {line}\n") }
   }
 
-  report + "\n" + conclusion(results)
+  report + "\n" + answer_lines(plan.setup.format, results.answers) + conclusion(results)
 }
 
 fn heading(setup: Setup) -> Text {
@@ -35,7 +38,7 @@ fn heading(setup: Setup) -> Text {
     """
 }
 
-fn overview(format: Format, trials: [Trial]) -> Text {
+fn overview(plan: Plan, trials: [Trial]) -> Text {
   var rows: List<List<Text>> = [
     [
       "pattern",
@@ -48,9 +51,18 @@ fn overview(format: Format, trials: [Trial]) -> Text {
     ],
   ]
 
-  for trial in trials { rows.push(row(format, trial)) }
+  for trial in trials { rows.push(row(plan.setup.format, trial)) }
 
-  unicode.format_table(rows, [:left, :right, :right, :right, :right, :right, :left])
+  var alignments: List<unicode.Align> = [:left, :right, :right, :right, :right, :right, :left]
+  if plan.goal is some(goal) {
+    alignments.insert(1, :right)
+    rows[0].insert(1, goal.target.name)
+    for at, trial in trials {
+      rows[at + 1].insert(1, if trial.attempt?.value is some(value) { "{value.time}" } else { "-" })
+    }
+  }
+
+  unicode.format_table(rows, alignments)
 }
 
 fn row(format: Format, trial: Trial) -> List<Text> {
@@ -80,8 +92,14 @@ fn name(trial: Trial) -> Text {
 // Tells a run apart from the others of its pattern.
 fn title(plan: Plan, trial: Trial) -> Text {
   attempt = trial.attempt else return name(trial)
-  if plan.repeats == 1 { name(trial) } else { "{name(trial)}, repeat {attempt.repeat + 1}" }
+  var text = name(trial)
+  if attempt.value is some(value) { text.add(", {value}") }
+  if plan.repeats > 1 { text.add(", repeat {attempt.repeat + 1}") }
+  text
 }
+
+// What's said as a run ends.
+pub fn progress(plan: Plan, trial: Trial) -> Text { "{title(plan, trial)}: {label(trial)}" }
 
 // The length of a single pause, or a burst's count with its shortest and longest.
 fn measured(trial: Trial) -> Text {
@@ -106,11 +124,11 @@ fn label(trial: Trial) -> Text {
   }
 }
 
-fn details(setup: Setup, trial: Trial) -> List<Text> {
+fn details(setup: Setup, trial: Trial, lists_dropouts: Bool) -> List<Text> {
   format = setup.format
   var lines = List<Text>()
   if overrun(trial) is some(line) { lines.push(line) }
-  lines.append(dropout_details(format, trial))
+  if lists_dropouts { lines.append(dropout_details(format, trial)) }
   if stall(setup, trial) is some(line) { lines.push(line) }
   if trial.verdict.change is some(change) {
     lines.push(
@@ -130,7 +148,7 @@ fn details(setup: Setup, trial: Trial) -> List<Text> {
 
 // Every pause runs a little over. This points out one that's over by a tenth and a millisecond.
 fn overrun(trial: Trial) -> Text? {
-  planned = try trial.attempt?.pattern.length
+  planned = try trial.attempt?.pauses().length
   longest = try trial.pauses.map(pause => pause.length()).max()
   if longest <= planned + planned / 10 + 1ms { return none }
   "A pause that was planned as {ms(planned)} ms lasted {ms(longest)} ms, and is judged as that."
@@ -177,6 +195,25 @@ fn explain(format: Format, doubt: Doubt) -> Text {
     :nothing_new => "no more was read after the last pause than the link may have held before it"
     :carried_by_link(silence) => "the link carried it, as the engine's own writing would have left {amount(format, silence)} of silence"
   }
+}
+
+pub fn answer_lines(format: Format, answers: [Answer]) -> Text {
+  answers.map(answer => "{answer.pattern}: {finding(format, answer)}, {limit(answer)}\n").join("")
+}
+
+fn finding(format: Format, answer: Answer) -> Text {
+  time = answer.passed?.time else return "no {answer.target.name} found"
+  match answer.target {
+    :buffer => "smallest buffer {time} ({format.frames_in(time)} frames)"
+    :pause => "longest pause {time}"
+  }
+}
+
+// Why the search went no further.
+fn limit(answer: Answer) -> Text {
+  failed = answer.failed else return "the end of the range"
+  value = failed.attempt?.value else panic("a search's run has a value")
+  "{value.time} gave {label(failed)}"
 }
 
 fn conclusion(results: Results) -> Text {

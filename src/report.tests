@@ -1,5 +1,7 @@
 import sim
 import ./engine { Engine }
+import ./pattern { Span }
+import ./search { Target }
 import ./session
 import ./synth { Habits, synth }
 
@@ -201,4 +203,106 @@ test "a row's figures are what the engine itself saw happen" (
 
   time_to_refill = heard.levels[resumes[resumes.size - 1]..].find_where(level => level >= 19)
   expect refill == if time_to_refill is some(time) { "{time}.0" } else { "not full" }
+}
+
+test "the whole report on two searches" {
+  plan = synth.search(:buffer, 5ms, ["2x12ms/15ms", "30ms"])
+  expect report_with(Habits {}, plan) == """
+    Stream  1000 Hz, 1 channel, s16
+    Buffer  20.0 ms (20 frames), checked every 1.0 ms
+    Link    about 8.0 ms (8 frames), which can flatter refills and bursts
+
+    pattern      buffer  measured ms  dropouts  needed ms  refill ms  received = played + buffered  verdict
+    undisturbed       -            -         0        1.0          -                127 = 107 + 20  ok
+    undisturbed       -            -         0        1.0          -                127 = 107 + 20  ok
+    2x12ms/15ms    20ms     2 x 12.0         0       12.0        1.0                 119 = 99 + 20  ok
+    2x12ms/15ms    20ms     2 x 12.0         0       12.0        1.0                126 = 106 + 20  ok
+    2x12ms/15ms    10ms     2 x 12.0         2       14.0        1.0                 105 = 95 + 10  DROPOUT
+    2x12ms/15ms    15ms     2 x 12.0         0       12.0        1.0                 114 = 99 + 15  ok
+    2x12ms/15ms    15ms     2 x 12.0         0       12.0        1.0                121 = 106 + 15  ok
+    30ms           20ms         30.0         1       30.0        4.0                 100 = 80 + 20  DROPOUT
+
+    2x12ms/15ms, buffer 10ms, repeat 1
+      Dropout: 2.0 ms (2 frames) of silence, 20.0 ms into playback.
+      Dropout: 2.0 ms (2 frames) of silence, 47.0 ms into playback.
+      This trace needed a buffer of 14.0 ms (14 frames).
+
+    30ms, buffer 20ms, repeat 1
+      Dropout: 10.0 ms (10 frames) of silence, 30.0 ms into playback.
+      This trace needed a buffer of 30.0 ms (30 frames).
+
+    2x12ms/15ms: smallest buffer 15ms (15 frames), 10ms gave DROPOUT
+    30ms: no buffer found, 20ms gave DROPOUT
+    8 runs: 6 ok, 2 DROPOUT
+
+    """
+}
+
+// The lines between the details and the last line.
+fn answers_of(report: Str) -> List<Text> {
+  lines = report.lines()
+  blank = lines.find_last_where(line => line == "") else panic("the report has several parts")
+  lines[blank + 1..lines.size - 1].map(line => copy line)
+}
+
+fn answer_for(habits: Habits, target: Target, step: Span, pattern: Str) -> Text {
+  answers_of(report_with(habits, synth.search(target, step, [pattern]))).join("\n")
+}
+
+test "an answer gives the failed run's verdict as the table does, or the end of the range" {
+  expect answer_for(Habits {}, :pause, 8ms, "1.5s") == "1.5s: longest pause 16ms, 24ms gave DROPOUT"
+  expect answer_for(Habits {}, :pause, 8ms, "20ms")
+    == "20ms: longest pause 16ms, the end of the range"
+  expect answer_for(Habits {}, :buffer, 7500us, "2ms")
+    == "2ms: smallest buffer 7.5ms (7 frames), the end of the range"
+  expect answer_for(Habits { stays_frozen: false }, :pause, 1ms, "20ms")
+    == "20ms: no pause found, 1ms gave UNCHECKED"
+  expect answer_for(Habits { on_resume: :skips_a_frame }, :buffer, 1ms, "30ms")
+    == "30ms: no buffer found, 20ms gave DROPOUT, CHANGED DATA"
+}
+
+test "changed data and a crash are explained, at a value that no answer cites" {
+  (on_resume, explanation) =
+    each((synth.Reaction.skips_a_frame, "Changed data: "), (:crashes, "Ended early: "))
+
+  once = Habits { on_resume, calm_starts: [3, 4, 6, 7, 8] }
+  report = report_with(once, synth.search(:pause, 12ms, ["48ms"]))
+  expect report.contains("\n48ms, pause 36ms, repeat 1\n  {explanation}")
+  expect answers_of(report) == ["48ms: longest pause 12ms, 24ms gave DROPOUT"]
+  expect report.count("Dropout:") == 1
+}
+
+test "a pattern that's given twice has the dropouts of each cited run, and no others" {
+  report = report_with(Habits {}, synth.search(:pause, 12ms, ["48ms", "48ms"]))
+  expect report.count("  DROPOUT\n") == 4 and report.count("Dropout:") == 2
+}
+
+test "an undisturbed run's dropouts are spelled out in a search too" {
+  expect report_with(Habits { bytes_per_ms: 1 }, synth.search(:pause, 1ms, ["1ms"]))
+      .count("\nundisturbed\n  Dropout:")
+    == 2
+}
+
+test "a run is explained by the pause and the buffer that it tried" {
+  expect report_with(Habits { ms_to_stop: 12 }, synth.search(:pause, 5ms, ["15ms"]))
+    .contains("planned as 5.0 ms lasted 12.0 ms")
+  expect report_with(Habits { ms_overslept: 9 }, synth.search(:buffer, 10ms, ["9ms"]))
+    .contains("held up for 9.0 ms, which may be why the buffer ran dry")
+}
+
+test "an unfinished search has no answer line, and counts as not tried" {
+  report = report_with(Habits { good_starts: 5 }, synth.search(:buffer, 10ms, ["30ms", "5ms"]))
+  expect report.ends_with(
+    "\n\n30ms: no buffer found, 20ms gave DROPOUT\n5 runs: 4 ok, 1 DROPOUT; 1 pattern not tried\n"
+  )
+}
+
+test "each run of a search is logged, and no other is" {
+  _ = report_with(Habits {}, Plan { ..synth.plan(["5ms"]), repeats: 2 })
+  _ = report_with(Habits {}, synth.search(:buffer, 10ms, ["15ms"]))
+  expect Log.line.calls.map(call => "{call.args.s}") == [
+    "stutter: 15ms, buffer 20ms, repeat 1: ok",
+    "stutter: 15ms, buffer 20ms, repeat 2: ok",
+    "stutter: 15ms, buffer 10ms, repeat 1: DROPOUT",
+  ]
 }

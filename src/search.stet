@@ -2,10 +2,7 @@
 // tries.
 import ./pattern { Span }
 
-pub table Target | best: Str {
-  buffer         | "smallest buffer"
-  pause          | "longest pause"
-}
+pub type Target = buffer | pause
 
 // What to look for. Its values are multiples of `step`.
 pub data Goal { target: Target, step: Span }

@@ -1,13 +1,15 @@
 // A whole test: two undisturbed runs, and then a fresh run of the engine for each repeat of each
 // pattern. A search makes those repeats at each value that it tries.
+import system
 import ./audio { due_by }
 import ./buffer { silence_in_replay }
 import ./engine { Ending }
 import ./listener { Pause, Recording, Script }
 import ./pattern { Pattern }
 import ./plan { Attempt, Plan }
+import ./report
 import ./samples { Comparison, Reference }
-import ./search { Goal, Value }
+import ./search { Goal, Target, Value }
 import ./verdict { Verdict }
 
 // What's kept of one run. An undisturbed one has no attempt.
@@ -35,6 +37,7 @@ pub data Results { trials: List<Trial>, answers: List<Answer>, untried: Untried?
 
 pub data Answer {
   pattern: Pattern,
+  target: Target,
   passed: Value?,  // the hardest value that passed
   failed: Trial?,  // the run that failed at the next harder one, or at the easiest if none passed
 }
@@ -197,7 +200,7 @@ fn run_search(
 ) -> Answer {
   pattern = plan.patterns[place]
   var search = plan.search_of(goal, pattern) else panic("a range with no values is refused")
-  var answer = Answer { pattern, passed: none, failed: none }
+  var answer = Answer { pattern, target: goal.target, passed: none, failed: none }
   while search.next() is some(value) {
     run_repeats(plan, place, value, reference, edit trials)
     last = trials[trials.size - 1]
@@ -220,7 +223,10 @@ fn run_repeats(
   pattern = plan.patterns[place]
   for repeat in 0..plan.repeats {
     trials.push(run_once(plan, Attempt { place, pattern, value, repeat }, reference))
-    if value is not none and trials[trials.size - 1].verdict.outcome() is not :passed { return }
+    if value is none { continue }
+    trial = trials[trials.size - 1]
+    Log.line("stutter: {system.unquoted_line(report.progress(plan, trial))}")
+    if trial.verdict.outcome() is not :passed { return }
   }
 }
 

@@ -14,6 +14,7 @@ import ./pattern { Pattern, Span }
 import ./plan { Plan, Repeats }
 import ./process { Process }
 import ./report
+import ./search { Goal, Target }
 import ./session
 import ./verdict
 
@@ -22,12 +23,15 @@ import ./verdict
 data Options {
   engine: cli.Setting,
   arguments: cli.Rest,
-  rate: audio.Rate = 48_000,  // frames a second
-  channels: audio.Channels = 2,  // samples in a frame
+  rate: audio.Rate = 48_000,      // frames a second
+  channels: audio.Channels = 2,   // samples in a frame
   format: audio.Encoding = :s16,  // the type of a sample
-  buffer: Time = 100ms,  // how much the listener's buffer holds
-  pause: List<Pattern>,  // a pause to try, as 50ms, or a burst, as 5x20ms/10ms
-  repeat: Repeats = 1,  // how many times to run each pattern, with 7ms more lead each time
+  buffer: Time = 100ms,           // how much the listener's buffer holds
+  pause: List<Pattern>,           // a pause to try, as 50ms, or a burst, as 5x20ms/10ms
+  // runs of each pattern, each with 7ms more lead (by default 1, or 3 with --find)
+  repeat: Repeats?,
+  find: Target?,       // search for the smallest buffer up to -b, or the longest pause up to -p's
+  step: Time?,         // with --find, try multiples of this (1ms by default)
   lead: Time = 250ms,  // how long to play before the first pause
   // how long to play after the last (by default, 1s more than the buffer and the link hold)
   watch: Time?,
@@ -35,6 +39,8 @@ data Options {
   startup: Time = 10s,  // how long the engine may take to begin
   pipe: Bool,           // give the engine a pipe, and not a small socket
 }
+  where step is none or find is not none, "--step needs --find",
+    find != :buffer or not pause.is_empty(), "--find buffer needs a --pause"
 
 Options is cli.Cli {
   engine as "ENGINE"
@@ -45,6 +51,8 @@ Options is cli.Cli {
   buffer as "-b --buffer TIME"
   pause as "-p --pause PATTERN"
   repeat as "--repeat N"
+  find as "--find WHAT"
+  step as "--step TIME"
   lead as "--lead TIME"
   watch as "--watch TIME"
   period as "--period TIME"
@@ -67,9 +75,16 @@ fn make_plan(options: Options, link_bytes: Size) -> Plan {
       and (result.setup.buffer, result.setup.period) == (options.buffer, options.period)
       and result.setup.link_frames == link_bytes / format.frame_bytes()
       and result.lead == options.lead
-      and result.repeats == options.repeat
+      and result.repeats == (options.repeat else if options.find is none { 1 } else { 3 })
+      and result.goal?.target == options.find
+      and (result.goal is none or result.goal?.step == (options.step else 1ms))
       and result.watch == options.watch
       and (options.pause.is_empty() or result.patterns == options.pause)
+  }
+
+  // Every pattern has a value to try.
+  claim if succeeds and result.goal is some(goal) {
+    every pattern in result.patterns { result.search_of(goal, pattern) is not none }
   }
 
   Options { rate, channels, buffer, period, startup, lead, watch, .. } = options
@@ -79,9 +94,26 @@ fn make_plan(options: Options, link_bytes: Size) -> Plan {
     fail cli.invalid("stutter", "--buffer has to hold more frames than one --period plays")
   }
 
-  patterns = if options.pause.is_empty() { pattern.survey(buffer) } else { copy options.pause }
-  plan = Plan { setup, patterns, lead, watch, repeats: options.repeat }
+  patterns: List<Pattern> = if not options.pause.is_empty() {
+    copy options.pause
+  } else if options.find is none {
+    pattern.survey(buffer)
+  } else {
+    [pattern.single(buffer)]
+  }
+
+  goal = options.find.map(target => Goal { target, step: options.step else 1ms })
+  repeats = options.repeat else if goal is none { 1 } else { 3 }
+  plan = Plan { setup, patterns, lead, watch, repeats, goal }
   if plan.longest_run() > max_run { fail cli.invalid("stutter", "a run can't last over 24h") }
+  if goal is some(wanted)
+      and plan.patterns.first_where(each => plan.search_of(wanted, each) is none) is some(empty) {
+    fail cli.invalid(
+      "stutter",
+      "{empty} has no {wanted.target.name} to try that's a multiple of --step",
+    )
+  }
+
   plan
 }
 
@@ -97,16 +129,41 @@ fn run_test(plan: Plan) -> u8 {
 
   // Success is only reported if every pattern was tried and every run was ok, and a fault only if
   // one had a fault.
-  claim (result == 0)
-    == (io.write_stdout returned _ and any session.run returned results {
-      results.trials.size == 2 + plan.patterns.size * plan.repeats
-        and results.trials.all(trial => trial.verdict.outcome() is :passed)
-    })
+  claim if plan.goal is none {
+    (result == 0)
+      == (io.write_stdout returned _ and any session.run returned results {
+        results.trials.size == 2 + plan.patterns.size * plan.repeats
+          and results.trials.all(trial => trial.verdict.outcome() is :passed)
+      })
+  }
 
-  claim (result == 1)
-    == (io.write_stdout returned _ and any session.run returned results {
-      results.trials.any(trial => trial.verdict.outcome() is :failed)
-    })
+  claim if plan.goal is none {
+    (result == 1)
+      == (io.write_stdout returned _ and any session.run returned results {
+        results.trials.any(trial => trial.verdict.outcome() is :failed)
+      })
+  }
+
+  // A search only succeeds if every pattern has an answer, and it met no fault of the engine's.
+  claim if plan.goal is not none {
+    (result == 0)
+      == (io.write_stdout returned _ and any session.run returned results {
+        results.answers.size == plan.patterns.size
+          and results.answers.all(answer => answer.passed is not none)
+          and not session.found_a_fault(results)
+      })
+  }
+
+  claim if plan.goal is not none {
+    (result == 1)
+      == (io.write_stdout returned _
+        and any session.run returned results { session.found_a_fault(results) })
+  }
+
+  // Changed data or a crash is never hidden, whichever run it came in.
+  claim result == 1 or io.write_stdout failed _ or every session.run returned results {
+    results.trials.all(trial => trial.verdict.change is none and trial.verdict.early_end is none)
+  }
 
   claim every session.run returned results { results.untried is none or result is 1 | 2 }
 
@@ -131,7 +188,12 @@ fn run_test(plan: Plan) -> u8 {
     return complain("the report was lost: {e}")
   }
 
-  outcome = verdict.overall(results.trials.map(trial => trial.verdict))
+  outcome = if plan.goal is none {
+    verdict.overall(results.trials.map(trial => trial.verdict))
+  } else {
+    results.search_outcome()
+  }
+
   if results.untried is none or outcome is :failed { outcome.exit_code } else { could_not_test }
 }
 

@@ -20,6 +20,15 @@ test "a command line that makes no sense is refused" with scenarios {
     ("--repeat 0 synth", "--repeat"),
     ("--repeat 101 synth", "--repeat"),
     ("--repeat 100 --lead 86398s --watch 1s -p 500ms synth", "over 24h"),
+    ("--find gap synth", "--find"),
+    ("--step 1ms synth", "--step needs --find"),
+    ("--find buffer synth", "needs a --pause"),
+    ("--find pause --step 0s synth", "from 100us to 24h"),
+    ("--find pause --step 101ms synth", `"100ms" has no pause to try`),
+    ("--find pause -p 5ms -p 2x900us/1s synth", "has no pause to try"),
+    ("--find buffer --step 101ms -p 1s synth", `"1s" has no buffer to try`),
+    ("--find buffer --step 10ms --period 10ms -b 19ms -p 1s synth", "has no buffer to try"),
+    ("--find pause --step 100us -p 9223372036854775807x9000000h/1h synth", "over 24h"),
     ("--watch 0s synth", "from 100us to 24h"),
     ("--buffer 1ms synth", "more frames than one --period"),
     ("--rate 5 synth", "more frames than one --period"),
@@ -32,5 +41,12 @@ test "a command line that makes no sense is refused" with scenarios {
 test "the help says how long the watch is" with scenarios {
   scenarios.run(main, autostart: false, () => {
     expect run_command("--help").stdout.contains("1s more than the buffer and the link hold")
+  })
+}
+
+test "the help has the options for repeats and searches" with scenarios {
+  option = each("--repeat N", "--find WHAT", "--step TIME")
+  scenarios.run(main, autostart: false, () => {
+    expect run_command("--help").stdout.contains(option)
   })
 }

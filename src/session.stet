@@ -10,7 +10,7 @@ import ./plan { Attempt, Plan }
 import ./report
 import ./samples { Comparison, Reference }
 import ./search { Goal, Target, Value }
-import ./verdict { Verdict }
+import ./verdict { Outcome, Verdict }
 
 // What's kept of one run. An undisturbed one has no attempt.
 pub type Trial {
@@ -47,6 +47,34 @@ pub data Untried { count: Size, first: Pattern, reason: listener.Failure }
 
 // The engine ended by itself in an undisturbed run, after this many frames.
 pub data TooShort { frames: Size, ending: Ending }
+
+// A search causes dropouts on purpose, so one at a tried value is only a fault if nothing passed.
+pub spec fn found_a_fault(results: Results) -> Bool {
+  (any trial in results.trials {
+    trial.verdict.has(:changed_data)
+      or trial.verdict.has(:ended_early)
+      or (trial.attempt is none and trial.verdict.has(:dropout))
+  })
+    or any answer in results.answers {
+      answer.passed is none and answer.failed is some(failed) and failed.verdict.has(:dropout)
+    }
+}
+
+// The outcome of a test with a search, as far as it went.
+pub fn Results.search_outcome(self) -> Outcome {
+  claim (result is :failed) == found_a_fault(self)
+  claim (result is :passed)
+    == (not found_a_fault(self) and @answers.all(answer => answer.passed is not none))
+
+  for trial in @trials {
+    if trial.verdict.has(:changed_data) or trial.verdict.has(:ended_early) { return :failed }
+    if trial.attempt is none and trial.verdict.has(:dropout) { return :failed }
+  }
+
+  fruitless = @answers.filter(answer => answer.passed is none)
+  if fruitless.any(answer => answer.failed?.verdict.has(:dropout) == true) { return :failed }
+  if fruitless.is_empty() { :passed } else { :unchecked }
+}
 
 // A trial's figures and its dropouts are those of this recording.
 spec fn has_figures_of(trial: Trial, recording: Recording) -> Bool {

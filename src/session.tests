@@ -334,3 +334,26 @@ test "however the runs go, an answer is a step from what failed, and all up to i
     if (best - time) / stride >= 0 { expect each.verdict.outcome() == :passed }
   }
 }
+
+fn search_outcome(habits: Habits, patterns: [Str]) -> Outcome {
+  results_with(habits, synth.search(:pause, 12ms, patterns)).search_outcome()
+}
+
+test "a search's dropouts are only a fault if it found nothing because of one" {
+  expect search_outcome(Habits {}, ["48ms"]) == :passed
+  expect search_outcome(Habits { stays_frozen: false }, ["48ms"]) == :unchecked
+  expect search_outcome(Habits {}, ["48ms", "2x12ms/100us"]) == :unchecked
+  expect search_outcome(Habits {}, ["2x12ms/100us", "5x12ms/100us", "48ms"]) == :failed
+}
+
+test "changed data or a crash fails a search, whichever run it came in" {
+  on_resume: synth.Reaction = each(:skips_a_frame, :crashes)
+  bad_start = each(3..=6)
+  calm_starts = List.filled_by(9, start => Size(start)).filter(start => start != bad_start)
+  good_starts = each(bad_start, 9)
+  expect search_outcome(Habits { on_resume, calm_starts, good_starts }, ["48ms"]) == :failed
+}
+
+test "a dropout in an undisturbed run fails a search" {
+  expect search_outcome(Habits { bytes_per_ms: 1, good_starts: 2 }, ["48ms"]) == :failed
+}

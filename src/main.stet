@@ -32,6 +32,7 @@ data Options {
   repeat: Repeats?,
   find: Target?,       // search for the smallest buffer up to -b, or the longest pause up to -p's
   step: Time?,         // with --find, try multiples of this (1ms by default)
+  brief: Bool,         // with --find, print only the answers
   lead: Time = 250ms,  // how long to play before the first pause
   // how long to play after the last (by default, 1s more than the buffer and the link hold)
   watch: Time?,
@@ -40,6 +41,7 @@ data Options {
   pipe: Bool,           // give the engine a pipe, and not a small socket
 }
   where step is none or find is not none, "--step needs --find",
+    not brief or find is not none, "--brief needs --find",
     find != :buffer or not pause.is_empty(), "--find buffer needs a --pause"
 
 Options is cli.Cli {
@@ -117,12 +119,15 @@ fn make_plan(options: Options, link_bytes: Size) -> Plan {
   plan
 }
 
-fn run_test(plan: Plan) -> u8 {
+fn run_test(plan: Plan, is_brief: Bool) -> u8 {
   claim before session.run(given) { given == plan }
 
   // What's printed is the report on this test's results.
-  claim before report.render(given, shown) {
-    given == plan and last session.run returned results and identical(results, shown)
+  claim before report.render(given, shown, briefly) {
+    given == plan
+      and briefly == is_brief
+      and last session.run returned results
+      and identical(results, shown)
   }
 
   claim before io.write_stdout(bytes) { last report.render returned text and bytes == text.bytes }
@@ -184,7 +189,14 @@ fn run_test(plan: Plan) -> u8 {
     _ = complain("couldn't try {untried.first}: {explain(untried.reason)}")
   }
 
-  io.write_stdout(report.render(plan, results)) catch e {
+  // The answers wouldn't show this fault, and a search's log leaves these runs out.
+  for trial in results.trials {
+    if is_brief and trial.attempt is none and trial.verdict.has(:dropout) {
+      _ = complain("an undisturbed run had a DROPOUT")
+    }
+  }
+
+  io.write_stdout(report.render(plan, results, is_brief)) catch e {
     return complain("the report was lost: {e}")
   }
 
@@ -238,7 +250,7 @@ fn main() -> u8 {
   // A signal cancels the test, which then resumes the engine and gives it time to exit.
   (exit_code, received) = until_fatal_signal(() => {
     with Engine = Process(options.engine.setting(), options.arguments.texts(), link) {
-      run_test(plan)
+      run_test(plan, options.brief)
     }
   })
 

@@ -22,6 +22,7 @@ test "a command line that makes no sense is refused" with scenarios {
     ("--repeat 100 --lead 86398s --watch 1s -p 500ms synth", "over 24h"),
     ("--find gap synth", "--find"),
     ("--step 1ms synth", "--step needs --find"),
+    ("--brief --repeat 2 synth", "--brief needs --find"),
     ("--find buffer synth", "needs a --pause"),
     ("--find pause --step 0s synth", "from 100us to 24h"),
     ("--find pause --step 101ms synth", `"100ms" has no pause to try`),
@@ -45,7 +46,7 @@ test "the help says how long the watch is" with scenarios {
 }
 
 test "the help has the options for repeats and searches" with scenarios {
-  option = each("--repeat N", "--find WHAT", "--step TIME")
+  option = each("--repeat N", "--find WHAT", "--step TIME", "--brief")
   scenarios.run(main, autostart: false, () => {
     expect run_command("--help").stdout.contains(option)
   })

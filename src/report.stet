@@ -13,7 +13,10 @@ const max_listed_dropouts = 10
 // An idle desktop often wakes a program a millisecond or two late.
 const notable_stall = 5ms
 
-pub fn render(plan: Plan, results: Results) -> Text {
+pub fn render(plan: Plan, results: Results, is_brief: Bool = false) -> Text {
+  answers = answer_lines(plan.setup.format, results.answers)
+  if is_brief { return answers }
+
   var report = heading(plan.setup) + "\n" + overview(plan, results.trials)
   for trial in results.trials {
     // A search causes dropouts on purpose, so only those that an answer rests on are spelled out.
@@ -25,7 +28,7 @@ pub fn render(plan: Plan, results: Results) -> Text {
     for line in lines { report.add("  {line}\n") }
   }
 
-  report + "\n" + answer_lines(plan.setup.format, results.answers) + conclusion(results)
+  report + "\n" + answers + conclusion(results)
 }
 
 fn heading(setup: Setup) -> Text {
@@ -197,7 +200,7 @@ fn explain(format: Format, doubt: Doubt) -> Text {
   }
 }
 
-pub fn answer_lines(format: Format, answers: [Answer]) -> Text {
+fn answer_lines(format: Format, answers: [Answer]) -> Text {
   answers.map(answer => "{answer.pattern}: {finding(format, answer)}, {limit(answer)}\n").join("")
 }
 

@@ -238,6 +238,16 @@ test "the whole report on two searches" {
     """
 }
 
+test "a brief report has only the answers" {
+  sim.set_max_delay(0ms)
+  plan = synth.search(:buffer, 5ms, ["2x12ms/15ms", "30ms"])
+  expect render(plan, session.run(plan), is_brief: true) == """
+    2x12ms/15ms: smallest buffer 15ms (15 frames), 10ms gave DROPOUT
+    30ms: no buffer found, 20ms gave DROPOUT
+
+    """
+}
+
 // The lines between the details and the last line.
 fn answers_of(report: Str) -> List<Text> {
   lines = report.lines()

@@ -1,4 +1,4 @@
-# What quirks.sh and link.sh share.
+# What quirks.sh, link.sh and search.sh share.
 set -eu
 engine=$(dirname "$0")/quirky.py
 

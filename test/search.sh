@@ -11,3 +11,41 @@ has err '^stutter: 400ms, pause 150ms, repeat 3: ok$'
 
 run 3 --find pause -b 400ms --lead 30ms --watch 100ms -p 20ms cat /dev/urandom
 has out '^20ms: no pause found, 1ms gave UNCHECKED$'
+
+# prints LINE...: checks that these lines are all of `out`.
+prints() { printf '%s\n' "$@" | diff - out || { cat err; exit 1; }; }
+
+run 1 --find buffer --brief --step 80ms --repeat 1 -b 320ms --lead 30ms --watch 100ms \
+  -p 2x120ms/60ms -p 400ms cat /dev/zero
+prints '2x120ms/60ms: smallest buffer 160ms (7680 frames), 80ms gave DROPOUT' \
+  '400ms: no buffer found, 320ms gave DROPOUT'
+
+run 0 --find pause --brief --step 100ms -b 150ms --lead 30ms --watch 100ms \
+  -p 350ms -p 2x100ms/50ms cat /dev/zero
+prints '350ms: longest pause 100ms, 200ms gave DROPOUT' \
+  '2x100ms/50ms: longest pause 100ms, the end of the range'
+
+# The link carries the smallest of these buffers, which is no pass.
+run 0 --find buffer --brief --step 200ms --repeat 1 --pipe -b 600ms --lead 100ms --watch 500ms \
+  -p 50ms python3 "$engine" drowsy
+prints '50ms: smallest buffer 400ms (19200 frames), 200ms gave UNCHECKED'
+
+run 1 --find pause --brief --step 100ms --repeat 1 -b 400ms --lead 30ms --watch 150ms \
+  -p 300ms python3 "$engine" forgetful
+prints '300ms: longest pause 100ms, 200ms gave CHANGED DATA'
+has err 'CHANGED DATA'
+
+run 0 --find buffer --brief --step 160ms --repeat 2 -b 480ms --lead 30ms --watch 350ms \
+  -p 40ms python3 "$engine" moody
+prints '40ms: smallest buffer 320ms (15360 frames), 160ms gave DROPOUT'
+
+run 2 --find pause --brief --step 50ms -b 125ms --lead 30ms --watch 150ms \
+  -p 200ms python3 "$engine" limited
+[ ! -s out ] || { cat out; exit 1; }
+has err "couldn't try .?200ms"
+
+# Each search has an answer, so only standard error can say what the fault was.
+run 1 --find pause --brief --step 10ms --repeat 1 -b 200ms --lead 30ms --watch 500ms \
+  -p 10ms python3 "$engine" hiccuping
+prints '10ms: longest pause 10ms, the end of the range'
+has err 'an undisturbed run had a DROPOUT'

@@ -11,7 +11,7 @@ import ./audio { Format }
 import ./engine { Engine }
 import ./listener { Setup }
 import ./pattern { Pattern, Span }
-import ./plan { Plan, Repeats }
+import ./plan { Attempt, Plan, Repeats }
 import ./process { Process }
 import ./report
 import ./search { Goal, Target }
@@ -82,6 +82,18 @@ fn make_plan(options: Options, link_bytes: Size) -> Plan {
       and (result.goal is none or result.goal?.step == (options.step else 1ms))
       and result.watch == options.watch
       and (options.pause.is_empty() or result.patterns == options.pause)
+  }
+
+  // Unless the user chose otherwise, a run's full buffer and a full link are played out a second
+  // before its watch ends, so they can't hide an engine that hangs.
+  claim if succeeds and options.watch is none {
+    every attempt: Attempt? {
+      buffer = result.setup_of(attempt).buffer
+      if 0s < buffer <= options.buffer {
+        audio.due_by(result.setup.format, result.watch_of(attempt) - 1s)
+          >= audio.due_by(result.setup.format, buffer) + result.setup.link_frames
+      }
+    }
   }
 
   // Every pattern has a value to try.

@@ -1,5 +1,4 @@
 // What a whole test is to do, and how much sound that takes.
-import ./audio { due_by }
 import ./listener { Setup }
 import ./pattern { Pattern }
 import ./search { Goal, Search, Value }
@@ -20,6 +19,9 @@ pub data Attempt { place: Size, pattern: Pattern, value: Value?, repeat: Size }
 
 // The pauses to make, which are the pattern's own unless a length is being tried.
 pub fn Attempt.pauses(self) -> Pattern {
+  claim (result.count, result.gap) == (@pattern.count, @pattern.gap)
+  claim result.length == if @value?.target == :pause { @value?.time } else { @pattern.length }
+
   if @value is some(Value { target: :pause, time }) {
     Pattern { ..@pattern, length: time }
   } else {
@@ -29,6 +31,10 @@ pub fn Attempt.pauses(self) -> Pattern {
 
 // The plan's own setup, unless a buffer is being tried. An undisturbed run has no attempt.
 pub fn Plan.setup_of(self, attempt: Attempt?) -> Setup {
+  claim result == Setup { ..@setup, buffer: result.buffer }
+  claim result.buffer
+    == if attempt?.value?.target == :buffer { attempt?.value?.time } else { @setup.buffer }
+
   if attempt?.value is some(Value { target: :buffer, time }) {
     Setup { ..@setup, buffer: time }
   } else {
@@ -39,18 +45,26 @@ pub fn Plan.setup_of(self, attempt: Attempt?) -> Setup {
 pub fn Plan.watch_of(self, attempt: Attempt?) -> Duration {
   claim @watch is none or result == @watch
 
-  // Unless the user chose otherwise, a full buffer and a full link are played out a second before
-  // the watch ends, so they can't hide an engine that hangs.
-  claim if @watch is none {
-    due_by(@setup.format, result - 1s)
-      >= due_by(@setup.format, @setup_of(attempt).buffer) + @setup.link_frames
-  }
-
   @watch else (1s + @setup_of(attempt).buffer + @setup.format.time_of(@setup.link_frames))
+}
+
+// For claims: the ends of a search's range.
+pub spec fn Plan.ends(self, goal: Goal, pattern: Pattern) -> (Duration, Duration) {
+  match goal.target {
+    :buffer => (@setup.least_buffer(), @setup.buffer)
+    :pause => (1us, pattern.length)
+  }
 }
 
 // It's none if there's no value to try.
 pub fn Plan.search_of(self, goal: Goal, pattern: Pattern) -> Search? {
+  claim if result is some(search) {
+    search.goal == goal
+      and (search.least, search.most) == @ends(goal, pattern)
+      and search.passed() is none
+      and search.failed() is none
+  }
+
   match goal.target {
     :buffer => Search.between(goal, @setup.least_buffer(), @setup.buffer)
     :pause => Search.between(goal, 1us, pattern.length)

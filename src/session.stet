@@ -9,7 +9,7 @@ import ./pattern { Pattern }
 import ./plan { Attempt, Plan }
 import ./report
 import ./samples { Comparison, Reference }
-import ./search { Goal, Target, Value }
+import ./search { Goal, Target, Value, are_adjacent, hardness, is_value }
 import ./verdict { Outcome, Verdict }
 
 // What's kept of one run. An undisturbed one has no attempt.
@@ -154,9 +154,101 @@ spec fn are_in_order(trials: [Trial], plan: Plan) -> Bool {
   every at in 2..trials.size {
     trials[at].attempt is some(attempt)
       and plan.patterns.get(attempt.place) == attempt.pattern
+      and attempt.value is none
       and attempt.repeat < plan.repeats
       and at == 2 + attempt.place * plan.repeats + attempt.repeat
   }
+}
+
+// These trials were added by the runs that were made, and each is a true account of its own.
+spec fn gained_their_runs(
+  trials: [Trial],
+  earlier: [Trial],
+  reference: Reference,
+  plan: Plan,
+) -> Bool {
+  runs = listener.record.calls
+  earlier.size <= trials.size <= earlier.size + runs.size
+    and trials[..earlier.size] == earlier
+    and every at in earlier.size..trials.size {
+      runs[at - earlier.size].result is some(own)
+        and is_paused_trial(trials[at], own, reference.samples, reference.second, plan)
+        and is_watched_if_ok(trials[at], plan)
+    }
+}
+
+// From `start` on, they're the first repeats of one pattern and value, in order.
+spec fn are_repeats(trials: [Trial], start: Size, place: Int, value: Value?, plan: Plan) -> Bool {
+  trials.size <= start + plan.repeats and every at in start..trials.size {
+    trials[at].attempt is some(attempt)
+      and attempt.place == place
+      and plan.patterns.get(place) == attempt.pattern
+      and attempt.value == value
+      and attempt.repeat == at - start
+  }
+}
+
+spec fn is_run_at(trial: Trial, place: Int, value: Value) -> Bool {
+  trial.attempt is some(attempt) and attempt.place == place and attempt.value == value
+}
+
+// The value was run as often as was asked, and every run of its search at it or at an easier value
+// was ok.
+spec fn is_earned(value: Value, place: Int, trials: [Trial], plan: Plan) -> Bool {
+  trials.count(trial => is_run_at(trial, place, value)) == plan.repeats and every trial in trials {
+    if trial.attempt is some(attempt)
+        and attempt.place == place
+        and attempt.value is some(tried)
+        and hardness(tried) <= hardness(value) {
+      trial.verdict.outcome() is :passed
+    }
+  }
+}
+
+// The run is one of this search's, and wasn't ok.
+spec fn is_failure_of(failed: Trial, place: Int, trials: [Trial]) -> Bool {
+  trials.has(failed)
+    and failed.attempt?.place == place
+    and failed.attempt?.value is not none
+    and failed.verdict.outcome() is not :passed
+}
+
+spec fn rests_on(answer: Answer, place: Int, trials: [Trial], plan: Plan) -> Bool {
+  opaque
+  (if answer.passed is some(value) { is_earned(value, place, trials, plan) } else { true })
+    and (if answer.failed is some(failed) { is_failure_of(failed, place, trials) } else { true })
+}
+
+// The runs of other patterns have no bearing on an answer.
+proof fn still_rests_on(answer: Answer, place: Int, earlier: [Trial], trials: [Trial], plan: Plan) {
+  require earlier.size <= trials.size and trials[..earlier.size] == earlier
+  require every at in earlier.size..trials.size { trials[at].attempt?.place != place }
+  require rests_on(answer, place, earlier, plan)
+  claim rests_on(answer, place, trials, plan)
+}
+
+// What passed is a value of the pattern's range, and the next harder failed or is out of range.
+spec fn is_at_the_limit(answer: Answer, pattern: Pattern, goal: Goal, plan: Plan) -> Bool {
+  opaque
+  (least, most) = plan.ends(goal, pattern)
+  (answer.pattern, answer.target) == (pattern, goal.target)
+    and (if answer.passed is some(value) { is_value(value, goal, least, most) } else { true })
+    and are_adjacent(answer.passed, answer.failed?.attempt?.value, goal, least, most)
+}
+
+// It's a repeat of the pattern at this place, at a value of its range.
+spec fn is_of_search(trial: Trial, place: Int, goal: Goal, plan: Plan) -> Bool {
+  trial.attempt is some(attempt)
+    and attempt.place == place
+    and plan.patterns.get(place) == attempt.pattern
+    and attempt.repeat < plan.repeats
+    and attempt.value is some(value)
+    and is_value(
+      value,
+      goal,
+      plan.ends(goal, attempt.pattern).0,
+      plan.ends(goal, attempt.pattern).1,
+    )
 }
 
 spec fn is_watched_if_ok(trial: Trial, plan: Plan) -> Bool {
@@ -182,6 +274,24 @@ pub fn run(plan: Plan) -> Results {
     }
   }
 
+  // With a search, each pattern has an answer, up to one whose run couldn't begin.
+  claim if succeeds and plan.goal is not none {
+    if result.untried is some(untried) {
+      result.answers.size + untried.count == plan.patterns.size
+        and plan.patterns.get(result.answers.size) == untried.first
+    } else {
+      result.answers.size == plan.patterns.size
+    }
+  }
+
+  // Nobody is given a limit that wasn't tried in full, or that an easier run contradicts.
+  claim if succeeds and plan.goal is some(goal) {
+    result.answers.size <= plan.patterns.size and every place, answer in result.answers {
+      rests_on(answer, place, result.trials, plan)
+        and is_at_the_limit(answer, plan.patterns[place], goal, plan)
+    }
+  }
+
   claim if succeeds and result.untried is not none {
     listener.record.calls.size == result.trials.size + 1 and listener.record failed _
   }
@@ -203,6 +313,25 @@ pub fn run(plan: Plan) -> Results {
   var trials = List<Trial>(), answers = List<Answer>()
   reference = make_reference(plan, edit trials)
   for place, pattern in plan.patterns {
+    invariant trials.size == listener.record.calls.size and match_their_runs(trials, plan)
+    invariant every trial in trials { is_watched_if_ok(trial, plan) }
+    invariant if plan.goal is none {
+      answers.is_empty() and trials.size == 2 + place * plan.repeats and are_in_order(trials, plan)
+    }
+
+    invariant every trial in trials {
+      if trial.attempt is some(attempt) { attempt.place < place }
+    }
+
+    invariant if plan.goal is some(goal) {
+      answers.size == place and every at, answer in answers {
+        rests_on(answer, at, trials, plan)
+          and is_at_the_limit(answer, plan.patterns[at], goal, plan)
+      }
+    }
+
+    spec earlier = trials
+    spec found = answers
     {
       if plan.goal is some(goal) {
         answers.push(run_search(plan, place, goal, reference, edit trials))
@@ -211,8 +340,16 @@ pub fn run(plan: Plan) -> Results {
       }
     } catch reason {
       if reason is :interrupted { fail reason }
+      prove every at, answer in found { rests_on(answer, at, trials, plan) } by {
+        still_rests_on(answer, at, earlier, trials, plan)
+      }
+
       untried = Untried { count: plan.patterns.size - place, first: pattern, reason }
       return Results { trials, answers, untried }
+    }
+
+    prove every at, answer in found { rests_on(answer, at, trials, plan) } by {
+      still_rests_on(answer, at, earlier, trials, plan)
     }
   }
 
@@ -226,10 +363,42 @@ fn run_search(
   reference: Reference,
   edit trials: List<Trial>,
 ) -> Answer {
+  proved require place < plan.patterns.size
+  proved require reference.frame_bytes == plan.setup.format.frame_bytes()
+  proved require every trial in trials { trial.attempt?.place != place }
+  claim gained_their_runs(trials, old trials, reference, plan)
+  claim listener.record.calls.size == trials.size - old trials.size + if fails { 1 } else { 0 }
+  claim if fails { listener.record failed _ }
+  claim if fails :interrupted { listener.record failed :interrupted }
+  claim every at in old trials.size..trials.size { is_of_search(trials[at], place, goal, plan) }
+  claim if succeeds { rests_on(result, place, trials, plan) }
+  claim if succeeds { is_at_the_limit(result, plan.patterns[place], goal, plan) }
+
   pattern = plan.patterns[place]
   var search = plan.search_of(goal, pattern) else panic("a range with no values is refused")
   var answer = Answer { pattern, target: goal.target, passed: none, failed: none }
   while search.next() is some(value) {
+    invariant gained_their_runs(trials, old trials, reference, plan)
+    invariant listener.record.calls.size == trials.size - old trials.size
+    invariant search.goal == goal and (search.least, search.most) == plan.ends(goal, pattern)
+    invariant (answer.pattern, answer.target) == (pattern, goal.target)
+    invariant answer.passed == search.passed() and answer.failed?.attempt?.value == search.failed()
+    invariant if answer.passed is some(passed) { is_value(passed, goal, search.least, search.most) }
+    invariant every at in old trials.size..trials.size {
+      is_of_search(trials[at], place, goal, plan)
+    }
+
+    invariant every trial in trials {
+      if trial.attempt is some(attempt)
+          and attempt.place == place
+          and attempt.value is some(tried) {
+        (answer.passed is some(passed) and hardness(tried) <= hardness(passed))
+          or (search.failed() is some(failed) and hardness(tried) >= hardness(failed))
+      }
+    }
+
+    invariant rests_on(answer, place, trials, plan)
+
     run_repeats(plan, place, value, reference, edit trials)
     last = trials[trials.size - 1]
     has_passed = last.verdict.outcome() is :passed
@@ -248,8 +417,35 @@ fn run_repeats(
   reference: Reference,
   edit trials: List<Trial>,
 ) {
+  proved require place < plan.patterns.size
+  proved require reference.frame_bytes == plan.setup.format.frame_bytes()
+  claim gained_their_runs(trials, old trials, reference, plan)
+  claim listener.record.calls.size == trials.size - old trials.size + if fails { 1 } else { 0 }
+  claim if fails {
+    listener.record failed _ and trials.size < old trials.size + plan.repeats
+  }
+
+  claim if fails :interrupted { listener.record failed :interrupted }
+  claim are_repeats(trials, old trials.size, place, value, plan)
+  claim if succeeds {
+    old trials.size < trials.size
+      and (trials.size == old trials.size + plan.repeats
+        or (value is not none and trials[trials.size - 1].verdict.outcome() is not :passed))
+  }
+
+  claim if value is not none {
+    every at in old trials.size..trials.size - 1 { trials[at].verdict.outcome() is :passed }
+  }
+
   pattern = plan.patterns[place]
   for repeat in 0..plan.repeats {
+    invariant gained_their_runs(trials, old trials, reference, plan)
+    invariant listener.record.calls.size == trials.size - old trials.size == repeat
+    invariant are_repeats(trials, old trials.size, place, value, plan)
+    invariant if value is not none {
+      every at in old trials.size..trials.size { trials[at].verdict.outcome() is :passed }
+    }
+
     trials.push(run_once(plan, Attempt { place, pattern, value, repeat }, reference))
     if value is none { continue }
     trial = trials[trials.size - 1]
@@ -259,6 +455,8 @@ fn run_repeats(
 }
 
 fn run_once(plan: Plan, attempt: Attempt, reference: Reference) -> Trial {
+  proved require reference.frame_bytes == plan.setup.format.frame_bytes()
+
   // The pauses are the attempt's. They begin when they were asked to, and are watched for as long.
   claim before listener.record(setup, script) {
     setup == plan.setup_of(attempt)
@@ -267,7 +465,15 @@ fn run_once(plan: Plan, attempt: Attempt, reference: Reference) -> Trial {
       and script.watch == plan.watch_of(attempt)
   }
 
-  claim if succeeds { result.attempt == attempt }
+  claim listener.record.calls.size == 1
+  claim if fails { listener.record failed _ }
+  claim if fails :interrupted { listener.record failed :interrupted }
+  claim if succeeds {
+    result.attempt == attempt
+      and is_watched_if_ok(result, plan)
+      and listener.record.calls[0].result is some(own)
+      and is_paused_trial(result, own, reference.samples, reference.second, plan)
+  }
 
   // A run reads no further than the reference goes, since the rest couldn't be compared.
   max_frames = min(plan.max_frames(), reference.frames)
@@ -285,6 +491,7 @@ fn run_once(plan: Plan, attempt: Attempt, reference: Reference) -> Trial {
 fn make_reference(plan: Plan, edit trials: List<Trial>) -> Reference {
   proved require trials.is_empty()
   claim listener.record.calls.size <= 2
+  claim every trial in trials { trial.attempt is none }
   claim every trial in trials { is_watched_if_ok(trial, plan) }
   claim if succeeds {
     runs = listener.record.calls

@@ -1,4 +1,5 @@
 // What a whole test is to do, and how much sound that takes.
+import ./audio { due_by }
 import ./listener { Setup }
 import ./pattern { Pattern }
 import ./search { Goal, Search, Value }
@@ -44,6 +45,12 @@ pub fn Plan.setup_of(self, attempt: Attempt?) -> Setup {
 
 pub fn Plan.watch_of(self, attempt: Attempt?) -> Duration {
   claim @watch is none or result == @watch
+
+  // No plan may last for longer than this, and a time of many centuries would be clamped.
+  claim if @watch is none and result <= 24h {
+    due_by(@setup.format, result - 1s)
+      >= due_by(@setup.format, @setup_of(attempt).buffer) + @setup.link_frames
+  }
 
   @watch else (1s + @setup_of(attempt).buffer + @setup.format.time_of(@setup.link_frames))
 }

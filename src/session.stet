@@ -310,9 +310,10 @@ pub fn run(plan: Plan) -> Results {
     every trial in result.trials { is_watched_if_ok(trial, plan) }
   }
 
-  var trials = List<Trial>(), answers = List<Answer>()
+  var trials = List<Trial>(), answers = List<Answer>(), untried: Untried? = none
   reference = make_reference(plan, edit trials)
   for place, pattern in plan.patterns {
+    invariant untried is none
     invariant trials.size == listener.record.calls.size and match_their_runs(trials, plan)
     invariant every trial in trials { is_watched_if_ok(trial, plan) }
     invariant if plan.goal is none {
@@ -340,20 +341,27 @@ pub fn run(plan: Plan) -> Results {
       }
     } catch reason {
       if reason is :interrupted { fail reason }
-      prove every at, answer in found { rests_on(answer, at, trials, plan) } by {
-        still_rests_on(answer, at, earlier, trials, plan)
-      }
-
       untried = Untried { count: plan.patterns.size - place, first: pattern, reason }
-      return Results { trials, answers, untried }
     }
 
     prove every at, answer in found { rests_on(answer, at, trials, plan) } by {
       still_rests_on(answer, at, earlier, trials, plan)
     }
+
+    prove every at in 2..earlier.size {
+      listener.record.calls[at].result is some(own)
+        and is_paused_trial(trials[at], own, reference.samples, reference.second, plan)
+    }
+
+    prove every at in earlier.size..trials.size {
+      listener.record.calls[at].result is some(own)
+        and is_paused_trial(trials[at], own, reference.samples, reference.second, plan)
+    }
+
+    if untried is not none { break }
   }
 
-  Results { trials, answers }
+  Results { trials, answers, untried }
 }
 
 fn run_search(

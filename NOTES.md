@@ -3,7 +3,8 @@
 ## Open questions
 These were decided here. The owner may want them otherwise.
 
-- **Should `--brief` say anything of a dropout in an undisturbed run?** It prints only the answer lines, and the exit code is 1, so nothing would say why. Rule 2 says that I'm told of a dropout, so standard error gets a line for it.
+- **Should the run that `--limit` cuts short be reported?** It is, as far as it went, since rules 2 and 10 don't let a fault that it already had be hidden. So it can make the exit code 1. With no fault, it's UNCHECKED.
+- **Should a dropout in that run settle its value in a search?** It doesn't, as the search was stopped and not finished. So at the easiest value there's no answer line, and the exit code is 2. The run's row and standard error still say DROPOUT.
 
 ## Rules that must always hold
 1. No sample is lost, repeated, reordered or made up: the samples received equal those played plus those still buffered.
@@ -16,6 +17,8 @@ These were decided here. The owner may want them otherwise.
 8. A run is never ok if only the link kept its buffer from running dry.
 9. A buffer or pause given as an answer was really run `--repeat` times, and every run of its search at it or at an easier value was ok.
 10. A search never hides changed data or a crash, whichever value it came at.
+11. The test has exited within two seconds of its `--limit`.
+12. A test that's done before its limit ends at once, with the report and exit code that it would have had with no limit.
 
 ## Other rules
 - The engine writes raw, interleaved samples to standard output. One that only talks to ALSA, JACK or PipeWire can't be tested.
@@ -23,6 +26,9 @@ These were decided here. The owner may want them otherwise.
 - All counts are in frames, which have one sample for each channel.
 - Playback begins when the buffer first fills. The engine has `--startup` plus the buffer's length for that.
 - If a run with pauses can't begin, because the engine won't start, ends before the buffer has filled or is too slow to fill it, no further run is made. Standard error names its pattern and the reason. The runs that were made are reported, and the last line counts the patterns that weren't tried. That one is among them, even if some of its runs were made, and it has no answer line.
+- At `--limit`, a pause ends at once, and no engine is started. A run that was playing is never ok, and one that hadn't filled its buffer has no row. The last line counts the patterns that weren't finished as not tried, except one that has an answer line.
+- A run that had played to its end by the limit counts in full, even if its engine was still being ended. If that was the last run, the test isn't out of time.
+- A stopped search's best value is the hardest that passed all of its repeats.
 - A trace "needed" the smallest buffer that, starting full, plays that very trace with no silence. The trace was recorded with the buffer that was given, which held the engine back whenever it was full. So after several dropouts the figure is on the safe side: five pauses of 150 ms on a 100 ms buffer "need" 350 ms, where 151 ms would do.
 - A frame can't cover time from before it was seen, so a needed size may be up to one `--period` high.
 - Sound that was waiting in the link at a freeze gives the engine no credit. What it writes once it's resumed is its own, even a block that it had ready. So is what it wrote just before the freeze, if the buffer had room for that. If the buffer didn't run dry, but would have on the engine's own writing, the run is UNCHECKED. Up to one `--period` of doubt goes against the engine.
@@ -42,7 +48,7 @@ These were decided here. The owner may want them otherwise.
 - A search tries the easiest value first, and ends if that fails. Then it keeps trying the middle of the values that are left, so it tries at most 1 + log2(V) of V, rounded up. A value fails at its first run that isn't ok, even if that's only UNCHECKED.
 - A run at a tried buffer goes by that buffer in everything: its default watch, its time to start and its verdict. The undisturbed runs and the report's heading go by `-b`.
 - An answer gives a pause as it was planned. Its runs are judged by the measured pauses, which are a little longer.
-- A search's dropouts are only spelled out for the run that its answer line cites, so for none if it's unfinished. Those of the undisturbed runs always are.
+- A search's dropouts are only spelled out for the run that its answer line cites, so for none if it's unfinished. Those of the undisturbed runs always are, and with `--brief` standard error gets a line for each of those runs that had one.
 - The report says so if the test itself woke 5 ms late or more, or late enough to explain a dropout. The verdict stands.
 - The report lists a run's first ten dropouts, and counts them all. Its times are rounded up to 0.1 ms.
 - Every process that the engine started is frozen, even an orphan or one that left its group. Each is stopped only once its parent has stopped, and is resumed before it. A pause's planned length counts from when the last of them was told to stop. It's confirmed only if /proc shows all of their threads stopped, both as it begins and as it ends. So on a kernel that doesn't list children in /proc, no run with pauses is ok.

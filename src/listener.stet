@@ -13,9 +13,12 @@ pub data Setup {
   format: Format,
   buffer: Duration,
   link_frames: Size,  // about how much the system holds between the engine's writes and our reads
-  period: Duration,   // how often the listener looks at the stream
+  period: Duration,  // how often the listener looks at the stream
   startup: Duration,  // how long the engine may take to begin its sound
+  deadline: MonotonicTime = MonotonicTime.distant_future(),  // when the whole test has to stop
 }
+
+fn Setup.time_left(self) -> Duration { @deadline - Clock.monotonic() }
 
 pub fn Setup.capacity(self) -> Size { @format.frames_in(@buffer) }
 
@@ -100,12 +103,18 @@ pub type Playback {
 
 pub fn Playback.frames_read(self) -> Size { @samples.size / @format.frame_bytes() }
 
-pub data Recording { playback: Playback, link_frames: Size, ending: Ending }
+pub data Recording {
+  playback: Playback,
+  link_frames: Size,
+  ending: Ending,
+  is_cut_short: Bool,  // whether it was still going at the deadline
+}
 
 pub type Failure =
   | not_started(LogLine)
   | ended_unheard(Ending)  // Its output ended before the buffer had filled once.
   | too_slow_to_start(waited: Duration)
+  | out_of_time  // The deadline came before the buffer had filled.
   | interrupted
 
 pub fn record(setup: Setup, script: Script) -> Recording {
@@ -120,6 +129,8 @@ pub fn record(setup: Setup, script: Script) -> Recording {
   claim never uses Engine.read except [read_until, empty_link, Playback.step]
   claim never uses Buffer.advance except [Playback.step]
   claim never uses Engine.freeze except [make_pause]
+
+  if setup.time_left() <= 0s { fail Failure.out_of_time }
 
   // Growing the list during playback would stall the listener. And running out of memory exits at
   // once, so it had better happen while there's no engine to stop.
@@ -137,9 +148,10 @@ pub fn record(setup: Setup, script: Script) -> Recording {
     fail e
   }
 
+  is_cut_short = setup.time_left() <= 0s
   ending = stop_engine()
   playback = heard else fail Failure.ended_unheard(ending)
-  Recording { playback, link_frames: setup.link_frames, ending }
+  Recording { playback, link_frames: setup.link_frames, ending, is_cut_short }
 }
 
 // It's played as it was set up, and holds just what was read. Each freeze is on record as the pause
@@ -179,6 +191,7 @@ fn listen(setup: Setup, script: Script, take space: List<u8>) -> Playback? {
   claim if succeeds and result is some(heard) { is_true_record(heard, setup) }
 
   var playback = try fill(setup, space)
+  time_allowed = setup.deadline - playback.began
   var expected_by = 0s, turn_ends = script.lead
   playback.step(playback.limit(script))
   loop {
@@ -188,11 +201,12 @@ fn listen(setup: Setup, script: Script, take space: List<u8>) -> Playback? {
     now = playback.buffer.time()
     playback.note_stall(now - expected_by)
     if playback.is_closed or playback.frames_read() >= playback.limit(script) { break }
+    if now >= time_allowed { break }
 
     if now >= turn_ends {
       pattern = script.pattern else break
       if playback.pauses.size == pattern.count { break }
-      pause = playback.pause(pattern.length, script)
+      pause = playback.pause(pattern.length, setup.deadline, script)
 
       // This counts from the real end, so a pause that overran doesn't eat into the next gap.
       is_last = playback.pauses.size == pattern.count
@@ -201,7 +215,7 @@ fn listen(setup: Setup, script: Script, take space: List<u8>) -> Playback? {
       continue
     }
 
-    expected_by = min(now + setup.period, turn_ends)
+    expected_by = min(now + setup.period, min(turn_ends, time_allowed))
     if playback.unaided.buffered == playback.unaided.capacity {
       sleep(expected_by - now)
     } else {
@@ -213,7 +227,7 @@ fn listen(setup: Setup, script: Script, take space: List<u8>) -> Playback? {
   }
 
   if script.pattern is none and script.extra_frames > 0 {
-    playback.read_on(script.most_frames(), script.lead)
+    playback.read_on(script.most_frames(), min(script.lead, setup.time_left()))
   }
 
   playback
@@ -234,7 +248,7 @@ fn Playback.read_on(edit self, max_frames: Size, longest: Duration) {
 }
 
 // Makes a pause, and then plays the frames that came due during it.
-fn Playback.pause(edit self, length: Duration, script: Script) -> Pause {
+fn Playback.pause(edit self, length: Duration, deadline: MonotonicTime, script: Script) -> Pause {
   claim before make_pause(began, planned) { began == old @began and planned == length }
   claim if succeeds {
     @pauses == old @pauses + [result] and are_as_measured([result])
@@ -252,8 +266,15 @@ fn Playback.pause(edit self, length: Duration, script: Script) -> Pause {
   }
 
   last_step = @buffer.time()
-  pause =
-    make_pause(@began, length, @buffer, edit @samples, @format.frame_bytes(), script.most_frames())
+  pause = make_pause(
+    @began,
+    length,
+    deadline,
+    @buffer,
+    edit @samples,
+    @format.frame_bytes(),
+    script.most_frames(),
+  )
 
   // Frames that the twin had room for weren't waiting. They just came after its last look.
   room = @unaided.room_after(@format.frames_in(pause.start) - @unaided.asked())
@@ -273,6 +294,7 @@ fn Playback.pause(edit self, length: Duration, script: Script) -> Pause {
 fn make_pause(
   began: MonotonicTime,
   length: Duration,
+  deadline: MonotonicTime,
   buffer: Buffer,
   edit samples: List<u8>,
   frame_bytes: FrameBytes,
@@ -306,12 +328,12 @@ fn make_pause(
   }
 
   start = time_since(began)
-  frozen = Engine.freeze(max(length, stop_patience))
+  frozen = Engine.freeze(max(min(length, deadline - began - start), stop_patience))
   if frozen is :frozen(_) { empty_link(edit samples, max_frames * frame_bytes) }
 
   // Every process gets the whole pause, even one that took a while to find.
   since = if frozen is :frozen(time) { time } else { began + start }
-  slept = sleep_until(since + length)
+  slept = sleep_until(min(since + length, deadline))
 
   // Anyone may send the engine SIGCONT, and then its pause was shorter than ours.
   checked = Engine.check_frozen()
@@ -357,9 +379,10 @@ fn fill(setup: Setup, take samples: List<u8>) -> Playback? {
 
   // An engine that keeps its own time needs the buffer's length just to fill it.
   patience = setup.startup + setup.buffer
-  match read_until(edit samples, wanted, patience) {
+  match read_until(edit samples, wanted, min(patience, setup.time_left())) {
     :complete => {}
     :closed => return none
+    :late if setup.time_left() <= 0s => fail Failure.out_of_time
     :late => fail Failure.too_slow_to_start(patience)
   }
 

@@ -96,6 +96,50 @@ test "a run that's canceled at any moment resumes the engine and stops it" {
   expect not Engine.is_frozen and not Engine.is_running
 }
 
+// Checks that the run is over at the deadline, and has left no engine behind.
+fn recorded_for(
+  time: Duration,
+  habits: Habits,
+  script: Script,
+  period: Duration = 1ms,
+) -> Recording? {
+  sim.set_max_delay(0ms)
+  Engine.habits = habits
+  deadline = Clock.monotonic() + time
+  recording: Recording? = record(Setup { ..setup, period, deadline }, script) catch :out_of_time {
+    none
+  }
+
+  expect Clock.monotonic() == deadline and not Engine.is_frozen and not Engine.is_running
+  recording
+}
+
+test "a run stops at its deadline, whatever it's doing, and keeps what it has played" {
+  // The buffer takes 5 ms to fill.
+  ms = each(0..=90)
+  recording = recorded_for(ms * 1ms, Habits {}, pausing("2x10ms/5ms"), period: each(1ms, 7ms))
+  expect Engine.starts == min(ms, 1)
+  expect recording?.is_cut_short == if ms >= 5 { true } else { none }
+  expect recording?.playback.buffer.asked() == Size.of(ms - 5)
+}
+
+test "a pause that the deadline ends counts for as long as it lasted" {
+  playback = recorded_for(45ms, Habits {}, pausing("1h"))?.playback else panic("it had begun")
+  expect playback.pauses.map(pause => (pause.start, pause.end)) == [(10ms, 40ms)]
+  expect playback.buffer.silent == 10
+}
+
+test "the wait for a freeze ends at the deadline too, but is long enough to confirm one" {
+  _ = recorded_for(515ms, Habits {}, pausing("1h"))
+  _ = recorded_for(16ms, Habits {}, pausing("1h"))
+  expect Engine.freeze.calls.map(call => call.args.patience) == [500ms, 100ms]
+}
+
+test "an undisturbed run stops reading on at the deadline" {
+  script = Script { ..undisturbed, extra_frames: 5000 }
+  expect recorded_for(250ms, Habits {}, script)?.is_cut_short == true
+}
+
 type Short = Int where 1 <= it <= 40
 type Speed = Int where 1 <= it <= 9
 

@@ -227,6 +227,7 @@ fn explain(failure: listener.Failure) -> LogLine {
     :ended_unheard(ending) =>
       "the engine's sound ended before it had filled the buffer, with {ending}"
     :too_slow_to_start(waited) => "the engine hadn't filled the buffer after {waited}"
+    :out_of_time => "out of time"
     :interrupted => "interrupted"
   }
 }

@@ -193,6 +193,7 @@ fn explain(format: Format, doubt: Doubt) -> Text {
     :differed_before_pause(frame) => "the samples differ from the undisturbed runs' at {place(format, frame)}, which came before any pause, so the engine doesn't repeat itself"
     :pauses_missed(made) => "the run was over after {made.with_noun("pause", "pauses")}"
     :watch_cut_short(missing) => "it had read as much as the undisturbed runs did, with {amount(format, missing)} of the watch to go"
+    :out_of_time => "the test ran out of time before the run was over"
     :not_seen_to_stop =>
       "the system didn't confirm that all of the engine was stopped for each whole pause"
     :nothing_new => "no more was read after the last pause than the link may have held before it"

@@ -98,6 +98,7 @@ spec fn went_well(recording: Recording, attempt: Attempt?, watch: Duration) -> B
   playback = recording.playback
   playback.unaided.silent == 0
     and not playback.is_closed
+    and not recording.is_cut_short
     and playback.pauses.size >= (attempt?.pattern.count else 0)
     and playback.pauses.all(pause => pause.was_confirmed)
     and (playback.pauses.last() is none

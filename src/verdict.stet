@@ -19,6 +19,7 @@ pub type Doubt =
   | differed_before_pause(frame: Size)  // So the engine doesn't repeat itself.
   | pauses_missed(made: Size)
   | watch_cut_short(missing_frames: Size)
+  | out_of_time
   | not_seen_to_stop
   | nothing_new  // All that was read after the last pause may have been written before it.
   | carried_by_link(silent_frames: Size)  // what the listener would have heard without it
@@ -75,6 +76,7 @@ pub fn judge(
     == (playback.unaided.silent == 0
       and comparison is :same
       and not playback.is_closed
+      and not recording.is_cut_short
       and playback.pauses.size >= planned_pauses
       and playback.pauses.all(pause => pause.was_confirmed)
       and if playback.pauses.last() is some(last) {
@@ -109,7 +111,9 @@ fn find_doubts(
     doubts.push(:differed_before_pause(change.first))
   }
 
-  if pauses.size < planned_pauses {
+  if recording.is_cut_short {
+    doubts.push(:out_of_time)
+  } else if pauses.size < planned_pauses {
     doubts.push(:pauses_missed(pauses.size))
   } else if frames_unwatched(recording.playback, watch) is some(missing) {
     doubts.push(:watch_cut_short(missing))

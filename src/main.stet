@@ -198,7 +198,10 @@ fn run_test(plan: Plan, is_brief: Bool) -> u8 {
   }
 
   if results.untried is some(untried) {
-    _ = complain("couldn't try {untried.first}: {explain(untried.reason)}")
+    _ = complain(match untried.reason {
+      :out_of_time => explain(untried.reason)
+      else => "couldn't try {untried.first}: {explain(untried.reason)}"
+    })
   }
 
   // The answers wouldn't show this fault, and a search's log leaves these runs out.

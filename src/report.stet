@@ -231,9 +231,13 @@ fn conclusion(results: Results) -> Text {
 
   unchecked = trials.count(trial => trial.verdict.outcome() is :unchecked)
   if unchecked > 0 { parts.push("{unchecked} UNCHECKED") }
-  tally = "{trials.size} runs: {parts.join(", ")}"
-  untried = results.untried else return "{tally}\n"
-  "{tally}; {untried.count.with_noun("pattern", "patterns")} not tried\n"
+  var line = "{trials.size} runs: {parts.join(", ")}"
+  if results.untried is some(untried) {
+    line.add("; {untried.count.with_noun("pattern", "patterns")} not tried")
+    if untried.reason is :out_of_time { line.add("; out of time") }
+  }
+
+  line + "\n"
 }
 
 pub fn ms(time: Duration) -> Text {

@@ -316,3 +316,15 @@ test "each run of a search is logged, and no other is" {
     "stutter: 15ms, buffer 10ms, repeat 1: DROPOUT",
   ]
 }
+
+test "a run that's cut short is explained, and the last line says that time ran out" {
+  report = report_with(Habits {}, synth.limited(synth.plan(["30ms", "5ms", "6ms"]), 340ms))
+  expect report.ends_with("""
+
+    5ms
+      Unchecked: the test ran out of time before the run was over.
+
+    4 runs: 2 ok, 1 DROPOUT, 1 UNCHECKED; 2 patterns not tried; out of time
+
+    """)
+}

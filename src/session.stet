@@ -42,7 +42,8 @@ pub data Answer {
   failed: Trial?,  // the run that failed at the next harder one, or at the easiest if none passed
 }
 
-// A run with the `first` of these patterns couldn't begin, so the test went no further.
+// A run with the `first` of these patterns couldn't begin or ran out of time, so the test went no
+// further.
 pub data Untried { count: Size, first: Pattern, reason: listener.Failure }
 
 // The engine ended by itself in an undisturbed run, after this many frames.
@@ -456,10 +457,14 @@ fn run_repeats(
     }
 
     trials.push(run_once(plan, Attempt { place, pattern, value, repeat }, reference))
-    if value is none { continue }
     trial = trials[trials.size - 1]
-    Log.line("stutter: {system.unquoted_line(report.progress(plan, trial))}")
-    if trial.verdict.outcome() is not :passed { return }
+    if value is not none {
+      Log.line("stutter: {system.unquoted_line(report.progress(plan, trial))}")
+    }
+
+    // It's kept for any fault that it already had, but doesn't settle its value.
+    if trial.verdict.is_cut_short() { fail listener.Failure.out_of_time }
+    if value is not none and trial.verdict.outcome() is not :passed { return }
   }
 }
 
@@ -535,6 +540,7 @@ fn record_undisturbed(plan: Plan) -> Recording {
   }
 
   recording = listener.record(plan.setup, script)
+  if recording.is_cut_short { fail listener.Failure.out_of_time }
   if recording.playback.is_closed {
     fail TooShort { frames: recording.playback.buffer.received, ending: recording.ending }
   }

@@ -357,3 +357,72 @@ test "changed data or a crash fails a search, whichever run it came in" {
 test "a dropout in an undisturbed run fails a search" {
   expect search_outcome(Habits { bytes_per_ms: 1, good_starts: 2 }, ["48ms"]) == :failed
 }
+
+// The results, unless the undisturbed runs weren't finished, and how long they took.
+fn results_within(limit: Duration, habits: Habits, plan: Plan) -> (Results?, Duration) {
+  began = Clock.monotonic()
+  found: Results? = results_with(habits, synth.limited(plan, limit)) catch :out_of_time { none }
+  expect not Engine.is_frozen and not Engine.is_running
+  (found, Clock.monotonic() - began)
+}
+
+test "there are no results if the undisturbed runs weren't finished in time" {
+  (found, _) = results_within(each(0ms, 3ms, 40ms, 75ms, 120ms), Habits {}, synth.plan(["5ms"]))
+  expect found is none and Engine.starts <= 2
+}
+
+test "a test that runs out of time while an engine starts keeps the runs before it" {
+  stalls = Habits { good_starts: 3, bad_start: :stays_silent }
+  (found, _) = results_within(300ms, stalls, synth.plan(["30ms", "5ms", "6ms"]))
+  expect found?.trials.map(each => each.faults()) == [[], [], [:dropout]]
+  expect found?.untried?.count == 2 and found?.untried?.reason == :out_of_time
+}
+
+test "a run that can't begin before the limit isn't out of time" {
+  stalls = Habits { good_starts: 2, bad_start: :stays_silent }
+  (found, _) = results_within(1s, stalls, synth.plan(["5ms"]))
+  expect found?.untried?.reason == :too_slow_to_start(70ms)
+}
+
+test "a run that's cut short keeps the faults that it had, and is otherwise unchecked" {
+  (on_resume, faults) = each(
+    (synth.Reaction.carries_on, List<Fault>()),
+    (:skips_a_frame, [:changed_data]),
+    (:hangs, [:dropout]),
+  )
+
+  plan = Plan { ..synth.plan(["5ms"]), watch: 200ms }
+  (some(found), _) = results_within(550ms, Habits { on_resume }, plan) else panic("it got that far")
+  cut = found.trials[2]
+  expect cut.faults() == faults and cut.verdict.is_cut_short() and cut.verdict.outcome() != :passed
+  expect found.untried?.reason == :out_of_time
+}
+
+type Percent = Int where 0 <= it <= 120
+
+test "a limit only cuts off the end of a test, and changes nothing if the test is done by then" (
+  target: Target?,
+  on_resume: synth.Reaction,
+  length: Short,
+  share: Percent,
+) {
+  patterns: List<Text> = ["{length + 15}ms", "2x8ms/{length}ms"]
+  searching = synth.search(target else :pause, 8ms, [patterns[0], patterns[1]])
+  plan = if target is none { Plan { ..searching, goal: none } } else { searching }
+  (some(whole), needed) = results_within(1h, Habits { on_resume }, plan) else panic("it has time")
+  limit = (needed * share / 100).ms() * 1ms
+  (stopped, taken) = results_within(limit, Habits { on_resume }, plan)
+  expect taken == min(limit, needed)
+  if limit > needed {
+    expect stopped == whole
+    return
+  }
+
+  found = stopped else return
+  expect found.untried?.reason == :out_of_time
+  for at, each in found.trials {
+    if each == whole.trials[at] { continue }
+    expect at == found.trials.size - 1 and each.attempt == whole.trials[at].attempt
+    expect each.verdict.is_cut_short() and each.verdict.outcome() != :passed
+  }
+}

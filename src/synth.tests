@@ -31,6 +31,10 @@ pub fn search(target: Target, step: Span, patterns: [Str]) -> Plan {
   Plan { ..plan(patterns), repeats: 2, goal: Goal { target, step } }
 }
 
+pub fn limited(base: Plan, limit: Duration) -> Plan {
+  Plan { ..base, setup: Setup { ..base.setup, deadline: Clock.monotonic() + limit } }
+}
+
 pub data Habits {
   bytes_per_ms: Size = 8,  // 2 is just fast enough
   link_bytes: Size = 16,   // the most that it can make ahead of the listener

@@ -153,6 +153,8 @@ pub fn Verdict.has(self, fault: Fault) -> Bool {
   }
 }
 
+pub fn Verdict.is_cut_short(self) -> Bool { @doubts.has(:out_of_time) }
+
 pub fn Verdict.outcome(self) -> Outcome {
   claim (result is :failed) == (@has(:dropout) or @has(:changed_data) or @has(:ended_early))
 

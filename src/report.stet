@@ -215,6 +215,7 @@ fn finding(format: Format, answer: Answer) -> Text {
 
 // Why the search went no further.
 fn limit(answer: Answer) -> Text {
+  if not answer.is_finished { return "out of time" }
   failed = answer.failed else return "the end of the range"
   value = failed.attempt?.value else panic("a search's run has a value")
   "{value.time} gave {label(failed)}"
@@ -233,7 +234,11 @@ fn conclusion(results: Results) -> Text {
   if unchecked > 0 { parts.push("{unchecked} UNCHECKED") }
   var line = "{trials.size} runs: {parts.join(", ")}"
   if results.untried is some(untried) {
-    line.add("; {untried.count.with_noun("pattern", "patterns")} not tried")
+    count = untried.count - results.answers.count(answer => not answer.is_finished)
+    if count > 0 {
+      line.add("; {count.with_noun("pattern", "patterns")} not tried")
+    }
+
     if untried.reason is :out_of_time { line.add("; out of time") }
   }
 

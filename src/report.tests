@@ -328,3 +328,26 @@ test "a run that's cut short is explained, and the last line says that time ran 
 
     """)
 }
+
+test "a search that's stopped gives the best value that it has, and those before it keep theirs" {
+  first = "5ms: longest pause 4ms, the end of the range\n"
+  best = "40ms: longest pause 4ms, out of time\n"
+  (limit, ending) = each(
+    (460ms, "{first}6 runs: 5 ok, 1 UNCHECKED; 2 patterns not tried; out of time\n"),
+    (
+      640ms,
+      "{first}{best}8 runs: 6 ok, 1 DROPOUT, 1 UNCHECKED; 1 pattern not tried; out of time\n",
+    ),
+  )
+
+  plan = synth.search(:pause, 4ms, ["5ms", "40ms", "6ms"])
+  report = report_with(Habits {}, synth.limited(plan, limit))
+  expect report.ends_with("\n\n{ending}") and not report.contains("Dropout:")
+}
+
+test "a pattern with a stopped search's answer isn't counted as not tried" {
+  plan = synth.limited(synth.search(:buffer, 5ms, ["2ms"]), 340ms)
+  expect report_with(Habits {}, plan).ends_with(
+    "\n\n2ms: smallest buffer 20ms (20 frames), out of time\n5 runs: 4 ok, 1 UNCHECKED; out of time\n"
+  )
+}

@@ -32,7 +32,8 @@ pub type Trial {
     @pauses.first() is some(first) and change.first >= first.written
   }
 
-// There's an answer for each search that was finished, in the patterns' order.
+// There's an answer for each search that was finished, in the patterns' order. One that ran out of
+// time has one too, if a value had passed.
 pub data Results { trials: List<Trial>, answers: List<Answer>, untried: Untried? = none }
 
 pub data Answer {
@@ -40,6 +41,7 @@ pub data Answer {
   target: Target,
   passed: Value?,  // the hardest value that passed
   failed: Trial?,  // the run that failed at the next harder one, or at the easiest if none passed
+  is_finished: Bool = true,  // If it isn't, it cites no failed run.
 }
 
 // A run with the `first` of these patterns couldn't begin or ran out of time, so the test went no
@@ -338,6 +340,7 @@ pub fn run(plan: Plan) -> Results {
     {
       if plan.goal is some(goal) {
         answers.push(run_search(plan, place, goal, reference, edit trials))
+        if not answers[place].is_finished { fail listener.Failure.out_of_time }
       } else {
         run_repeats(plan, place, none, reference, edit trials)
       }
@@ -409,7 +412,11 @@ fn run_search(
 
     invariant rests_on(answer, place, trials, plan)
 
-    run_repeats(plan, place, value, reference, edit trials)
+    run_repeats(plan, place, value, reference, edit trials) catch reason {
+      if reason is not :out_of_time or answer.passed is none { fail reason }
+      return Answer { ..answer, failed: none, is_finished: false }
+    }
+
     last = trials[trials.size - 1]
     has_passed = last.verdict.outcome() is :passed
     search.note(has_passed)

@@ -426,3 +426,33 @@ test "a limit only cuts off the end of a test, and changes nothing if the test i
     expect each.verdict.is_cut_short() and each.verdict.outcome() != :passed
   }
 }
+
+test "wherever a search is stopped, its answer is the hardest value that passed all its repeats" {
+  // The values are 20, 10, 4, 6 and 8 ms, and only the first two pass.
+  plan = synth.search(:buffer, 2ms, ["9ms"])
+  (some(found), _) = results_within(each(20..120) * 7ms, Habits {}, plan) else return
+  passes = found.trials[2..].count(trial => trial.verdict.outcome() is :passed)
+  if found.untried is none {
+    expect found.answers.map(answer => (answer.times(), answer.is_finished))
+      == [((10ms, 8ms), true)]
+  } else if passes < 2 {
+    expect found.answers.is_empty()
+  } else {
+    best = if passes < 4 { 20ms } else { 10ms }
+    expect found.answers.map(answer => (answer.times(), answer.is_finished))
+      == [((best, none), false)]
+  }
+}
+
+test "changed data fails a search, even in the run that was cut short" {
+  plan = Plan { ..synth.search(:pause, 5ms, ["5ms"]), watch: 200ms }
+  (found, _) = results_within(550ms, Habits { on_resume: :skips_a_frame }, plan)
+  expect found?.search_outcome() == :failed and found?.answers.size == 0
+}
+
+test "a dropout in the run that was cut short doesn't finish its search" {
+  plan = Plan { ..synth.search(:pause, 30ms, ["30ms"]), watch: 200ms }
+  (some(found), _) = results_within(650ms, Habits {}, plan) else panic("it got that far")
+  expect found.trials[2].faults() == [:dropout] and found.answers.is_empty()
+  expect found.search_outcome() != :failed
+}

@@ -38,6 +38,7 @@ data Options {
   watch: Time?,
   period: Time = 1ms,   // how often the listener looks at the stream
   startup: Time = 10s,  // how long the engine may take to begin
+  limit: Time?,         // stop the whole test after this long, and report what it has
   pipe: Bool,           // give the engine a pipe, and not a small socket
 }
   where step is none or find is not none, "--step needs --find",
@@ -59,6 +60,7 @@ Options is cli.Cli {
   watch as "--watch TIME"
   period as "--period TIME"
   startup as "--startup TIME"
+  limit as "--limit TIME"
 }
 
 // A run's samples are kept in memory, which a day of sound would already strain.
@@ -68,7 +70,7 @@ type Time = Duration where 100us <= it <= max_run, "has to be from 100us to 24h"
 
 const could_not_test: u8 = 2
 
-fn make_plan(options: Options, link_bytes: Size) -> Plan {
+fn make_plan(options: Options, link_bytes: Size, began: MonotonicTime) -> Plan {
   // The test is of the stream, the buffer and the patterns that were asked for.
   claim if succeeds {
     format = result.setup.format
@@ -76,6 +78,7 @@ fn make_plan(options: Options, link_bytes: Size) -> Plan {
         == (options.rate, options.channels, options.format)
       and (result.setup.buffer, result.setup.period) == (options.buffer, options.period)
       and result.setup.link_frames == link_bytes / format.frame_bytes()
+      and result.setup.deadline == began + (options.limit else forever)
       and result.lead == options.lead
       and result.repeats == (options.repeat else if options.find is none { 1 } else { 3 })
       and result.goal?.target == options.find
@@ -103,7 +106,9 @@ fn make_plan(options: Options, link_bytes: Size) -> Plan {
 
   Options { rate, channels, buffer, period, startup, lead, watch, .. } = options
   format = Format { rate, channels, encoding: options.format }
-  setup = Setup { format, buffer, link_frames: link_bytes / format.frame_bytes(), period, startup }
+  link_frames = link_bytes / format.frame_bytes()
+  deadline = began + (options.limit else forever)
+  setup = Setup { format, buffer, link_frames, period, startup, deadline }
   if buffer < setup.least_buffer() {
     fail cli.invalid("stutter", "--buffer has to hold more frames than one --period plays")
   }
@@ -255,13 +260,14 @@ fn until_fatal_signal(work: fn() -> u8) -> (u8, SignalKind?) {
 }
 
 fn main() -> u8 {
+  began = Clock.monotonic()
   options = cli.read<Options>("stutter") catch e { return cli.report(e) }
   link: process.Link = if options.pipe { :pipe } else { :socket }
   link_bytes = process.measure(link) catch process.NoLink {
     return complain("the engine didn't start: its output couldn't be set up")
   }
 
-  plan = make_plan(options, link_bytes) catch e { return cli.report(e) }
+  plan = make_plan(options, link_bytes, began) catch e { return cli.report(e) }
 
   // A signal cancels the test, which then resumes the engine and gives it time to exit.
   (exit_code, received) = until_fatal_signal(() => {

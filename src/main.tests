@@ -31,6 +31,9 @@ test "a command line that makes no sense is refused" with scenarios {
     ("--find buffer --step 10ms --period 10ms -b 19ms -p 1s synth", "has no buffer to try"),
     ("--find pause --step 100us -p 9223372036854775807x9000000h/1h synth", "over 24h"),
     ("--watch 0s synth", "from 100us to 24h"),
+    ("--limit 0s -p 20ms synth", "from 100us to 24h"),
+    ("--limit 99us synth", "from 100us to 24h"),
+    ("--limit 86401s synth", "from 100us to 24h"),
     ("--buffer 1ms synth", "more frames than one --period"),
     ("--rate 5 synth", "more frames than one --period"),
     ("--pause 9223372036854775807x1h/1h synth", "over 24h"),
@@ -45,8 +48,8 @@ test "the help says how long the watch is" with scenarios {
   })
 }
 
-test "the help has the options for repeats and searches" with scenarios {
-  option = each("--repeat N", "--find WHAT", "--step TIME", "--brief")
+test "the help has the options for repeats, searches and the limit" with scenarios {
+  option = each("--repeat N", "--find WHAT", "--step TIME", "--brief", "--limit TIME")
   scenarios.run(main, autostart: false, () => {
     expect run_command("--help").stdout.contains(option)
   })

@@ -13,6 +13,7 @@ It counts its runs in the file `runs`. HABIT is one of:
   unlucky    crashes when it's resumed, but only in its fifth run
   reseeded   sounds different from its third run on
   drifting   does too, but only after 300 ms
+  stalling N takes half a minute to begin, from its Nth run on
 """
 import os
 import signal
@@ -28,6 +29,8 @@ if habit == "reseeded" and run >= 3:
     fill = 1
 if habit in ("locking", "limited") and run >= 4:
     sys.exit("already running")
+if habit == "stalling" and run >= int(sys.argv[2]):
+    time.sleep(30)
 last = time.monotonic()
 while True:
     if habit == "slow":

@@ -1,0 +1,73 @@
+#!/usr/bin/env python3
+"""Gives the built program, $PROGRAM, a --limit, and times it on real engines."""
+import os
+import re
+import subprocess
+import time
+from pathlib import Path
+
+ZEROS = ["cat", "/dev/zero"]
+SHORT = "--lead 30ms --watch 100ms"
+
+
+def quirky(*habit):
+    return ["python3", Path(__file__).parent / "quirky.py", *habit]
+
+
+def run(limit, options, engine):
+    """Returns how it ended, and after how many seconds."""
+    Path("runs").write_text("")
+    began = time.monotonic()
+    command = [os.environ["PROGRAM"], "--limit", f"{limit}s", *options.split(), *engine]
+    done = subprocess.run(command, capture_output=True, text=True, timeout=limit + 30)
+    return done, time.monotonic() - began
+
+
+def stopped(code, limit, options, engine):
+    """Checks that it runs out of time, neither early nor late, and returns its report."""
+    done, seconds = run(limit, options, engine)
+    assert done.returncode == code and "stutter: out of time\n" in done.stderr, done
+    assert limit <= seconds < limit + 2, (seconds, done)
+    return done.stdout
+
+
+# A test that's done in time doesn't wait for its limit.
+search = f"--find pause --brief --step 100ms --repeat 1 {SHORT}"
+done, seconds = run(60, f"{search} -b 150ms -p 350ms", ZEROS)
+assert (done.returncode, done.stdout) == (0, "350ms: longest pause 100ms, 200ms gave DROPOUT\n"), done
+assert seconds < 30 and "out of time" not in done.stderr, (seconds, done)
+
+# Nor does one whose run can't begin.
+done, _ = run(60, f"{SHORT} -b 400ms -p 20ms -p 30ms", quirky("limited"))
+assert done.stdout.endswith("\n3 runs: 3 ok; 1 pattern not tried\n"), done
+assert done.returncode == 2 and "out of time" not in done.stderr, done
+
+# There's no report without the undisturbed runs.
+assert stopped(2, 0.0001, "", ZEROS) == ""
+assert stopped(2, 0.5, "--watch 20s -p 20ms", ZEROS) == ""
+assert stopped(2, 0.5, "-b 30s --period 10s", ZEROS) == ""
+
+# A search gives the best value that it has, if it has one.
+options = f"--find buffer --brief --step 100ms --repeat 1 -b 400ms {SHORT} -p 20ms"
+report = stopped(2, 4, options, quirky("stalling", "4"))
+assert report == "20ms: smallest buffer 400ms (19200 frames), out of time\n", report
+
+options = f"{search} -b 250ms -p 150ms -p 300ms"
+finished = "150ms: longest pause 100ms, the end of the range\n"
+report = stopped(2, 4, options, quirky("stalling", "5"))
+assert report == finished + "300ms: longest pause 100ms, out of time\n", report
+report = stopped(2, 4, options, quirky("stalling", "4"))
+assert report == finished, report
+
+# A fault still gives 1.
+report = stopped(1, 4, f"{SHORT} -p 200ms -p 20ms", quirky("stalling", "4"))
+assert report.endswith("; 1 pattern not tried; out of time\n"), report
+
+# So does one in the run that's cut short. The undisturbed runs take 5 s, and this one 2.5 s more.
+report = stopped(1, 6.8, "-b 600ms --lead 30ms --watch 2270ms -p 200ms", quirky("forgetful"))
+assert re.search(r"^200ms .*  CHANGED DATA$", report, re.MULTILINE), report
+
+# A pause ends at the limit, and counts for as long as it lasted.
+report = stopped(2, 6.5, f"-b 3s {SHORT} -p 2400ms", ZEROS)
+row = re.search(r"^2.4s +([0-9.]+) .*  UNCHECKED$", report, re.MULTILINE)
+assert row and float(row[1]) < 2400, report

@@ -216,7 +216,11 @@ fn run_test(plan: Plan, is_brief: Bool) -> u8 {
     }
   }
 
-  io.write_stdout(report.render(plan, results, is_brief)) catch e {
+  printed = report.render(plan, results, is_brief)
+  tasks.cancel_when(
+    () => io.write_stdout(printed),
+    () => quit_if_stuck(plan.setup.deadline),
+  ) catch e {
     return complain("the report was lost: {e}")
   }
 
@@ -227,6 +231,14 @@ fn run_test(plan: Plan, is_brief: Bool) -> u8 {
   }
 
   if results.untried is none or outcome is :failed { outcome.exit_code } else { could_not_test }
+}
+
+// The test has to exit within 2 s of its deadline, even if nobody reads its report. Canceling the
+// write wouldn't do, since one that has begun gets 2 s more.
+fn quit_if_stuck(deadline: MonotonicTime) {
+  if tasks.sleep(max(deadline + 1.7s - Clock.monotonic(), 100ms)) is :woke {
+    tasks.quit(complain("the report was lost: out of time"))
+  }
 }
 
 fn explain(failure: listener.Failure) -> LogLine {
@@ -271,7 +283,8 @@ fn main() -> u8 {
 
   // A signal cancels the test, which then resumes the engine and gives it time to exit.
   (exit_code, received) = until_fatal_signal(() => {
-    with Engine = Process(options.engine.setting(), options.arguments.texts(), link) {
+    with Engine =
+        Process(options.engine.setting(), options.arguments.texts(), link, plan.setup.deadline) {
       run_test(plan, options.brief)
     }
   })

@@ -11,6 +11,9 @@ import ./tree { Member, Pid, Unreadable }
 // How long the engine has to exit, between SIGTERM and SIGKILL.
 pub const grace = 1s
 
+// How long one whose output has closed gets to exit by itself, even past the test's deadline.
+const least_grace = 100ms
+
 // How long to leave a process that's about to stop, before looking at it again.
 const recheck_delay = 50us
 
@@ -18,7 +21,7 @@ const recheck_delay = 50us
 // and hands all of that over the moment that a pause ends. A socket can be cut to about 4 KB.
 pub type Link = socket | pipe
 
-pub type Process { command: Command, link: Link, running: Running? = none }
+pub type Process { command: Command, link: Link, deadline: MonotonicTime, running: Running? = none }
 
 type Running {
   child: exec.Child,
@@ -29,8 +32,13 @@ type Running {
   to_resume: List<Member> = [],  // those besides the first that we've stopped, in that order
 }
 
-pub fn Process.new(program: Setting, arguments: [Text], link: Link) -> Process {
-  Process { command: exec.any_program(program, arguments), link }
+pub fn Process.new(
+  program: Setting,
+  arguments: [Text],
+  link: Link,
+  deadline: MonotonicTime,
+) -> Process {
+  Process { command: exec.any_program(program, arguments), link, deadline }
 }
 
 pub Process is Engine {
@@ -105,8 +113,9 @@ pub Process is Engine {
     if running.ending is some(ending) { return :ended(ending) }
 
     // One that's on its way out gets to finish, so that its own exit status is what's reported.
+    patience = min(grace, max(@deadline - Clock.monotonic(), least_grace))
     has_outlived_output = running.has_closed
-      and tasks.limit_waits(grace, () => Exec.wait_without_reaping(running.child)) is :timed_out
+      and tasks.limit_waits(patience, () => Exec.wait_without_reaping(running.child)) is :timed_out
 
     // It may be stuck in a write, or want to flush its output as it exits.
     output = running.output.id()

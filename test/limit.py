@@ -1,5 +1,6 @@
 #!/usr/bin/env python3
 """Gives the built program, $PROGRAM, a --limit, and times it on real engines."""
+import fcntl
 import os
 import re
 import subprocess
@@ -14,12 +15,12 @@ def quirky(*habit):
     return ["python3", Path(__file__).parent / "quirky.py", *habit]
 
 
-def run(limit, options, engine):
+def run(limit, options, engine, stdout=subprocess.PIPE):
     """Returns how it ended, and after how many seconds."""
     Path("runs").write_text("")
     began = time.monotonic()
     command = [os.environ["PROGRAM"], "--limit", f"{limit}s", *options.split(), *engine]
-    done = subprocess.run(command, capture_output=True, text=True, timeout=limit + 30)
+    done = subprocess.run(command, stdout=stdout, stderr=subprocess.PIPE, text=True, timeout=90)
     return done, time.monotonic() - began
 
 
@@ -71,3 +72,18 @@ assert re.search(r"^200ms .*  CHANGED DATA$", report, re.MULTILINE), report
 report = stopped(2, 6.5, f"-b 3s {SHORT} -p 2400ms", ZEROS)
 row = re.search(r"^2.4s +([0-9.]+) .*  UNCHECKED$", report, re.MULTILINE)
 assert row and float(row[1]) < 2400, report
+
+# An engine that ignores SIGTERM is killed in time, even if it has just closed its output.
+STUBBORN = 'trap "" TERM; echo $$ > pid; '
+assert stopped(2, 1, "--watch 20s", ["sh", "-c", STUBBORN + "exec cat /dev/zero"]) == ""
+assert not Path(f"/proc/{Path('pid').read_text().strip()}").exists()
+done, seconds = run(1, "", ["sh", "-c", STUBBORN + "sleep 0.95; exec sleep 30 >&-"])
+assert done.returncode == 2 and seconds < 2.7, (seconds, done)
+assert not Path(f"/proc/{Path('pid').read_text().strip()}").exists()
+
+# Nobody reads this report, which is more than the pipe holds.
+unread, pipe = os.pipe()
+fcntl.fcntl(pipe, fcntl.F_SETPIPE_SZ, 4096)
+done, seconds = run(3, "-b 400ms --lead 1ms --watch 1ms" + " -p 1ms" * 200, ZEROS, stdout=pipe)
+assert done.returncode == 2 and "the report was lost: out of time" in done.stderr, done
+assert seconds < 5 and os.read(unread, 6) == b"Stream", seconds

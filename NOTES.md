@@ -52,7 +52,9 @@ These were decided here. The owner may want them otherwise.
 - The report says so if the test itself woke 5 ms late or more, or late enough to explain a dropout. The verdict stands.
 - The report lists a run's first ten dropouts, and counts them all. Its times are rounded up to 0.1 ms.
 - Every process that the engine started is frozen, even an orphan or one that left its group. Each is stopped only once its parent has stopped, and is resumed before it. A pause's planned length counts from when the last of them was told to stop. It's confirmed only if /proc shows all of their threads stopped, both as it begins and as it ends. So on a kernel that doesn't list children in /proc, no run with pauses is ok.
-- After each run all of the engine's processes get SIGTERM, and SIGKILL a second later. Its input is /dev/null, and its errors go to ours.
+- After each run all of the engine's processes get SIGTERM, and SIGKILL a second later. One whose output has closed first gets a second to exit by itself, which `--limit` can cut to 100 ms. Its input is /dev/null, and its errors go to ours.
 - After Ctrl-C, or any other fatal signal that can be caught, there's no report. The engine is resumed and ended, and the test ends by that signal. SIGINT, SIGTERM, SIGHUP, SIGQUIT and SIGXCPU stay ignored if they were when it started.
 - Rule 5 has a limit. After `kill -9`, a fault's signal such as SIGABRT, a second Ctrl-C, a panic or running out of memory, a helper process named stet-exec kills the engine a moment after the test exits. If that helper is killed too, parts of the engine can be left running or frozen.
+- Rule 11 has limits. The run that's cut short is compared in full, as rules 2 and 10 come first. That takes up to half a second for each gigabyte of its samples, on top of the second that an engine gets to exit. And a standard error that's full holds the test up until it's read.
+- If standard output hasn't taken all of the report 1.7 s after the limit, the rest is lost, and the exit code is 2.
 - Two runs' samples are in memory at a time, and a run can't be planned for over 24 hours. Room for a run's samples is set aside before its engine starts. If they don't fit, the program exits with 102.

@@ -19,9 +19,7 @@ pub fn compare(expected: [u8], actual: [u8], frame_bytes: FrameBytes, count: Siz
     change.frames == changed_frames(expected, actual, frame_bytes, count)
   }
 
-  var at: Size = 0
-  while at < count * frame_bytes and expected[at] == actual[at] { at += 1 }
-
+  at = expected[..count * frame_bytes].common_prefix(actual).size
   if at == count * frame_bytes { return none }
   first = at / frame_bytes
   var frames: Size = 0

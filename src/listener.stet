@@ -18,7 +18,11 @@ pub data Setup {
   deadline: MonotonicTime = MonotonicTime.distant_future(),  // when the whole test has to stop
 }
 
-fn Setup.time_left(self) -> Duration { @deadline - Clock.monotonic() }
+fn Setup.time_left(self) -> Duration {
+  claim last Clock.monotonic returned now and result == @deadline - now
+
+  @deadline - Clock.monotonic()
+}
 
 pub fn Setup.capacity(self) -> Size { @format.frames_in(@buffer) }
 
@@ -125,6 +129,10 @@ pub fn record(setup: Setup, script: Script) -> Recording {
 
   claim if succeeds { is_true_record(result.playback, setup) }
 
+  // No engine is started once the time is up, and no run is said to be out of time before that.
+  claim before Engine.start() { last Setup.time_left(setup) returned left and left > 0s }
+  claim if fails :out_of_time or (succeeds and result.is_cut_short) { saw_time_run_out(setup) }
+
   // The claims on these functions cover every read, every step of the trace and every freeze.
   claim never uses Engine.read except [read_until, empty_link, Playback.step]
   claim never uses Buffer.advance except [Playback.step]
@@ -164,6 +172,10 @@ spec fn is_true_record(playback: Playback, setup: Setup) -> Bool {
     and are_as_measured(playback.pauses)
 }
 
+spec fn saw_time_run_out(setup: Setup) -> Bool {
+  any Setup.time_left(given) returned left { given == setup and left <= 0s }
+}
+
 // Each read adds to the same list, so the last one leaves it whole.
 spec fn holds_all_that_was_read(samples: [u8]) -> Bool {
   last Engine.read(into, _) returned _ and samples == into
@@ -189,6 +201,7 @@ fn listen(setup: Setup, script: Script, take space: List<u8>) -> Playback? {
   proved require space.is_empty()
   claim after Engine.freeze returned _ { Engine.resume called }
   claim if succeeds and result is some(heard) { is_true_record(heard, setup) }
+  claim if fails :out_of_time { saw_time_run_out(setup) }
 
   var playback = try fill(setup, space)
   time_allowed = setup.deadline - playback.began
@@ -243,6 +256,7 @@ fn Playback.limit(self, script: Script) -> Size {
 // Reads as fast as the engine writes, and plays none of it. It's no fault if less comes.
 fn Playback.read_on(edit self, max_frames: Size, longest: Duration) {
   claim only_gained_reads(@samples, old @samples)
+  claim if fails { fails :interrupted }
 
   _ = read_until(edit @samples, max_frames * @format.frame_bytes(), longest)
 }
@@ -255,7 +269,9 @@ fn Playback.pause(edit self, length: Duration, deadline: MonotonicTime, script: 
   }
 
   claim if succeeds { result.received == old @buffer.received }
+  claim if fails { fails :interrupted }
   claim Engine.freeze.calls.size == 1
+  claim after Engine.freeze returned _ { Engine.resume called }
   claim @buffer.capacity == old @buffer.capacity and only_gained_reads(@samples, old @samples)
 
   // Nothing is set aside that the twin could have played or held when the pause began.
@@ -358,6 +374,7 @@ type Reading = complete | closed | late
 
 fn read_until(edit samples: List<u8>, wanted: Size, longest: Duration) -> Reading {
   claim samples.starts_with(old samples) and holds_all_that_was_read(samples)
+  claim if fails { fails :interrupted }
 
   deadline = Clock.monotonic() + longest
   loop {
@@ -373,6 +390,7 @@ fn read_until(edit samples: List<u8>, wanted: Size, longest: Duration) -> Readin
 fn fill(setup: Setup, take samples: List<u8>) -> Playback? {
   proved require samples.is_empty()
   claim if succeeds and result is some(heard) { is_true_record(heard, setup) }
+  claim if fails :out_of_time { saw_time_run_out(setup) }
 
   capacity = setup.capacity()
   wanted = capacity * setup.format.frame_bytes()
@@ -453,9 +471,13 @@ fn sleep_until(time: MonotonicTime) -> Timer.sleep {
 }
 
 fn sleep(time: Duration) {
+  claim if fails { fails :interrupted }
+
   if Timer.sleep(time) is not :woke { fail Failure.interrupted }
 }
 
 fn wait_for_output(longest: Duration) {
+  claim if fails { fails :interrupted }
+
   if Engine.wait_for_output(longest) is not :done { fail Failure.interrupted }
 }

@@ -171,7 +171,7 @@ fn run_test(plan: Plan, is_brief: Bool) -> u8 {
     (result == 0)
       == (io.write_stdout returned _ and any session.run returned results {
         results.answers.size == plan.patterns.size
-          and results.answers.all(answer => answer.passed is not none)
+          and results.answers.all(answer => answer.is_finished and answer.passed is not none)
           and not session.found_a_fault(results)
       })
   }
@@ -188,6 +188,7 @@ fn run_test(plan: Plan, is_brief: Bool) -> u8 {
   }
 
   claim every session.run returned results { results.untried is none or result is 1 | 2 }
+  claim if session.run failed _ { result == 2 and io.write_stdout never called }
 
   results = session.run(plan) catch e {
     return match e {

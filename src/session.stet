@@ -94,6 +94,7 @@ spec fn has_figures_of(trial: Trial, recording: Recording) -> Bool {
       == silence_in_replay(trace, playback.buffer.capacity)
     and trial.verdict.has(:dropout) == (trial.needed > playback.buffer.capacity)
     and trial.verdict.has(:ended_early) == playback.is_closed
+    and trial.verdict.is_cut_short() == recording.is_cut_short
 }
 
 // Leaving the samples aside, the run was made in full and nothing went wrong.
@@ -231,13 +232,18 @@ proof fn still_rests_on(answer: Answer, place: Int, earlier: [Trial], trials: [T
   claim rests_on(answer, place, trials, plan)
 }
 
-// What passed is a value of the pattern's range, and the next harder failed or is out of range.
+// What passed is a value of the pattern's range, and the next harder failed or is out of range. An
+// unfinished search only says what passed.
 spec fn is_at_the_limit(answer: Answer, pattern: Pattern, goal: Goal, plan: Plan) -> Bool {
   opaque
   (least, most) = plan.ends(goal, pattern)
   (answer.pattern, answer.target) == (pattern, goal.target)
     and (if answer.passed is some(value) { is_value(value, goal, least, most) } else { true })
-    and are_adjacent(answer.passed, answer.failed?.attempt?.value, goal, least, most)
+    and if answer.is_finished {
+      are_adjacent(answer.passed, answer.failed?.attempt?.value, goal, least, most)
+    } else {
+      answer.passed is not none and answer.failed is none
+    }
 }
 
 // It's a repeat of the pattern at this place, at a value of its range.
@@ -262,29 +268,54 @@ spec fn is_watched_if_ok(trial: Trial, plan: Plan) -> Bool {
   }
 }
 
+// The latest run was still playing at the deadline.
+spec fn ended_mid_run() -> Bool { last listener.record returned own and own.is_cut_short }
+
+spec fn ends_cut_short(trials: [Trial]) -> Bool {
+  trials.last() is some(last)
+    and last.verdict.is_cut_short()
+    and last.verdict.outcome() is not :passed
+}
+
+spec fn ran_out_of_time() -> Bool { listener.record failed :out_of_time or ended_mid_run() }
+
+// Each run has a trial, but for one that couldn't begin.
+spec fn made_runs_for(trials: Int) -> Bool {
+  listener.record.calls.size == trials + if listener.record failed _ { 1 } else { 0 }
+}
+
 pub fn run(plan: Plan) -> Results {
   // The claims on these functions cover every run.
   claim never uses listener.record except [record_undisturbed, run_once]
   claim if succeeds and plan.goal is none { are_in_order(result.trials, plan) }
 
-  // Every pattern has all its trials, up to one whose run couldn't begin. None is tried after that.
+  // Every pattern has all its trials, up to one whose run couldn't begin or was cut short. None is
+  // tried after that.
   claim if succeeds and plan.goal is none {
     if result.untried is some(untried) {
       finished = plan.patterns.size - untried.count
+      made = result.trials.size - 2 - finished * plan.repeats
       plan.patterns.get(finished) == untried.first
-        and 0 <= result.trials.size - 2 - finished * plan.repeats < plan.repeats
+        and 0 <= made <= plan.repeats
+        and (made < plan.repeats or ends_cut_short(result.trials))
     } else {
       result.trials.size == 2 + plan.patterns.size * plan.repeats
     }
   }
 
-  // With a search, each pattern has an answer, up to one whose run couldn't begin.
+  // With a search, each pattern has an answer, up to one whose run couldn't begin or ran out of
+  // time. That one has none, or an unfinished one if it ran out of time.
   claim if succeeds and plan.goal is not none {
     if result.untried is some(untried) {
-      result.answers.size + untried.count == plan.patterns.size
-        and plan.patterns.get(result.answers.size) == untried.first
+      finished = plan.patterns.size - untried.count
+      plan.patterns.get(finished) == untried.first
+        and finished
+          <= result.answers.size
+          <= finished + if untried.reason is :out_of_time { 1 } else { 0 }
+        and every place, answer in result.answers { answer.is_finished == (place < finished) }
     } else {
       result.answers.size == plan.patterns.size
+        and every answer in result.answers { answer.is_finished }
     }
   }
 
@@ -296,8 +327,10 @@ pub fn run(plan: Plan) -> Results {
     }
   }
 
-  claim if succeeds and result.untried is not none {
-    listener.record.calls.size == result.trials.size + 1 and listener.record failed _
+  // It only stops early at a run that couldn't begin or was cut short, and keeps one that was cut.
+  claim if succeeds { made_runs_for(result.trials.size) }
+  claim if succeeds and result.untried is some(untried) {
+    if untried.reason is :out_of_time { ran_out_of_time() } else { listener.record failed _ }
   }
 
   claim if succeeds { match_their_runs(result.trials, plan) }
@@ -317,7 +350,8 @@ pub fn run(plan: Plan) -> Results {
   var trials = List<Trial>(), answers = List<Answer>(), untried: Untried? = none
   reference = make_reference(plan, edit trials)
   for place, pattern in plan.patterns {
-    invariant untried is none
+    invariant untried is none and listener.record never failed _
+    invariant every answer in answers { answer.is_finished }
     invariant trials.size == listener.record.calls.size and match_their_runs(trials, plan)
     invariant every trial in trials { is_watched_if_ok(trial, plan) }
     invariant if plan.goal is none {
@@ -380,8 +414,13 @@ fn run_search(
   proved require reference.frame_bytes == plan.setup.format.frame_bytes()
   proved require every trial in trials { trial.attempt?.place != place }
   claim gained_their_runs(trials, old trials, reference, plan)
-  claim listener.record.calls.size == trials.size - old trials.size + if fails { 1 } else { 0 }
-  claim if fails { listener.record failed _ }
+  claim made_runs_for(trials.size - old trials.size)
+  claim if fails :out_of_time or (succeeds and not result.is_finished) {
+    ran_out_of_time()
+  } else {
+    fails == (listener.record failed _)
+  }
+
   claim if fails :interrupted { listener.record failed :interrupted }
   claim every at in old trials.size..trials.size { is_of_search(trials[at], place, goal, plan) }
   claim if succeeds { rests_on(result, place, trials, plan) }
@@ -393,6 +432,7 @@ fn run_search(
   while search.next() is some(value) {
     invariant gained_their_runs(trials, old trials, reference, plan)
     invariant listener.record.calls.size == trials.size - old trials.size
+    invariant answer.is_finished and listener.record never failed _
     invariant search.goal == goal and (search.least, search.most) == plan.ends(goal, pattern)
     invariant (answer.pattern, answer.target) == (pattern, goal.target)
     invariant answer.passed == search.passed() and answer.failed?.attempt?.value == search.failed()
@@ -437,9 +477,10 @@ fn run_repeats(
   proved require place < plan.patterns.size
   proved require reference.frame_bytes == plan.setup.format.frame_bytes()
   claim gained_their_runs(trials, old trials, reference, plan)
-  claim listener.record.calls.size == trials.size - old trials.size + if fails { 1 } else { 0 }
+  claim made_runs_for(trials.size - old trials.size)
+  claim if fails :out_of_time { ran_out_of_time() } else { fails == (listener.record failed _) }
   claim if fails {
-    listener.record failed _ and trials.size < old trials.size + plan.repeats
+    trials.size < old trials.size + plan.repeats or ends_cut_short(trials)
   }
 
   claim if fails :interrupted { listener.record failed :interrupted }
@@ -458,6 +499,7 @@ fn run_repeats(
   for repeat in 0..plan.repeats {
     invariant gained_their_runs(trials, old trials, reference, plan)
     invariant listener.record.calls.size == trials.size - old trials.size == repeat
+    invariant listener.record never failed _
     invariant are_repeats(trials, old trials.size, place, value, plan)
     invariant if value is not none {
       every at in old trials.size..trials.size { trials[at].verdict.outcome() is :passed }
@@ -487,7 +529,9 @@ fn run_once(plan: Plan, attempt: Attempt, reference: Reference) -> Trial {
   }
 
   claim listener.record.calls.size == 1
-  claim if fails { listener.record failed _ }
+  claim fails == (listener.record failed _)
+  claim if fails :out_of_time { listener.record failed :out_of_time }
+  claim if succeeds { result.verdict.is_cut_short() == ended_mid_run() }
   claim if fails :interrupted { listener.record failed :interrupted }
   claim if succeeds {
     result.attempt == attempt
@@ -512,6 +556,7 @@ fn run_once(plan: Plan, attempt: Attempt, reference: Reference) -> Trial {
 fn make_reference(plan: Plan, edit trials: List<Trial>) -> Reference {
   proved require trials.is_empty()
   claim listener.record.calls.size <= 2
+  claim if succeeds { listener.record never failed _ }
   claim every trial in trials { trial.attempt is none }
   claim every trial in trials { is_watched_if_ok(trial, plan) }
   claim if succeeds {
@@ -563,7 +608,7 @@ fn summarize_paused(
 ) -> Trial {
   proved require reference.frame_bytes == plan.setup.format.frame_bytes()
   claim is_paused_trial(result, recording, reference.samples, reference.second, plan)
-  claim result.attempt == attempt
+  claim result.attempt == attempt and result.verdict.is_cut_short() == recording.is_cut_short
   claim if recording.playback.format == plan.setup.format { is_watched_if_ok(result, plan) }
 
   summarize(recording, attempt, reference.judge(recording.playback.samples), plan)

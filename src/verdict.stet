@@ -51,6 +51,7 @@ pub fn judge(
       and playback.pauses.first() is some(first)
       and change.first >= first.written)
   claim result.has(:ended_early) == playback.is_closed
+  claim result.is_cut_short() == recording.is_cut_short
 
   // Its figures are the recording's and the comparison's.
   claim result.dropouts.sum(dropout => dropout.frames) == playback.buffer.silent

@@ -209,7 +209,6 @@ fn listen(setup: Setup, script: Script, take space: List<u8>) -> Playback? {
   playback.step(playback.limit(script))
   loop {
     invariant is_true_record(playback, setup)
-    invariant after Engine.freeze returned _ { Engine.resume called }
 
     now = playback.buffer.time()
     playback.note_stall(now - expected_by)

@@ -1,6 +1,7 @@
-# What quirks.sh, link.sh and search.sh share.
+# What most of the shell scripts share.
 set -eu
 engine=$(dirname "$0")/quirky.py
+faulty=$(dirname "$0")/faulty.py
 
 # run CODE ARGUMENT...: saves the report in `out` and the errors in `err`, and checks the exit code.
 run() {
@@ -13,3 +14,6 @@ run() {
 }
 
 has() { grep -qE -- "$2" "$1" || { echo "expected '$2' in $1:"; cat "$1"; exit 1; }; }
+
+# prints LINE...: checks that these lines are all of `out`.
+prints() { printf '%s\n' "$@" | diff - out || { cat err; exit 1; }; }

@@ -12,9 +12,6 @@ has err '^stutter: 400ms, pause 150ms, repeat 3: ok$'
 run 3 --find pause -b 400ms --lead 30ms --watch 100ms -p 20ms cat /dev/urandom
 has out '^20ms: no pause found, 1ms gave UNCHECKED$'
 
-# prints LINE...: checks that these lines are all of `out`.
-prints() { printf '%s\n' "$@" | diff - out || { cat err; exit 1; }; }
-
 run 1 --find buffer --brief --step 80ms --repeat 1 -b 320ms --lead 30ms --watch 100ms \
   -p 2x120ms/60ms -p 400ms cat /dev/zero
 prints '2x120ms/60ms: smallest buffer 160ms (7680 frames), 80ms gave DROPOUT' \

@@ -13,6 +13,11 @@ pub Ending is Shown {
   }
 }
 
+// For claims: it died of a signal, or exited with a code other than 0.
+pub spec fn is_a_crash(ending: Ending) -> Bool {
+  ending is :killed(_) or (ending is :exited(code) and code != 0)
+}
+
 pub port Engine {
   start() within forever -> started | failed(LogLine)
 

@@ -128,6 +128,10 @@ pub fn record(setup: Setup, script: Script) -> Recording {
   claim after Engine.freeze returned _ { Engine.resume called }
 
   claim if succeeds { is_true_record(result.playback, setup) }
+  claim if succeeds {
+    last Engine.stop returned stopped
+      and (stopped is not :ended(_) or stopped == :ended(result.ending))
+  }
 
   // No engine is started once the time is up, and no run is said to be out of time before that.
   claim before Engine.start() { last Setup.time_left(setup) returned left and left > 0s }

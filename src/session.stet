@@ -3,7 +3,7 @@
 import system
 import ./audio { due_by }
 import ./buffer { silence_in_replay }
-import ./engine { Ending }
+import ./engine { Ending, is_a_crash }
 import ./listener { Pause, Recording, Script }
 import ./pattern { Pattern }
 import ./plan { Attempt, Plan }
@@ -131,6 +131,7 @@ spec fn is_paused_trial(
   heard = own.playback.samples
   frame_bytes = plan.setup.format.frame_bytes()
   has_figures_of(trial, own)
+    and (trial.verdict.has(:ended_early) or not is_a_crash(own.ending))
     and trial.verdict.has(:changed_data)
       == (samples.is_changed(heard, first, second, frame_bytes)
         and trial.pauses.first() is some(pause)

@@ -3,8 +3,7 @@
 ## Open questions
 These were decided here. The owner may want them otherwise.
 
-- **Should the run that `--limit` cuts short be reported?** It is, as far as it went, since rules 2 and 10 don't let a fault that it already had be hidden. So it can make the exit code 1. With no fault, it's UNCHECKED.
-- **Should a dropout in that run settle its value in a search?** It doesn't, as the search was stopped and not finished. So at the easiest value there's no answer line, and the exit code is 2. The run's row and standard error still say DROPOUT.
+- **Is a crash before the buffer has filled "during a run with pauses"?** It isn't. That run couldn't begin, as an earlier ticket has it, so it has no row, standard error gives the signal or the exit code, and the test stops.
 
 ## Rules that must always hold
 1. No sample is lost, repeated, reordered or made up: the samples received equal those played plus those still buffered.
@@ -19,6 +18,7 @@ These were decided here. The owner may want them otherwise.
 10. A search never hides changed data or a crash, whichever value it came at.
 11. The test has exited within two seconds of its `--limit`.
 12. A test that's done before its limit ends at once, with the report and exit code that it would have had with no limit.
+13. If the command that I gave crashes during a run with pauses, that run is ENDED EARLY.
 
 ## Other rules
 - The engine writes raw, interleaved samples to standard output. One that only talks to ALSA, JACK or PipeWire can't be tested.
@@ -27,6 +27,8 @@ These were decided here. The owner may want them otherwise.
 - Playback begins when the buffer first fills. The engine has `--startup` plus the buffer's length for that.
 - If a run with pauses can't begin, because the engine won't start, ends before the buffer has filled or is too slow to fill it, no further run is made. Standard error names its pattern and the reason. The runs that were made are reported, and the last line counts the patterns that weren't tried. That one is among them, even if some of its runs were made, and it has no answer line.
 - At `--limit`, a pause ends at once, and no engine is started. A run that was playing is never ok, and one that hadn't filled its buffer has no row. The last line counts the patterns that weren't finished as not tried, except one that has an answer line.
+- A run that `--limit` cuts short is reported with any fault that it had, which can make the exit code 1. A dropout in it doesn't settle its value in a search, so at the easiest value there's no answer line, and the exit code is 2.
+- The command has crashed if its own process died of a signal, or exited with a code other than 0, before the test began to end it. One that's still dumping its core has too. In an undisturbed run, only the end of the output counts.
 - A run that had played to its end by the limit counts in full, even if its engine was still being ended. If that was the last run, the test isn't out of time.
 - A stopped search's best value is the hardest that passed all of its repeats.
 - A trace "needed" the smallest buffer that, starting full, plays that very trace with no silence. The trace was recorded with the buffer that was given, which held the engine back whenever it was full. So after several dropouts the figure is on the safe side: five pauses of 150 ms on a 100 ms buffer "need" 350 ms, where 151 ms would do.

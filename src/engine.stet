@@ -1,13 +1,14 @@
 // What the test asks of a sound engine. It runs one copy at a time.
 
-pub type Ending = exited(Int) | killed(signal: Int) | outlived_output | unknown
+// How the command's own process ended by itself. One that the test had to end is `still_running`.
+pub type Ending = exited(Int) | killed(signal: Int) | still_running | unknown
 
 pub Ending is Shown {
   fn text(self) -> LogLine {
     match self {
       :exited(code) => "exit code {code}"
       :killed(signal) => "signal {signal}"
-      :outlived_output => "the engine still running"
+      :still_running => "the engine still running"
       :unknown => "no exit status"
     }
   }

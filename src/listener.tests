@@ -38,14 +38,14 @@ test "a run reads no more than its limit" {
 
 test "the end of the output ends the run, and isn't a dropout" {
   Recording { playback, ending, .. } = recorded(Habits { total_bytes: 101 })
-  expect playback.is_closed and ending == :exited(7)
+  expect playback.is_closed and ending == :exited(0)
   expect playback.buffer.received == 50 and playback.buffer.silent == 0
 }
 
 test "an engine that never fills the buffer is stopped" {
   expect recorded(Habits { silent_for: 1h }) fails :too_slow_to_start(70ms)
   expect not Engine.is_running
-  expect recorded(Habits { total_bytes: 39 }) fails :ended_unheard(:exited(7))
+  expect recorded(Habits { total_bytes: 39 }) fails :ended_unheard(:exited(0))
 }
 
 test "a run that's canceled stops the engine" {

@@ -114,13 +114,16 @@ pub Process is Engine {
 
     // One that's on its way out gets to finish, so that its own exit status is what's reported.
     patience = min(grace, max(@deadline - Clock.monotonic(), least_grace))
-    has_outlived_output = running.has_closed
-      and tasks.limit_waits(patience, () => Exec.wait_without_reaping(running.child)) is :timed_out
+    is_still_running = if running.has_closed {
+      tasks.limit_waits(patience, () => Exec.wait_without_reaping(running.child)) is :timed_out
+    } else {
+      running.is_alive()
+    }
 
     // It may be stuck in a write, or want to flush its output as it exits.
     output = running.output.id()
     stopped = tasks.cancel_when(() => exec.stop(running.child, :term, grace), () => discard(output))
-    if has_outlived_output { return :ended(:outlived_output) }
+    if is_still_running { return :ended(:still_running) }
     :ended(match stopped {
       :exited(code) => :exited(code)
       :killed(signal) => :killed(signal)
@@ -159,6 +162,12 @@ fn Running.freeze_the_rest(
       :timed_out | :canceled | :malformed => return :not_seen_to_stop
     }
   }
+}
+
+// This is about the first process alone. `Exec.has_ended` would wait for all the others to go too.
+fn Running.is_alive(self) -> Bool {
+  first = Pid.of(Exec.pid(@child)) else return false
+  not tree.is_dying(first) and unix.Process.is_alive(first)
 }
 
 // It's empty if they can't be listed just now, which never counts as frozen.

@@ -139,10 +139,12 @@ fn details(setup: Setup, trial: Trial, lists_dropouts: Bool) -> List<Text> {
     )
   }
 
-  if trial.verdict.early_end is some(ending) {
-    lines.push(
-      "Ended early: the output closed at {place(format, trial.frames_read)}, with {ending}."
-    )
+  if trial.verdict.early_end is some(early_end) {
+    end = place(format, trial.frames_read)
+    lines.push(match early_end {
+      :closed(ending) => "Ended early: the output closed at {end}, with {ending}."
+      :crashed(ending) => "Ended early: the engine crashed before the run was over, with {ending}."
+    })
   }
 
   for doubt in trial.verdict.doubts { lines.push("Unchecked: {explain(format, doubt)}.") }

@@ -10,7 +10,7 @@ import ./plan { Attempt, Plan }
 import ./report
 import ./samples { Comparison, Reference }
 import ./search { Goal, Target, Value, are_adjacent, hardness, is_value }
-import ./verdict { Outcome, Verdict }
+import ./verdict { Outcome, Verdict, has_ended_early }
 
 // What's kept of one run. An undisturbed one has no attempt.
 pub type Trial {
@@ -93,7 +93,7 @@ spec fn has_figures_of(trial: Trial, recording: Recording) -> Bool {
     and trial.verdict.dropouts.sum(dropout => dropout.frames)
       == silence_in_replay(trace, playback.buffer.capacity)
     and trial.verdict.has(:dropout) == (trial.needed > playback.buffer.capacity)
-    and trial.verdict.has(:ended_early) == playback.is_closed
+    and trial.verdict.has(:ended_early) == has_ended_early(recording, trial.attempt is not none)
     and trial.verdict.is_cut_short() == recording.is_cut_short
 }
 
@@ -101,7 +101,7 @@ spec fn has_figures_of(trial: Trial, recording: Recording) -> Bool {
 spec fn went_well(recording: Recording, attempt: Attempt?, watch: Duration) -> Bool {
   playback = recording.playback
   playback.unaided.silent == 0
-    and not playback.is_closed
+    and not has_ended_early(recording, attempt is not none)
     and not recording.is_cut_short
     and playback.pauses.size >= (attempt?.pattern.count else 0)
     and playback.pauses.all(pause => pause.was_confirmed)

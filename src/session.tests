@@ -76,8 +76,14 @@ test "a slower engine takes longer to refill, and one with no time to spare neve
 
 test "an engine that crashes when it's resumed has ended early" {
   crashed = trial(Habits { on_resume: :crashes }, "3x5ms/20ms")
-  expect crashed.faults() == [:ended_early] and crashed.verdict.early_end == :exited(7)
+  expect crashed.faults() == [:ended_early] and crashed.verdict.early_end == :closed(:exited(7))
   expect crashed.verdict.doubts == [:pauses_missed(1), :nothing_new]
+}
+
+test "a crash is reported though the run is over before its output is" {
+  plan = Plan { ..synth.plan(["1ms"]), watch: 1ms }
+  crashed = results_with(Habits { on_resume: :crashes, is_seen_to_stop: false }, plan).trials[2]
+  expect crashed.faults() == [:ended_early] and crashed.verdict.early_end == :crashed(:exited(7))
 }
 
 test "a crash is still reported if the engine then won't start again" {
@@ -149,7 +155,7 @@ test "an engine has to play for as long as the longest run" {
   expect outcome(Habits { total_bytes: 170 }, ["5ms"]) == :passed
   expect results(Habits { total_bytes: 168 }, ["5ms"]) fails TooShort {
     frames: 84,
-    ending: :exited(7),
+    ending: :exited(0),
   }
 }
 

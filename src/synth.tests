@@ -175,6 +175,8 @@ pub Synth is Engine {
   fn stop(edit self) -> Engine.stop {
     @is_running = false
     @note(:stopped)
-    :ended(if @has_ended() { :exited(7) } else { :killed(15) })
+    :ended(
+      if @has_crashed { :exited(7) } else if @has_ended() { :exited(0) } else { :still_running }
+    )
   }
 }

@@ -49,6 +49,20 @@ pub fn stayed_frozen(earlier: [Member], later: [Member]) -> Bool {
   is_frozen(later) and later.all(member => earlier.has(member))
 }
 
+// The kernel's PF_EXITING and PF_SIGNALED.
+const dying_flags = 0x404
+
+// A process that has crashed can take seconds to dump its core and free its memory.
+pub fn is_dying(id: Pid) -> Bool {
+  threads(id).all(thread => {
+    // A thread that can't be read has gone.
+    stat = read_stat(id, thread) catch Unreadable { return thread != id }
+    (stat.flags & dying_flags) != 0
+  }) catch Unreadable {
+    false
+  }
+}
+
 // Stopped by a signal or a debugger, or dead. A thread that only sleeps could wake and write.
 fn is_still(state: Str) -> Bool { state is "T" | "t" | "Z" | "X" }
 
@@ -70,7 +84,7 @@ fn read_pid(digits: [u8]) -> Pid {
   Pid.of(number) else fail Unreadable {}
 }
 
-data Stat { state: Text, parent: Int, start_time: Int }
+data Stat { state: Text, parent: Int, flags: Int, start_time: Int }
 
 fn read_stat(id: Pid, thread: Pid) -> Stat {
   line = io.read("/proc/{id}/task/{thread}/stat") catch _ { fail Unreadable {} }
@@ -84,6 +98,7 @@ fn parse_stat(line: [u8]) -> Stat? {
   Stat {
     state: try fields.get(0),
     parent: try (try fields.get(1)).to_int(),
+    flags: try (try fields.get(6)).to_int(),
     start_time: try (try fields.get(19)).to_int(),
   }
 }

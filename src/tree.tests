@@ -6,8 +6,9 @@ const tester: Pid = 10
 const keeper: Pid = 11
 const first: Pid = 12
 
-fn add_thread(id: Pid, thread: Pid, state: Str, parent: Int, started: Str) {
-  stat = "{thread} (a) S 1 1) {state} {parent} {id} {"0 ".repeat(16)}{thread * 100} 0 0\n"
+fn add_thread(id: Pid, thread: Pid, state: Str, parent: Int, started: Str, flags: Int = 0) {
+  fields = "{state} {parent} {id} 0 0 0 {flags} {"0 ".repeat(12)}{thread * 100} 0 0"
+  stat = "{thread} (a) S 1 1) {fields}\n"
   Fs.files["/proc/{id}/task/{thread}/stat"] = copy stat.bytes
   Fs.files["/proc/{id}/task/{thread}/children"] = copy started.bytes
 }
@@ -95,4 +96,12 @@ test "if the keeper has died, no stranger is taken for part of the engine" {
   add_thread(tester, tester, "R", 5, "")
   add_thread(first, first, "T", each(1, 5), "")
   expect members(first, tester) fails Unreadable {}
+}
+
+test "a process is dying once each of its threads is exiting or has had a fatal signal" {
+  (main_flags, other_flags) = (each(0x40, 0x44, 0x640), each(0x40, 0x44, 0x448))
+  add_thread(first, first, "R", keeper, "", main_flags)
+  add_thread(first, 13, "R", keeper, "", other_flags)
+  expect is_dying(first) == (main_flags != 0x40 and other_flags != 0x40)
+  expect not is_dying(99)
 }

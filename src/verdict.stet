@@ -2,15 +2,24 @@
 // number of pauses and the time to watch after them, to tell whether the run was made in full.
 import ./audio { due_by }
 import ./buffer { Dropout }
-import ./engine { Ending }
+import ./engine { Ending, is_a_crash }
 import ./listener { Playback, Recording }
 import ./samples { Change, Comparison }
 
 pub data Verdict {
   dropouts: List<Dropout>,
   change: Change?,
-  early_end: Ending?,
+  early_end: EarlyEnd?,
   doubts: List<Doubt>,
+}
+
+pub type EarlyEnd =
+  | closed(Ending)
+  | crashed(Ending)  // The run was over before its output had been read to the end.
+
+// For claims: only a run with pauses is judged by more than its output.
+pub spec fn has_ended_early(recording: Recording, has_pauses: Bool) -> Bool {
+  recording.playback.is_closed or (has_pauses and is_a_crash(recording.ending))
 }
 
 // Why a run shows less than it was meant to.
@@ -50,7 +59,7 @@ pub fn judge(
     == (comparison is :changed(change)
       and playback.pauses.first() is some(first)
       and change.first >= first.written)
-  claim result.has(:ended_early) == playback.is_closed
+  claim result.has(:ended_early) == has_ended_early(recording, planned_pauses > 0)
   claim result.is_cut_short() == recording.is_cut_short
 
   // Its figures are the recording's and the comparison's.
@@ -76,7 +85,7 @@ pub fn judge(
   claim (result.outcome() is :passed)
     == (playback.unaided.silent == 0
       and comparison is :same
-      and not playback.is_closed
+      and not has_ended_early(recording, planned_pauses > 0)
       and not recording.is_cut_short
       and playback.pauses.size >= planned_pauses
       and playback.pauses.all(pause => pause.was_confirmed)
@@ -94,8 +103,17 @@ pub fn judge(
     } else {
       none
     },
-    early_end: if recording.playback.is_closed { recording.ending } else { none },
+    early_end: find_early_end(recording, planned_pauses),
     doubts: find_doubts(recording, planned_pauses, watch, comparison),
+  }
+}
+
+fn find_early_end(recording: Recording, planned_pauses: Size) -> EarlyEnd? {
+  if recording.playback.is_closed { return :closed(recording.ending) }
+  if planned_pauses == 0 { return none }
+  match recording.ending {
+    :exited(0) | :still_running | :unknown => none
+    :exited(_) | :killed(_) => :crashed(recording.ending)
   }
 }
 

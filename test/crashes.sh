@@ -45,3 +45,13 @@ for survival in 'signal.signal(15, lambda *_: os._exit(3))' \
     'threading.Thread(target=write).start(); ctypes.CDLL(None).pthread_exit(None)'; do
   run 0 -b 400ms --lead 30ms --watch 250ms -p 20ms python3 -c "$dies" "$survival"
 done
+
+# The process that makes the sound dies, and a helper keeps the output open.
+run 1 --find pause --brief --step 150ms --repeat 1 -b 400ms --lead 30ms --watch 1200ms \
+  -p 300ms sh -c 'sleep 20 & python3 "$0" fragile; wait' "$faulty"
+prints '300ms: longest pause 150ms, 300ms gave DROPOUT, ENDED EARLY'
+
+# This one's sound comes back.
+run 0 --find buffer --brief --step 400ms --repeat 1 -b 800ms --lead 30ms --watch 1s \
+  -p 20ms python3 "$faulty" nap
+prints '20ms: smallest buffer 800ms (38400 frames), 400ms gave DROPOUT'

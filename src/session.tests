@@ -462,3 +462,23 @@ test "a dropout in the run that was cut short doesn't finish its search" {
   expect found.trials[2].faults() == [:dropout] and found.answers.is_empty()
   expect found.search_outcome() != :failed
 }
+
+type AroundHalfASecond = Int where 480 <= it <= 520
+
+test "sound that stops for good has ended early, if the buffer is dry and it's been 500 ms" (
+  count: Few,
+  length: Short,
+  watch: AroundHalfASecond,
+  buffer: AroundHalfASecond,
+) {
+  setup = Setup { ..synth.setup, buffer: buffer * 1ms }
+  plan = Plan { ..synth.plan(["{count}x{length}ms/20ms"]), setup, watch: watch * 1ms }
+  stopped = results_with(Habits { on_resume: :hangs, calm_resumes: count - 1 }, plan).trials[2]
+  expect stopped.verdict.has(:ended_early) == (stopped.verdict.has(:dropout) and watch >= 500)
+}
+
+test "sound that comes back hasn't ended early, however long it was frozen or silent for" {
+  (pattern, ms_to_wake) = each(("900ms", Size(0)), ("5ms", Size(590)))
+  plan = Plan { ..synth.plan([pattern]), watch: 600ms }
+  expect results_with(Habits { ms_to_wake }, plan).trials[2].faults() == [:dropout]
+}

@@ -72,7 +72,8 @@ pub type Playback {
   pub readonly set_aside: Size = 0,  // how many of those frames the twin doesn't get
   link: Link,
   pub readonly pauses: List<Pause> = [],
-  pub readonly is_closed: Bool = false,  // whether the engine's output ended before the run did
+  pub readonly is_closed: Bool = false,     // whether the engine's output ended before the run did
+  pub readonly quiet_since: Duration = 0s,  // The engine has written nothing since then.
   // The most that this program overslept. The engine can't be blamed for that.
   pub readonly longest_stall: Duration = 0s,
 }
@@ -454,8 +455,10 @@ fn Playback.step(edit self, max_frames: Size) {
   target = min(taken + @unaided.room_after(due), max_frames)
 
   // The start of a frame may have been read already.
-  wanted = target * @format.frame_bytes() - @samples.size
+  had = @samples.size
+  wanted = target * @format.frame_bytes() - had
   if wanted > 0 and Engine.read(edit @samples, wanted) is :closed { @is_closed = true }
+  if @samples.size > had { @quiet_since = now }
 
   frames_read = @samples.size / @format.frame_bytes()
   written = frames_read - taken

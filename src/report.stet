@@ -144,6 +144,7 @@ fn details(setup: Setup, trial: Trial, lists_dropouts: Bool) -> List<Text> {
     lines.push(match early_end {
       :closed(ending) => "Ended early: the output closed at {end}, with {ending}."
       :crashed(ending) => "Ended early: the engine crashed before the run was over, with {ending}."
+      :stopped(quiet_for) => "Ended early: the sound stopped, with the output still open. It got to {end}, and nothing was written for the last {ms(quiet_for)} ms."
     })
   }
 

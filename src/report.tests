@@ -74,6 +74,12 @@ test "an overrun, a crash and each doubt are explained" {
   expect noisy.contains("differ at frame 25") and noisy.ends_with("2 ok, 1 UNCHECKED\n")
 }
 
+test "sound that stopped is told apart from an output that closed" {
+  report = report_with(Habits { on_resume: :hangs }, Plan { ..synth.plan(["5ms"]), watch: 600ms })
+  expect report.contains("the sound stopped, with the output still open. It got to frame 37")
+  expect report.contains("for the last 600.0 ms.") and report.contains("  DROPOUT, ENDED EARLY\n")
+}
+
 test "a difference that came before any pause is placed, and isn't called changed data" {
   reseeded = report_on(Habits { reseeded_from_byte: 50 }, ["5ms"])
   expect reseeded.contains("at frame 25 (25.0 ms), which came before any pause")

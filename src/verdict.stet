@@ -15,11 +15,20 @@ pub data Verdict {
 
 pub type EarlyEnd =
   | closed(Ending)
-  | crashed(Ending)  // The run was over before its output had been read to the end.
+  | crashed(Ending)               // The run was over before its output had been read to the end.
+  | stopped(quiet_for: Duration)  // It has hung, or the process that made the sound has died.
+
+const quiet_limit = 500ms
 
 // For claims: only a run with pauses is judged by more than its output.
 pub spec fn has_ended_early(recording: Recording, has_pauses: Bool) -> Bool {
-  recording.playback.is_closed or (has_pauses and is_a_crash(recording.ending))
+  playback = recording.playback
+  end = playback.buffer.time()
+  has_stopped = playback.buffer.silent > 0
+    and playback.buffer.buffered == 0
+    and end - playback.quiet_since >= 500ms
+    and end - (playback.pauses.last()?.end else 0s) >= 500ms
+  playback.is_closed or (has_pauses and (is_a_crash(recording.ending) or has_stopped))
 }
 
 // Why a run shows less than it was meant to.
@@ -109,12 +118,17 @@ pub fn judge(
 }
 
 fn find_early_end(recording: Recording, planned_pauses: Size) -> EarlyEnd? {
-  if recording.playback.is_closed { return :closed(recording.ending) }
+  Playback { buffer, pauses, quiet_since, is_closed, .. } = recording.playback
+  if is_closed { return :closed(recording.ending) }
   if planned_pauses == 0 { return none }
   match recording.ending {
-    :exited(0) | :still_running | :unknown => none
-    :exited(_) | :killed(_) => :crashed(recording.ending)
+    :exited(0) | :still_running | :unknown => {}
+    :exited(_) | :killed(_) => return :crashed(recording.ending)
   }
+
+  quiet_for = buffer.time() - max(quiet_since, pauses.last()?.end else 0s)
+  is_dry = buffer.buffered == 0 and buffer.silent > 0
+  if is_dry and quiet_for >= quiet_limit { :stopped(quiet_for) } else { none }
 }
 
 fn find_doubts(

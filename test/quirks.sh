@@ -30,9 +30,9 @@ has err "2x5ms/5ms.* hadn't filled the buffer after 1s$"
 
 # With no --watch, neither the buffer nor the link outlasts the run. This pipe holds over 2 s.
 run 1 -b 1s --lead 20ms -p 20ms python3 "$engine" hanging
-has out '^20ms .* DROPOUT$'
+has out '^20ms .* DROPOUT, ENDED EARLY$'
 run 1 --pipe -r 16000 -c 1 -b 300ms --lead 20ms -p 20ms python3 "$engine" hanging
-has out '^20ms .* DROPOUT$'
+has out '^20ms .* DROPOUT, ENDED EARLY$'
 
 # A --watch that's given is used as it is.
 run 0 -b 1s --lead 20ms --watch 300ms -p 20ms python3 "$engine" hanging

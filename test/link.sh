@@ -13,3 +13,10 @@ has out 'Unchecked: the link carried it'
 
 # What's taken from the link at each freeze keeps its place in the tone.
 run 0 --pipe -b 600ms --watch 400ms -p 20x5ms/10ms python3 "$(dirname "$0")/engine.py" eager
+
+# This engine stalls soon after the pause, once it has filled the link again.
+run 3 --pipe --find pause --brief --step 20ms --repeat 1 -p 20ms python3 "$faulty" hiccup
+prints '20ms: no pause found, 20ms gave UNCHECKED'
+
+# A pipe makes room a page at a time, so this one waits for longer than the buffer lasts.
+run 0 --pipe -r 22050 -c 1 -b 70ms --lead 30ms --watch 1800ms -p 10ms cat /dev/zero

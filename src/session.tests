@@ -240,6 +240,32 @@ test "a pattern is ok just if the engine's own writing would see the buffer thro
   if lowest >= 1 { expect outcome == :passed }
 }
 
+type AnyTime = Int where 6 <= it <= 110
+type Stall = Int where 0 <= it <= 40
+
+test "whenever a stall comes, a run is ok just if the buffer would outlast it with no link" (
+  link_frames: LinkFrames,
+  ms_until_stall: AnyTime,
+  ms_stalled: Stall,
+  length: Short,
+) {
+  // This engine has no link. It fills the buffer in its first 3 ms, and is frozen 70 ms later.
+  var level = 20, lowest = 20
+  for ms in 3..73 + length + 40 + link_frames {
+    level -= 1
+    lowest = min(lowest, level)
+    is_held_up = 0 <= ms - ms_until_stall < ms_stalled or 0 <= ms - 73 < length
+    if not is_held_up { level = min(level + 8, 20) }
+  }
+
+  habits = Habits { bytes_per_ms: 16, ms_until_stall, ms_stalled }
+  outcome = trial_over(link_frames, habits, "{length}ms").verdict.outcome()
+
+  // Each end of a stall is only seen to within a period.
+  if lowest < -2 { expect outcome != :passed }
+  if lowest >= 1 { expect outcome == :passed }
+}
+
 type Many = Int where 1 <= it <= 12
 
 test "however long a burst is, a fault at its last pause is found behind the link" (

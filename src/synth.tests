@@ -47,6 +47,8 @@ pub data Habits {
   ms_to_wake: Size = 0,          // how long it then takes to get going
   ms_to_find: Size = 0,          // how long it takes to tell the last of its processes to stop
   ms_to_stop: Size = 0,
+  ms_until_stall: Size = 0,  // from its start, in each run but the first two
+  ms_stalled: Size = 0,
   ms_overslept: Size = 0,           // how late the listener's first wait after a pause ends
   is_caught_writing: Bool = false,  // whether its next block comes just as it's being frozen
   is_seen_to_stop: Bool = true,
@@ -76,6 +78,7 @@ pub shared type Synth {
   has_crashed: Bool = false,
   next_oversleep: Size = 0,
   skips: List<Size> = [],  // where in the stream it left a frame out
+  started: MonotonicTime = MonotonicTime.distant_past(),
   worked_until: MonotonicTime = MonotonicTime.distant_past(),
 }
 
@@ -85,8 +88,14 @@ pub fn synth(habits: Habits = Habits {}) -> Synth { Synth { habits } }
 fn Synth.work(edit self) {
   ms = (Clock.monotonic() - @worked_until).ms()
   if ms <= 0 { return }
+  stalled = @ms_stalled_by(@worked_until + ms * 1ms) - @ms_stalled_by(@worked_until)
   @worked_until += ms * 1ms
-  if not @is_frozen { @write(ms * @habits.bytes_per_ms) }
+  if not @is_frozen { @write((ms - stalled) * @habits.bytes_per_ms) }
+}
+
+fn Synth.ms_stalled_by(self, time: MonotonicTime) -> Int {
+  if @starts <= 2 { return 0 }
+  ((time - @started).ms() - @habits.ms_until_stall).clamp(0, @habits.ms_stalled)
 }
 
 fn Synth.write(edit self, bytes: Size) {
@@ -116,6 +125,7 @@ pub Synth is Engine {
     @resumes = 0
     @skips = []
     @diary = []
+    @started = Clock.monotonic()
     @worked_until = Clock.monotonic() + @habits.silent_for
     :started
   }

@@ -2,6 +2,7 @@
 set -eu
 engine=$(dirname "$0")/quirky.py
 faulty=$(dirname "$0")/faulty.py
+stalling=$(dirname "$0")/stalling.py
 
 # run CODE ARGUMENT...: saves the report in `out` and the errors in `err`, and checks the exit code.
 run() {

@@ -13,12 +13,13 @@ These were decided here. The owner may want them otherwise.
 5. My engine is never left frozen or running after the test exits, however it exits.
 6. A run that couldn't be checked is never called a pass.
 7. The test never exits with 0 if a pattern wasn't tried.
-8. A run is never ok if only the link kept its buffer from running dry.
+8. A run with pauses is never ok if only the link kept its buffer from running dry, at a pause or in a stall, within README.md's limits.
 9. A buffer or pause given as an answer was really run `--repeat` times, and every run of its search at it or at an easier value was ok.
 10. A search never hides changed data or a crash, whichever value it came at.
 11. The test has exited within two seconds of its `--limit`.
 12. A test that's done before its limit ends at once, with the report and exit code that it would have had with no limit.
 13. If the command that I gave crashes during a run with pauses, that run is ENDED EARLY.
+14. An engine that always writes large blocks as fast as they're read is never taken for stalled or too slow.
 
 ## Other rules
 - The engine writes raw, interleaved samples to standard output. One that only talks to ALSA, JACK or PipeWire can't be tested.
@@ -35,6 +36,7 @@ These were decided here. The owner may want them otherwise.
 - A trace "needed" the smallest buffer that, starting full, plays that very trace with no silence. The trace was recorded with the buffer that was given, which held the engine back whenever it was full. So after several dropouts the figure is on the safe side: five pauses of 150 ms on a 100 ms buffer "need" 350 ms, where 151 ms would do.
 - A frame can't cover time from before it was seen, so a needed size may be up to one `--period` high.
 - Sound that was waiting in the link at a freeze gives the engine no credit. What it writes once it's resumed is its own, even a block that it had ready. So is what it wrote just before the freeze, if the buffer had room for that. If the buffer didn't run dry, but would have on the engine's own writing, the run is UNCHECKED. Up to one `--period` of doubt goes against the engine.
+- An engine is stalled whenever it has the link open, and is neither writing nor waiting for room. What the buffer gets from the link in that time gives it no credit, until it has written that much more than was played, or has filled the link. So stalls add up, with each other and with pauses. The report gives the most that the buffer would have been short of.
 - The buffer still gets what was waiting, in order, but the link never counts for more than its size. Whatever an engine has written since it last fell behind is taken to have been in the link too. So one that stalls long after a pause, with the link only partly full, may be a DROPOUT where the link would just have carried it.
 - During a dropout the listener hears silence. Late samples are then played late, and never thrown away.
 - A dropout lasts until a look at the stream finds all the frames that are due.

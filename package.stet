@@ -4,6 +4,7 @@ stet 55 sha384:26ddffcae810c9e652173bd82c143449b901fbec22662ef3d37be99e9c436ea6b
 limits src/main.stet
   may run $1 *
   may read /proc/*/task, /proc/*/task/*/children, /proc/*/task/*/stat
-  only src/tree may use files
+  may read /proc/*/task/*/wchan, /proc/*/io, /proc/*/fdinfo
+  only src/tree, src/writers may use files
   only src/process may use programs
   only src/process may use exec.any_program

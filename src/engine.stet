@@ -19,6 +19,12 @@ pub spec fn is_a_crash(ending: Ending) -> Bool {
   ending is :killed(_) or (ending is :exited(code) and code != 0)
 }
 
+// What the engine is doing about its output.
+pub type Activity =
+  | waiting_for_room
+  | free(bytes_written: Size)  // The link isn't holding it back. The count is from its start.
+  | unknown
+
 pub port Engine {
   start() within forever -> started | failed(LogLine)
 
@@ -29,6 +35,8 @@ pub port Engine {
 
   // Returns when there may be something to read, or after `longest`.
   wait_for_output(longest: Duration) within forever -> done
+
+  check_activity() within forever -> seen(Activity)
 
   // Suspends all of the engine's processes, and waits up to `patience` for the system to say that
   // they have stopped. `since` is when the last of them was told to.

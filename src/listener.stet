@@ -2,9 +2,10 @@
 // it freezes and resumes the engine.
 import ./audio { Format, FrameBytes, due_by }
 import ./buffer { Buffer }
-import ./engine { Ending, Engine }
+import ./engine { Activity, Ending, Engine }
 import ./link { Link }
 import ./pattern { Pattern }
+import ./stalls { Stalls }
 
 // How long the system gets to confirm a stop, even if that draws a shorter pause out.
 const stop_patience = 100ms
@@ -71,6 +72,7 @@ pub type Playback {
   pub readonly samples: List<u8>,    // all that was read, in order
   pub readonly set_aside: Size = 0,  // how many of those frames the twin doesn't get
   link: Link,
+  pub readonly stalls: Stalls,  // what the twin got from the link between the pauses
   pub readonly pauses: List<Pause> = [],
   pub readonly is_closed: Bool = false,     // whether the engine's output ended before the run did
   pub readonly quiet_since: Duration = 0s,  // The engine has written nothing since then.
@@ -235,12 +237,14 @@ fn listen(setup: Setup, script: Script, take space: List<u8>) -> Playback? {
     expected_by = min(now + setup.period, min(turn_ends, time_allowed))
     if playback.unaided.buffered == playback.unaided.capacity {
       sleep(expected_by - now)
+
+      // There may be sound in the link, behind which the engine could stall unheard.
+      playback.step(playback.limit(script), check_activity())
     } else {
       // The link is small, so an engine could only refill slowly if it was read once a period.
       wait_for_output(expected_by - now)
+      playback.step(playback.limit(script))
     }
-
-    playback.step(playback.limit(script))
   }
 
   if script.pattern is none and script.extra_frames > 0 {
@@ -415,12 +419,13 @@ fn fill(setup: Setup, take samples: List<u8>) -> Playback? {
     unaided: Buffer.full(capacity),
     samples,
     link: Link(setup.link_frames),
+    stalls: Stalls(),
   }
 }
 
 // Plays the frames that have come due by now, and reads as many as then fit. What's due comes
 // from the clock, so a late step can't slow playback down.
-fn Playback.step(edit self, max_frames: Size) {
+fn Playback.step(edit self, max_frames: Size, activity: Activity = :unknown) {
   // The trace gains one step, whose time is the clock's.
   claim @buffer.trace.size == (old @buffer.trace).size + 1
   claim @buffer.trace[..@buffer.trace.size - 1] == old @buffer.trace
@@ -458,7 +463,12 @@ fn Playback.step(edit self, max_frames: Size) {
   had = @samples.size
   wanted = target * @format.frame_bytes() - had
   if wanted > 0 and Engine.read(edit @samples, wanted) is :closed { @is_closed = true }
-  if @samples.size > had { @quiet_since = now }
+
+  @stalls.note(now, activity, @unaided.received, @format.frame_bytes())
+  @stalls.play(due, @unaided.buffered)
+  if @samples.size > had {
+    @quiet_since = if activity is :free(_) { @stalls.idle_since } else { now }
+  }
 
   frames_read = @samples.size / @format.frame_bytes()
   written = frames_read - taken
@@ -480,6 +490,13 @@ fn sleep(time: Duration) {
   claim if fails { fails :interrupted }
 
   if Timer.sleep(time) is not :woke { fail Failure.interrupted }
+}
+
+fn check_activity() -> Activity {
+  claim if fails { fails :interrupted }
+
+  :seen(activity) = Engine.check_activity() else fail Failure.interrupted
+  activity
 }
 
 fn wait_for_output(longest: Duration) {

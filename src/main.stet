@@ -284,8 +284,13 @@ fn main() -> u8 {
 
   // A signal cancels the test, which then resumes the engine and gives it time to exit.
   (exit_code, received) = until_fatal_signal(() => {
-    with Engine =
-        Process(options.engine.setting(), options.arguments.texts(), link, plan.setup.deadline) {
+    with Engine = Process(
+      options.engine.setting(),
+      options.arguments.texts(),
+      link,
+      link_bytes,
+      plan.setup.deadline,
+    ) {
       run_test(plan, options.brief)
     }
   })

@@ -7,6 +7,7 @@ import tasks
 import unix
 import ./engine { Ending, Engine }
 import ./tree { Member, Pid, Unreadable }
+import ./writers { Writers }
 
 // How long the engine has to exit, between SIGTERM and SIGKILL.
 pub const grace = 1s
@@ -21,11 +22,21 @@ const recheck_delay = 50us
 // and hands all of that over the moment that a pause ends. A socket can be cut to about 4 KB.
 pub type Link = socket | pipe
 
-pub type Process { command: Command, link: Link, deadline: MonotonicTime, running: Running? = none }
+const pages_in_a_pipe = 16
+
+pub type Process {
+  command: Command,
+  link: Link,
+  link_bytes: Size,
+  deadline: MonotonicTime,
+  running: Running? = none,
+}
 
 type Running {
   child: exec.Child,
   output: net.Conn,
+  writers: Writers,
+  bytes_read: Size = 0,
   has_closed: Bool = false,
   ending: Ending? = none,        // set if it ended while we were waiting for it to stop
   frozen: List<Member> = [],     // its processes, once they've all been seen to stop
@@ -36,19 +47,27 @@ pub fn Process.new(
   program: Setting,
   arguments: [Text],
   link: Link,
+  link_bytes: Size,
   deadline: MonotonicTime,
 ) -> Process {
-  Process { command: exec.any_program(program, arguments), link, deadline }
+  Process { command: exec.any_program(program, arguments), link, link_bytes, deadline }
 }
 
 pub Process is Engine {
   fn start(edit self) -> Engine.start {
+    other_files = writers.open_files(unix.Process.pid())
     (ours, theirs) = open(@link) catch NoLink { return :failed("its output couldn't be set up") }
+    link_ids = writers.open_files(unix.Process.pid()).filter(id => not other_files.has(id))
+    page_bytes = if @link is :pipe { @link_bytes / pages_in_a_pipe } else { none }
 
     // As a tree, all that the engine started is killed with it, even if this program is killed.
     options = exec.Start { output: :conn(theirs.id()), error: :inherit, group: :tree(0s) }
     match take exec.start(@command, options) {
-      :started(child) => @running = Running { child, output: ours }
+      :started(child) => @running = Running {
+        child,
+        output: ours,
+        writers: Writers(link_ids, page_bytes),
+      }
       :not_runnable => return :failed("it isn't a program")
       :failed(cause) => return :failed("{cause}")
     }
@@ -58,7 +77,11 @@ pub Process is Engine {
 
   fn read(edit self, edit into: List<u8>, max_bytes: Size) -> Engine.read {
     edit running = @current()
-    if Net.read_some(running.output, edit into, max_bytes) is :ok(_) { return :open }
+    if Net.read_some(running.output, edit into, max_bytes) is :ok(count) {
+      running.bytes_read += count
+      return :open
+    }
+
     running.has_closed = true
     :closed
   }
@@ -69,6 +92,12 @@ pub Process is Engine {
     // Timer is precise, where a deadline would be rounded up to a millisecond.
     _ = tasks.cancel_when(() => Net.wait_for_any([output], []), () => { _ = Timer.sleep(longest) })
     :done
+  }
+
+  fn check_activity(edit self) -> Engine.check_activity {
+    edit running = @current()
+    first = Pid.of(Exec.pid(running.child)) else return :seen(:unknown)
+    :seen(running.writers.activity(first, unix.Process.pid(), running.bytes_read))
   }
 
   fn freeze(edit self, patience: Duration) -> Engine.freeze {

@@ -201,6 +201,8 @@ fn explain(format: Format, doubt: Doubt) -> Text {
       "the system didn't confirm that all of the engine was stopped for each whole pause"
     :nothing_new => "no more was read after the last pause than the link may have held before it"
     :carried_by_link(silence) => "the link carried it, as the engine's own writing would have left {amount(format, silence)} of silence"
+    :carried_through_stall(overrun) =>
+      "the link carried it through a stall, which outlasted the buffer by {amount(format, overrun)}"
   }
 }
 

@@ -101,6 +101,7 @@ spec fn has_figures_of(trial: Trial, recording: Recording) -> Bool {
 spec fn went_well(recording: Recording, attempt: Attempt?, watch: Duration) -> Bool {
   playback = recording.playback
   playback.unaided.silent == 0
+    and playback.stalls.overrun == 0
     and not has_ended_early(recording, attempt is not none)
     and not recording.is_cut_short
     and playback.pauses.size >= (attempt?.pattern.count else 0)

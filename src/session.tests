@@ -503,6 +503,15 @@ test "sound that stops for good has ended early, if the buffer is dry and it's b
   expect stopped.verdict.has(:ended_early) == (stopped.verdict.has(:dropout) and watch >= 500)
 }
 
+test "the 500 ms count from the engine's last write, and not from when the link ran out" {
+  // The run ends 625 ms after the engine starts.
+  (ms_until_stall, has_ended) = each((Size(120), true), (Size(130), false))
+  setup = Setup { ..synth.setup, link_frames: 200 }
+  plan = Plan { ..synth.plan(["10ms"]), setup, watch: 600ms }
+  habits = Habits { link_bytes: 400, ms_until_stall, ms_stalled: 9999 }
+  expect results_with(habits, plan).trials[2].verdict.has(:ended_early) == has_ended
+}
+
 test "sound that comes back hasn't ended early, however long it was frozen or silent for" {
   (pattern, ms_to_wake) = each(("900ms", Size(0)), ("5ms", Size(590)))
   plan = Plan { ..synth.plan([pattern]), watch: 600ms }

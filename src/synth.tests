@@ -150,6 +150,15 @@ pub Synth is Engine {
     :done
   }
 
+  fn check_activity(edit self) -> Engine.check_activity {
+    @work()
+    if @has_crashed or @bytes_made == @habits.total_bytes { return :seen(:unknown) }
+    now = Clock.monotonic()
+    is_stalled = @bytes_made == @last_byte or @ms_stalled_by(now) > @ms_stalled_by(now - 1ms)
+    is_full = @bytes_made == @bytes_read + @habits.link_bytes
+    :seen(if is_full and not is_stalled { :waiting_for_room } else { :free(@bytes_made) })
+  }
+
   fn freeze(edit self, _patience: Duration) -> Engine.freeze {
     @work()
     if @habits.is_caught_writing { @write(@habits.bytes_per_ms) }

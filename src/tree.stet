@@ -14,12 +14,7 @@ pub data Unreadable {}
 // whole if they're all still, since the children of one that's running are left out. It's too soon
 // to stop those: a shell would see its job stop, and a parent in vfork could never stop at all.
 pub fn members(first: Pid, tester: Int) -> List<Member> {
-  // The runtime starts the engine through a keeper, which adopts its orphans. If that has died,
-  // the new parent's children are other people's programs, and must not be frozen.
-  keeper = Pid.of(read_stat(first, first).parent) else fail Unreadable {}
-  if read_stat(keeper, keeper).parent != tester { fail Unreadable {} }
-
-  var found = List<Member>(), ids = children(keeper, threads(keeper))
+  var found = List<Member>(), ids = roots(first, tester)
   while ids.pop() is some(id) {
     its_threads = threads(id)
     main_thread = read_stat(id, id)
@@ -33,6 +28,26 @@ pub fn members(first: Pid, tester: Int) -> List<Member> {
   }
 
   found
+}
+
+// The engine's processes, running or not, each after its parent. If one ends while it's being read,
+// its children are left out.
+pub fn everyone(first: Pid, tester: Int) -> List<Pid> {
+  var found = List<Pid>(), ids = roots(first, tester)
+  while ids.pop() is some(id) {
+    found.push(id)
+    ids.append(children(id, threads(id)) catch Unreadable { [] })
+  }
+
+  found
+}
+
+fn roots(first: Pid, tester: Int) -> List<Pid> {
+  // The runtime starts the engine through a keeper, which adopts its orphans. If that has died,
+  // the new parent's children are other people's programs, and must not be frozen.
+  keeper = Pid.of(read_stat(first, first).parent) else fail Unreadable {}
+  if read_stat(keeper, keeper).parent != tester { fail Unreadable {} }
+  children(keeper, threads(keeper))
 }
 
 pub fn is_frozen(found: [Member]) -> Bool {
@@ -66,7 +81,9 @@ pub fn is_dying(id: Pid) -> Bool {
 // Stopped by a signal or a debugger, or dead. A thread that only sleeps could wake and write.
 fn is_still(state: Str) -> Bool { state is "T" | "t" | "Z" | "X" }
 
-fn threads(id: Pid) -> List<Pid> {
+pub fn is_asleep(id: Pid, thread: Pid) -> Bool { read_stat(id, thread).state == "S" }
+
+pub fn threads(id: Pid) -> List<Pid> {
   names = io.list_names("/proc/{id}/task") catch _ { fail Unreadable {} }
   names.map(name => read_pid(name))
 }

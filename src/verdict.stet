@@ -41,6 +41,7 @@ pub type Doubt =
   | not_seen_to_stop
   | nothing_new  // All that was read after the last pause may have been written before it.
   | carried_by_link(silent_frames: Size)  // what the listener would have heard without it
+  | carried_through_stall(overrun_frames: Size)
 
 pub table Fault | label: Str {
   dropout       | "DROPOUT"
@@ -93,6 +94,7 @@ pub fn judge(
   // A run passes if, and only if, it was carried out in full and nothing went wrong.
   claim (result.outcome() is :passed)
     == (playback.unaided.silent == 0
+      and playback.stalls.overrun == 0
       and comparison is :same
       and not has_ended_early(recording, planned_pauses > 0)
       and not recording.is_cut_short
@@ -158,8 +160,12 @@ fn find_doubts(
     doubts.push(:nothing_new)
   }
 
-  Playback { buffer, unaided, .. } = recording.playback
+  Playback { buffer, unaided, stalls, .. } = recording.playback
   if buffer.silent == 0 and unaided.silent > 0 { doubts.push(:carried_by_link(unaided.silent)) }
+  if unaided.silent == 0 and stalls.overrun > 0 {
+    doubts.push(:carried_through_stall(stalls.overrun))
+  }
+
   doubts
 }
 

@@ -21,7 +21,7 @@ carried -r 4000 -c 1 --lead 30ms --watch 1200ms python3 "$stalling" block=640 at
 carried --pipe --lead 30ms --watch 500ms -p 20x1ms/1ms \
   python3 "$stalling" link=1048576 at=0.1 stall=60
 has out '^4 runs: 2 ok, 2 UNCHECKED$'
-carried --lead 30ms --watch 500ms -p 60x1ms/1ms python3 "$stalling" link=200000 at=0.1 stall=0.3
+carried --lead 30ms --watch 900ms -p 60x1ms/1ms python3 "$stalling" link=200000 at=0.1 stall=0.3
 has out '^20ms .* UNCHECKED$'
 
 # Behind a wrapper, and beside a process that's waiting for room in some other pipe.

@@ -1,0 +1,142 @@
+// Finds out from /proc whether an engine is writing, waiting for room or doing neither. Reading the
+// link can't tell, for as long as there's sound in it.
+import io
+import ./engine { Activity }
+import ./tree { Pid, Unreadable }
+
+pub data FileId { mount: Size, inode: Size }
+
+data OpenFile { id: FileId, is_nonblocking: Bool }
+
+data Writer { id: Pid, is_nonblocking: Bool }
+
+// The processes that have the link open.
+pub type Writers {
+  link_ids: List<FileId>,
+  // A pipe has room once a page of it has been read. A socket may have none until it's empty.
+  page_bytes: Size?,
+  found: List<Writer> = [],
+  waiter: (Writer, Pid)? = none,  // the thread that was last seen waiting for room
+  last_total: Size = 0,
+  bytes_written: Size = 0,  // Unlike the total, this doesn't fall when a process exits.
+  read_by_last_write: Size = 0,
+  is_counted: Bool = false,  // The system doesn't count what's written by send or splice.
+}
+
+pub fn Writers.new(take link_ids: List<FileId>, page_bytes: Size?) -> Writers {
+  Writers { link_ids, page_bytes }
+}
+
+pub fn Writers.activity(edit self, first: Pid, tester: Int, bytes_read: Size) -> Activity {
+  @look(first, tester, bytes_read) catch Unreadable {
+    @waiter = none
+    :unknown
+  }
+}
+
+fn Writers.look(edit self, first: Pid, tester: Int, bytes_read: Size) -> Activity {
+  // This is asked once a period, so the usual answer mustn't take a look at every thread.
+  if @waiter is some((writer, thread))
+      and @is_waiting(writer, sleeps_in(writer.id, thread), bytes_read) {
+    return :waiting_for_room
+  }
+
+  @waiter = none
+  @found = tree.everyone(first, tester)
+    .filter_map(id => Writer { id, is_nonblocking: (try @link_in(id)).is_nonblocking })
+
+  // With no writer left, the sound is complete.
+  if @found.is_empty() { return :unknown }
+  @count_writes(bytes_read)
+  var is_hidden = false
+  for writer in copy @found {
+    for thread in tree.threads(writer.id) {
+      function = sleeps_in(writer.id, thread)
+      if @is_waiting(writer, function, bytes_read) {
+        @waiter = (writer, thread)
+        return :waiting_for_room
+      }
+
+      if function == "0" and tree.is_asleep(writer.id, thread) { is_hidden = true }
+    }
+  }
+
+  if is_hidden or not @is_counted { :unknown } else { :free(@bytes_written) }
+}
+
+// A thread that polls, or whose writes never block, could be waiting for anything. It's taken to be
+// waiting for room until the link must have had some.
+fn Writers.is_waiting(edit self, writer: Writer, function: Str, bytes_read: Size) -> Bool {
+  if @is_wait_for_room(function) { return true }
+  if not (writer.is_nonblocking or function.contains("poll") or function.contains("select")) {
+    return false
+  }
+
+  @count_writes(bytes_read)
+  page = @page_bytes else return true
+  bytes_read - @read_by_last_write < page
+}
+
+fn Writers.count_writes(edit self, bytes_read: Size) {
+  total = @found.sum(writer => bytes_written_by(writer.id))
+  if total > @last_total {
+    @bytes_written += total - @last_total
+    @read_by_last_write = bytes_read
+  }
+
+  @last_total = total
+  if @bytes_written >= bytes_read { @is_counted = true }
+}
+
+fn Writers.link_in(self, id: Pid) -> OpenFile? {
+  for descriptor in descriptors(id) {
+    if open_file(id, descriptor) is some(file) and @link_ids.has(file.id) { return file }
+  }
+
+  none
+}
+
+// Which of these names a kernel shows depends on its version, and on how it was compiled.
+fn Writers.is_wait_for_room(self, function: Str) -> Bool {
+  if @page_bytes is none {
+    ["sock_alloc_send", "wait_for_wmem", "unix_stream_send"].any(name => function.contains(name))
+  } else {
+    ["pipe_write", "pipe_wait", "wait_for_space", "splice"].any(name => function.contains(name))
+  }
+}
+
+// The kernel's function that a thread sleeps in. It's "0" if it's running, or that can't be seen.
+fn sleeps_in(id: Pid, thread: Pid) -> Text {
+  io.read_text("/proc/{id}/task/{thread}/wchan") catch _ { "0" }
+}
+
+pub fn open_files(id: Int) -> List<FileId> {
+  descriptors(id).filter_map(descriptor => open_file(id, descriptor)?.id)
+}
+
+// It has none if it has ended, or belongs to another user.
+fn descriptors(id: Int) -> List<Text> {
+  io.list_names("/proc/{id}/fdinfo") catch _ { [] }
+}
+
+const o_nonblock = 0x800
+
+// It's none if it has been closed, or the kernel is older than 5.14.
+fn open_file(id: Int, descriptor: Str) -> OpenFile? {
+  info = io.read_text("/proc/{id}/fdinfo/{descriptor}") catch _ { return none }
+  OpenFile {
+    id: FileId { mount: try field(info, "mnt_id:"), inode: try field(info, "ino:") },
+    is_nonblocking: ((try field(info, "flags:", radix: 8)) & o_nonblock) != 0,
+  }
+}
+
+// This counts its writes to any file, and those of the children that it has waited for.
+fn bytes_written_by(id: Pid) -> Size {
+  counts = io.read_text("/proc/{id}/io") catch _ { fail Unreadable {} }
+  field(counts, "wchar:") else fail Unreadable {}
+}
+
+fn field(text: Str, label: Str, radix: Int = 10) -> Size? {
+  digits = try text.lines().filter_map(line => line.strip_prefix(label)).first()
+  Size.of(try digits.trim().parse_digits(radix))
+}

@@ -1,0 +1,77 @@
+import system { FakeDisk }
+
+with Fs, Disk, FileInfo, FileControl = FakeDisk.new()
+
+const tester: Pid = 10
+const keeper: Pid = 11
+const first: Pid = 12
+const link = FileId { mount: 3, inode: 77 }
+
+fn put(path: Str, text: Str) { Fs.files["/proc/{path}"] = copy text.bytes }
+
+fn add_process(id: Pid, parent: Pid, function: Str, inode: Int = 77, flags: Str = "01") {
+  put("{id}/task/{id}/stat", "{id} (a) S {parent} {"0 ".repeat(20)}\n")
+  put("{id}/task/{id}/children", "")
+  put("{parent}/task/{parent}/children", "{id} ")
+  put("{id}/task/{id}/wchan", function)
+  put("{id}/fdinfo/5", "pos:\t0\nflags:\t{flags}\nmnt_id:\t3\nino:\t{inode}\n")
+  set_written(id, 0)
+}
+
+fn set_written(id: Pid, bytes: Int) { put("{id}/io", "rchar: 5\nwchar: {bytes}\n") }
+
+// It has written 100 bytes.
+fn engine_in(function: Str, page_bytes: Size? = 10, flags: Str = "01") -> Writers {
+  add_process(keeper, tester, "do_wait")
+  add_process(first, keeper, function, flags: flags)
+  set_written(first, 100)
+  Writers([link], page_bytes)
+}
+
+fn Writers.after(edit self, bytes_read: Size) -> Activity { @activity(first, tester, bytes_read) }
+
+test "an engine is waiting for room for just as long as it's blocked in a write" {
+  (function, page_bytes) =
+    each(("sock_alloc_send_pskb", Size.of(-1)), ("anon_pipe_write", Size.of(10)))
+  var writers = engine_in(function, page_bytes)
+  expect writers.after(50) == :waiting_for_room and writers.after(90) == :waiting_for_room
+  put("12/task/12/wchan", "hrtimer_nanosleep")
+  expect writers.after(91) == :free(100)
+}
+
+test "a process that writes to some other pipe is left out" {
+  var writers = engine_in("hrtimer_nanosleep")
+  add_process(13, first, "pipe_write", inode: 78)
+  set_written(13, 5000)
+  expect writers.after(50) == :free(100)
+}
+
+test "one that may be waiting is taken to be, until the link must have had room" {
+  (function, flags) = each(("ep_poll", "01"), ("do_select", "01"), ("hrtimer_nanosleep", "04001"))
+  var on_socket = engine_in(function, none, flags), on_pipe = engine_in(function, 10, flags)
+  expect on_socket.after(50) == :waiting_for_room and on_socket.after(99) == :waiting_for_room
+  expect on_pipe.after(50) == :waiting_for_room and on_pipe.after(59) == :waiting_for_room
+  expect on_pipe.after(60) == :free(100)
+  set_written(first, 110)
+  expect on_pipe.after(61) == :waiting_for_room
+}
+
+test "what a writer wrote still counts when it has gone" {
+  var writers = engine_in("do_wait")
+  add_process(13, first, "hrtimer_nanosleep")
+  set_written(13, 30)
+  expect writers.after(50) == :free(130)
+  put("12/task/12/children", "")
+  expect writers.after(120) == :free(130)
+  set_written(first, 105)
+  expect writers.after(120) == :free(135)
+}
+
+test "an engine isn't stalled if its waits or its writes can't be seen, or it has finished" {
+  var hidden = engine_in("0")
+  expect hidden.after(50) == :unknown
+  var writers = engine_in("hrtimer_nanosleep")
+  expect writers.after(101) == :unknown
+  _ = Fs.files.swap_remove("/proc/12/fdinfo/5")
+  expect writers.after(50) == :unknown
+}

@@ -517,3 +517,19 @@ test "sound that comes back hasn't ended early, however long it was frozen or si
   plan = Plan { ..synth.plan([pattern]), watch: 600ms }
   expect results_with(Habits { ms_to_wake }, plan).trials[2].faults() == [:dropout]
 }
+
+type Midway = Int where 21 <= it <= 80
+
+test "a run with pauses is ok only if an undisturbed one was nearly full in its second half" (
+  ms_until_stall: Midway,
+  ms_stalled: Some,
+) {
+  // This engine has no time to spare, so it never makes up for a stall. It takes 20 ms to fill the
+  // buffer, and the second half of the 65 that are played begins with the look at 53.
+  steady_starts: List<Size> = [each(1..=3), 3]
+  frames_behind = (53 - ms_until_stall).clamp(0, ms_stalled)
+  is_slow = steady_starts[0] == 3 and frames_behind > 1
+  found = results(Habits { bytes_per_ms: 2, ms_until_stall, ms_stalled, steady_starts }, ["5ms"])
+  expect found.trials.map(each => each.verdict.outcome())
+    == [:passed, :passed, if is_slow { :unchecked } else { :passed }]
+}

@@ -47,10 +47,11 @@ pub data Habits {
   ms_to_wake: Size = 0,          // how long it then takes to get going
   ms_to_find: Size = 0,          // how long it takes to tell the last of its processes to stop
   ms_to_stop: Size = 0,
-  ms_until_stall: Size = 0,  // from its start, in each run but the first two
+  ms_until_stall: Size = 0,  // from its start
   ms_stalled: Size = 0,
-  ms_overslept: Size = 0,           // how late the listener's first wait after a pause ends
-  is_caught_writing: Bool = false,  // whether its next block comes just as it's being frozen
+  steady_starts: List<Size> = [1, 2],  // the runs that have no stall
+  ms_overslept: Size = 0,              // how late the listener's first wait after a pause ends
+  is_caught_writing: Bool = false,     // whether its next block comes just as it's being frozen
   is_seen_to_stop: Bool = true,
   stays_frozen: Bool = true,
   noise_from_byte: Size = 1 << 40,  // From here on, each run sounds different.
@@ -94,7 +95,7 @@ fn Synth.work(edit self) {
 }
 
 fn Synth.ms_stalled_by(self, time: MonotonicTime) -> Int {
-  if @starts <= 2 { return 0 }
+  if @habits.steady_starts.has(@starts) { return 0 }
   ((time - @started).ms() - @habits.ms_until_stall).clamp(0, @habits.ms_stalled)
 }
 

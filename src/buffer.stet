@@ -146,3 +146,16 @@ pub fn Buffer.refill_time(self, since: Duration, margin: Size) -> Duration? {
   step = try @trace.first_where(step => step.time >= since and step.level + margin >= @capacity)
   step.time - since
 }
+
+// For claims: it was never within `margin` frames of full in the second half of its playback.
+pub spec fn fell_behind(buffer: Buffer, margin: Int) -> Bool {
+  every step in buffer.trace {
+    step.time < buffer.time() / 2 or buffer.capacity - step.level > margin
+  }
+}
+
+pub fn Buffer.kept_up(self, margin: Size) -> Bool {
+  claim result != fell_behind(self, margin)
+
+  @refill_time(@time() / 2, margin) is not none
+}

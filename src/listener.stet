@@ -27,6 +27,9 @@ fn Setup.time_left(self) -> Duration {
 
 pub fn Setup.capacity(self) -> Size { @format.frames_in(@buffer) }
 
+// An engine that keeps its own time hovers just below full, so within a period counts as full.
+pub fn Setup.margin(self) -> Size { @format.frames_in(@period) }
+
 // A buffer has to hold more frames than one period plays.
 pub fn Setup.least_buffer(self) -> Duration {
   claim every buffer: Duration {

@@ -217,6 +217,8 @@ fn run_test(plan: Plan, is_brief: Bool) -> u8 {
     }
   }
 
+  if results.is_slow { _ = complain(report.slow_engine) }
+
   printed = report.render(plan, results, is_brief)
   tasks.cancel_when(
     () => io.write_stdout(printed),

@@ -13,11 +13,18 @@ const max_listed_dropouts = 10
 // An idle desktop often wakes a program a millisecond or two late.
 const notable_stall = 5ms
 
+pub const slow_engine: LogLine =
+  "the engine is slower than playback, as neither undisturbed run kept its buffer full"
+
 pub fn render(plan: Plan, results: Results, is_brief: Bool = false) -> Text {
   answers = answer_lines(plan.setup.format, results.answers)
   if is_brief { return answers }
 
   var report = heading(plan.setup) + "\n" + overview(plan, results.trials)
+  if results.is_slow {
+    report.add("\nNo run with pauses can be ok: {slow_engine}.\n")
+  }
+
   for trial in results.trials {
     // A search causes dropouts on purpose, so only those that an answer rests on are spelled out.
     lists_dropouts = trial.attempt?.value is none
@@ -197,6 +204,7 @@ fn explain(format: Format, doubt: Doubt) -> Text {
     :pauses_missed(made) => "the run was over after {made.with_noun("pause", "pauses")}"
     :watch_cut_short(missing) => "it had read as much as the undisturbed runs did, with {amount(format, missing)} of the watch to go"
     :out_of_time => "the test ran out of time before the run was over"
+    :slower_than_playback => "the engine is slower than playback, so no buffer would last"
     :not_seen_to_stop =>
       "the system didn't confirm that all of the engine was stopped for each whole pause"
     :nothing_new => "no more was read after the last pause than the link may have held before it"

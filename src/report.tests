@@ -74,6 +74,13 @@ test "an overrun, a crash and each doubt are explained" {
   expect noisy.contains("differ at frame 25") and noisy.ends_with("2 ok, 1 UNCHECKED\n")
 }
 
+test "the report says that an engine is slow, even if it had no run with pauses" {
+  behind = Habits { bytes_per_ms: 2, ms_until_stall: 25, ms_stalled: 3, steady_starts: [] }
+  expect report_on(behind, ["5ms"]).contains("Unchecked: the engine is slower than playback")
+  Engine.starts = 0
+  expect report_on(Habits { ..behind, good_starts: 2 }, ["5ms"]).contains("slower than playback")
+}
+
 test "sound that stopped is told apart from an output that closed" {
   report = report_with(Habits { on_resume: :hangs }, Plan { ..synth.plan(["5ms"]), watch: 600ms })
   expect report.contains("the sound stopped, with the output still open. It got to frame 37")

@@ -2,7 +2,7 @@
 // pattern. A search makes those repeats at each value that it tries.
 import system
 import ./audio { due_by }
-import ./buffer { silence_in_replay }
+import ./buffer { fell_behind, silence_in_replay }
 import ./engine { Ending, is_a_crash }
 import ./listener { Pause, Recording, Script }
 import ./pattern { Pattern }
@@ -34,7 +34,12 @@ pub type Trial {
 
 // There's an answer for each search that was finished, in the patterns' order. One that ran out of
 // time has one too, if a value had passed.
-pub data Results { trials: List<Trial>, answers: List<Answer>, untried: Untried? = none }
+pub data Results {
+  trials: List<Trial>,
+  answers: List<Answer>,
+  untried: Untried? = none,
+  is_slow: Bool,  // whether the engine is slower than playback
+}
 
 pub data Answer {
   pattern: Pattern,
@@ -120,12 +125,18 @@ spec fn is_undisturbed_trial(trial: Trial, own: Recording, plan: Plan) -> Bool {
     and (trial.verdict.outcome() is :passed) == went_well(own, none, plan.watch_of(none))
 }
 
+spec fn both_fell_behind(first: Recording, second: Recording, plan: Plan) -> Bool {
+  margin = due_by(plan.setup.format, plan.setup.period)
+  fell_behind(first.playback.buffer, margin) and fell_behind(second.playback.buffer, margin)
+}
+
 // It's judged by its own recording, against those of the two undisturbed runs.
 spec fn is_paused_trial(
   trial: Trial,
   own: Recording,
   first: [u8],
   second: [u8],
+  is_slow: Bool,
   plan: Plan,
 ) -> Bool {
   opaque
@@ -139,6 +150,7 @@ spec fn is_paused_trial(
         and samples.agree(heard, first, pause.written * frame_bytes))
     and (trial.verdict.outcome() is :passed)
       == (went_well(own, trial.attempt, plan.watch_of(trial.attempt))
+        and not is_slow
         and samples.is_unchanged(heard, first, second, frame_bytes))
 }
 
@@ -152,7 +164,14 @@ spec fn match_their_runs(trials: [Trial], plan: Plan) -> Bool {
     and is_undisturbed_trial(trials[1], second, plan)
     and every at in 2..trials.size {
       runs[at].result is some(own)
-        and is_paused_trial(trials[at], own, first.playback.samples, second.playback.samples, plan)
+        and is_paused_trial(
+          trials[at],
+          own,
+          first.playback.samples,
+          second.playback.samples,
+          both_fell_behind(first, second, plan),
+          plan,
+        )
     }
 }
 
@@ -179,7 +198,14 @@ spec fn gained_their_runs(
     and trials[..earlier.size] == earlier
     and every at in earlier.size..trials.size {
       runs[at - earlier.size].result is some(own)
-        and is_paused_trial(trials[at], own, reference.samples, reference.second, plan)
+        and is_paused_trial(
+          trials[at],
+          own,
+          reference.samples,
+          reference.second,
+          reference.is_slow,
+          plan,
+        )
         and is_watched_if_ok(trials[at], plan)
     }
 }
@@ -337,6 +363,13 @@ pub fn run(plan: Plan) -> Results {
 
   claim if succeeds { match_their_runs(result.trials, plan) }
 
+  // An engine is called slow exactly when neither undisturbed run kept up.
+  claim if succeeds {
+    listener.record.calls[0].result is some(first)
+      and listener.record.calls[1].result is some(second)
+      and result.is_slow == both_fell_behind(first, second, plan)
+  }
+
   claim if succeeds and result.untried is none { listener.record.calls.size == result.trials.size }
 
   // Once a run with pauses has been tried, only an interruption can lose the results.
@@ -391,18 +424,32 @@ pub fn run(plan: Plan) -> Results {
 
     prove every at in 2..earlier.size {
       listener.record.calls[at].result is some(own)
-        and is_paused_trial(trials[at], own, reference.samples, reference.second, plan)
+        and is_paused_trial(
+          trials[at],
+          own,
+          reference.samples,
+          reference.second,
+          reference.is_slow,
+          plan,
+        )
     }
 
     prove every at in earlier.size..trials.size {
       listener.record.calls[at].result is some(own)
-        and is_paused_trial(trials[at], own, reference.samples, reference.second, plan)
+        and is_paused_trial(
+          trials[at],
+          own,
+          reference.samples,
+          reference.second,
+          reference.is_slow,
+          plan,
+        )
     }
 
     if untried is not none { break }
   }
 
-  Results { trials, answers, untried }
+  Results { trials, answers, untried, is_slow: reference.is_slow }
 }
 
 fn run_search(
@@ -539,7 +586,7 @@ fn run_once(plan: Plan, attempt: Attempt, reference: Reference) -> Trial {
     result.attempt == attempt
       and is_watched_if_ok(result, plan)
       and listener.record.calls[0].result is some(own)
-      and is_paused_trial(result, own, reference.samples, reference.second, plan)
+      and is_paused_trial(result, own, reference.samples, reference.second, reference.is_slow, plan)
   }
 
   // A run reads no further than the reference goes, since the rest couldn't be compared.
@@ -570,6 +617,7 @@ fn make_reference(plan: Plan, edit trials: List<Trial>) -> Reference {
       and is_undisturbed_trial(trials[1], second, plan)
       and result.samples == first.playback.samples
       and result.second == second.playback.samples
+      and result.is_slow == both_fell_behind(first, second, plan)
       and result.frame_bytes == plan.setup.format.frame_bytes()
   }
 
@@ -577,11 +625,13 @@ fn make_reference(plan: Plan, edit trials: List<Trial>) -> Reference {
   second = record_undisturbed(plan)
 
   // These two define the right samples, so only their playback is judged.
-  trials.push(summarize(first, none, :same, plan))
-  trials.push(summarize(second, none, :same, plan))
+  trials.push(summarize(first, none, :same, is_slow: false, plan: plan))
+  trials.push(summarize(second, none, :same, is_slow: false, plan: plan))
 
   frame_bytes = plan.setup.format.frame_bytes()
-  Reference(first.playback.samples, second.playback.samples, frame_bytes)
+  margin = plan.setup.margin()
+  is_slow = not first.playback.buffer.kept_up(margin) and not second.playback.buffer.kept_up(margin)
+  Reference(first.playback.samples, second.playback.samples, frame_bytes, is_slow)
 }
 
 fn record_undisturbed(plan: Plan) -> Recording {
@@ -609,14 +659,28 @@ fn summarize_paused(
   plan: Plan,
 ) -> Trial {
   proved require reference.frame_bytes == plan.setup.format.frame_bytes()
-  claim is_paused_trial(result, recording, reference.samples, reference.second, plan)
+  claim is_paused_trial(
+    result, recording, reference.samples, reference.second, reference.is_slow, plan,
+  )
   claim result.attempt == attempt and result.verdict.is_cut_short() == recording.is_cut_short
   claim if recording.playback.format == plan.setup.format { is_watched_if_ok(result, plan) }
 
-  summarize(recording, attempt, reference.judge(recording.playback.samples), plan)
+  summarize(
+    recording,
+    attempt,
+    reference.judge(recording.playback.samples),
+    reference.is_slow,
+    plan,
+  )
 }
 
-fn summarize(recording: Recording, attempt: Attempt?, comparison: Comparison, plan: Plan) -> Trial {
+fn summarize(
+  recording: Recording,
+  attempt: Attempt?,
+  comparison: Comparison,
+  is_slow: Bool,
+  plan: Plan,
+) -> Trial {
   // No frame is reported as received that wasn't read.
   claim result.received <= result.frames_read
 
@@ -637,13 +701,12 @@ fn summarize(recording: Recording, attempt: Attempt?, comparison: Comparison, pl
       and change.first >= first.written)
 
   claim (result.verdict.outcome() is :passed)
-    == (went_well(recording, attempt, plan.watch_of(attempt)) and comparison is :same)
+    == (went_well(recording, attempt, plan.watch_of(attempt))
+      and comparison is :same
+      and not is_slow)
 
   playback = recording.playback
   buffer = playback.buffer
-
-  // An engine that keeps its own time hovers just below full, so within a period counts as full.
-  margin = plan.setup.format.frames_in(plan.setup.period)
   Trial {
     attempt,
     verdict: verdict.judge(
@@ -651,6 +714,7 @@ fn summarize(recording: Recording, attempt: Attempt?, comparison: Comparison, pl
       attempt?.pattern.count else 0,
       plan.watch_of(attempt),
       comparison,
+      is_slow,
     ),
     pauses: playback.pauses,
     frames_read: playback.frames_read(),
@@ -659,7 +723,7 @@ fn summarize(recording: Recording, attempt: Attempt?, comparison: Comparison, pl
     buffered: buffer.buffered,
     needed: buffer.needed(),
     refill: if playback.pauses.last() is some(last) {
-      buffer.refill_time(last.end, margin)
+      buffer.refill_time(last.end, plan.setup.margin())
     } else {
       none
     },

@@ -38,6 +38,7 @@ pub type Doubt =
   | pauses_missed(made: Size)
   | watch_cut_short(missing_frames: Size)
   | out_of_time
+  | slower_than_playback
   | not_seen_to_stop
   | nothing_new  // All that was read after the last pause may have been written before it.
   | carried_by_link(silent_frames: Size)  // what the listener would have heard without it
@@ -60,6 +61,7 @@ pub fn judge(
   planned_pauses: Size,
   watch: Duration,
   comparison: Comparison,
+  is_slow: Bool,
 ) -> Verdict {
   spec playback = recording.playback
 
@@ -96,6 +98,7 @@ pub fn judge(
     == (playback.unaided.silent == 0
       and playback.stalls.overrun == 0
       and comparison is :same
+      and not is_slow
       and not has_ended_early(recording, planned_pauses > 0)
       and not recording.is_cut_short
       and playback.pauses.size >= planned_pauses
@@ -115,7 +118,7 @@ pub fn judge(
       none
     },
     early_end: find_early_end(recording, planned_pauses),
-    doubts: find_doubts(recording, planned_pauses, watch, comparison),
+    doubts: find_doubts(recording, planned_pauses, watch, comparison, is_slow),
   }
 }
 
@@ -138,9 +141,11 @@ fn find_doubts(
   planned_pauses: Size,
   watch: Duration,
   comparison: Comparison,
+  is_slow: Bool,
 ) -> List<Doubt> {
   pauses = recording.playback.pauses
   var doubts = List<Doubt>()
+  if is_slow { doubts.push(:slower_than_playback) }
   if comparison is :same_until(frame) { doubts.push(:not_compared(frame)) }
   if comparison is :changed(change) and not follows_a_pause(recording, change) {
     doubts.push(:differed_before_pause(change.first))

@@ -43,6 +43,7 @@ These were decided here. The owner may want them otherwise.
 - A pause is measured from the signal to stop until the signal to go on. One that is shorter than 100 ms may be drawn out to that while the system confirms the stop, and any pause runs over by the time that it takes to look at the engine's threads. A gap counts from the real end of the pause before it.
 - A refill is timed from the end of the last pause until the buffer is within one `--period` of full. "not full" means that it wasn't by the end of the run, which alone is no fault.
 - If neither undisturbed run had its buffer within one `--period` of full at any time in the second half of its playback, the engine is "slower than playback", and no run with pauses is ok. The report and standard error say so, whatever the verdicts are. The undisturbed runs keep theirs.
+- The advice to try `--pipe` is given once, on the default link, if the engine's writes were small in any run, and any buffer ran dry or was carried by the link, or the engine is slower than playback. So a search's own dropouts bring it on too. It changes no verdict.
 - Samples are compared bit for bit, by their place in the stream. So after a skipped frame, all that follow may count as changed.
 - If the undisturbed runs differ, as unseeded noise does, only the part that they agree on is compared, and a run that goes beyond it isn't called a pass.
 - If the first frame that differs was received before the run's first pause, or was waiting in the link at it, the engine doesn't repeat itself. The report gives that frame, and the run is UNCHECKED unless it has another fault. A frame only counts as waiting if all of it was in the link, and the engine was seen to stop.

@@ -38,6 +38,9 @@ pub port Engine {
 
   check_activity() within forever -> seen(Activity)
 
+  // How many bytes it has written at a time, on average.
+  measure_writes() within forever -> bytes(Size) | unknown
+
   // Suspends all of the engine's processes, and waits up to `patience` for the system to say that
   // they have stopped. `since` is when the last of them was told to.
   freeze(patience: Duration) within forever -> frozen(since: MonotonicTime) | not_seen_to_stop

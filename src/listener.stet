@@ -30,6 +30,13 @@ pub fn Setup.capacity(self) -> Size { @format.frames_in(@buffer) }
 // An engine that keeps its own time hovers just below full, so within a period counts as full.
 pub fn Setup.margin(self) -> Size { @format.frames_in(@period) }
 
+// A socket holds only a few writes, however small, and each takes some microseconds to pass on. So
+// writes like these may not refill a buffer in time.
+pub fn Setup.is_small_write(self, bytes: Size) -> Bool {
+  frame_bytes = @format.frame_bytes()
+  bytes <= @format.frames_in(1ms) * frame_bytes / 2 and bytes < @link_frames * frame_bytes / 4
+}
+
 // A buffer has to hold more frames than one period plays.
 pub fn Setup.least_buffer(self) -> Duration {
   claim every buffer: Duration {
@@ -116,6 +123,7 @@ pub fn Playback.frames_read(self) -> Size { @samples.size / @format.frame_bytes(
 pub data Recording {
   playback: Playback,
   link_frames: Size,
+  write_bytes: Size?,  // how much the engine wrote at a time, on average
   ending: Ending,
   is_cut_short: Bool,  // whether it was still going at the deadline
 }
@@ -167,9 +175,10 @@ pub fn record(setup: Setup, script: Script) -> Recording {
   }
 
   is_cut_short = setup.time_left() <= 0s
+  write_bytes = if Engine.measure_writes() is :bytes(mean) { mean } else { none }
   ending = stop_engine()
   playback = heard else fail Failure.ended_unheard(ending)
-  Recording { playback, link_frames: setup.link_frames, ending, is_cut_short }
+  Recording { playback, link_frames: setup.link_frames, write_bytes, ending, is_cut_short }
 }
 
 // It's played as it was set up, and holds just what was read. Each freeze is on record as the pause

@@ -136,7 +136,7 @@ fn make_plan(options: Options, link_bytes: Size, began: MonotonicTime) -> Plan {
   plan
 }
 
-fn run_test(plan: Plan, is_brief: Bool) -> u8 {
+fn run_test(plan: Plan, link: process.Link, is_brief: Bool) -> u8 {
   claim before session.run(given) { given == plan }
 
   // What's printed is the report on this test's results.
@@ -218,6 +218,11 @@ fn run_test(plan: Plan, is_brief: Bool) -> u8 {
   }
 
   if results.is_slow { _ = complain(report.slow_engine) }
+  if link is :socket and results.may_need_a_pipe() {
+    _ = complain(
+      "the engine's writes are too small for the link, which may have held it back, so try --pipe"
+    )
+  }
 
   printed = report.render(plan, results, is_brief)
   tasks.cancel_when(
@@ -293,7 +298,7 @@ fn main() -> u8 {
       link_bytes,
       plan.setup.deadline,
     ) {
-      run_test(plan, options.brief)
+      run_test(plan, link, options.brief)
     }
   })
 

@@ -100,6 +100,13 @@ pub Process is Engine {
     :seen(running.writers.activity(first, unix.Process.pid(), running.bytes_read))
   }
 
+  fn measure_writes(edit self) -> Engine.measure_writes {
+    running = @current()
+    first = Pid.of(Exec.pid(running.child)) else return :unknown
+    mean = running.writers.mean_write(first, unix.Process.pid(), running.bytes_read)
+    :bytes(mean else return :unknown)
+  }
+
   fn freeze(edit self, patience: Duration) -> Engine.freeze {
     edit running = @current()
     if Exec.signal(running.child, :stop, false) is not :done { return :not_seen_to_stop }

@@ -24,6 +24,7 @@ pub type Trial {
   pub readonly needed: Size,
   pub readonly refill: Duration?,  // from the end of the last pause until the buffer was full again
   pub readonly longest_stall: Duration,
+  pub readonly has_small_writes: Bool,
 }
   claim @received == @played + @buffered
 
@@ -82,6 +83,12 @@ pub fn Results.search_outcome(self) -> Outcome {
   fruitless = @answers.filter(answer => answer.passed is none)
   if fruitless.any(answer => answer.failed?.verdict.has(:dropout) == true) { return :failed }
   if fruitless.is_empty() { :passed } else { :unchecked }
+}
+
+// Whether the engine makes small writes, and its sound didn't always come in time.
+pub fn Results.may_need_a_pipe(self) -> Bool {
+  @trials.any(trial => trial.has_small_writes)
+    and (@is_slow or @trials.any(trial => trial.verdict.ran_short()))
 }
 
 // A trial's figures and its dropouts are those of this recording.
@@ -728,5 +735,6 @@ fn summarize(
       none
     },
     longest_stall: playback.longest_stall,
+    has_small_writes: recording.write_bytes is some(bytes) and plan.setup.is_small_write(bytes),
   }
 }

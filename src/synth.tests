@@ -38,6 +38,7 @@ pub fn limited(base: Plan, limit: Duration) -> Plan {
 pub data Habits {
   bytes_per_ms: Size = 8,  // 2 is just fast enough
   link_bytes: Size = 16,   // the most that it can make ahead of the listener
+  write_bytes: Size = 8,   // what it's said to write at a time
   silent_for: Duration = 0s,
   total_bytes: Size = 1 << 40,
   on_resume: Reaction = :carries_on,
@@ -159,6 +160,8 @@ pub Synth is Engine {
     is_full = @bytes_made == @bytes_read + @habits.link_bytes
     :seen(if is_full and not is_stalled { :waiting_for_room } else { :free(@bytes_made) })
   }
+
+  fn measure_writes(self) -> Engine.measure_writes { :bytes(@habits.write_bytes) }
 
   fn freeze(edit self, _patience: Duration) -> Engine.freeze {
     @work()

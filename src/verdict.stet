@@ -197,6 +197,11 @@ pub fn Verdict.has(self, fault: Fault) -> Bool {
   }
 }
 
+// Whether the buffer ran dry, or would have but for the link.
+pub fn Verdict.ran_short(self) -> Bool {
+  @has(:dropout) or @doubts.any(doubt => doubt is :carried_by_link(_) | :carried_through_stall(_))
+}
+
 pub fn Verdict.is_cut_short(self) -> Bool { @doubts.has(:out_of_time) }
 
 pub fn Verdict.outcome(self) -> Outcome {

@@ -42,8 +42,7 @@ fn Writers.look(edit self, first: Pid, tester: Int, bytes_read: Size) -> Activit
   }
 
   @waiter = none
-  @found = tree.everyone(first, tester)
-    .filter_map(id => Writer { id, is_nonblocking: (try @link_in(id)).is_nonblocking })
+  @found = @find(first, tester)
 
   // With no writer left, the sound is complete.
   if @found.is_empty() { return :unknown }
@@ -78,7 +77,7 @@ fn Writers.is_waiting(edit self, writer: Writer, function: Str, bytes_read: Size
 }
 
 fn Writers.count_writes(edit self, bytes_read: Size) {
-  total = @found.sum(writer => bytes_written_by(writer.id))
+  total = @found.sum(writer => written_by(writer.id).bytes)
   if total > @last_total {
     @bytes_written += total - @last_total
     @read_by_last_write = bytes_read
@@ -86,6 +85,22 @@ fn Writers.count_writes(edit self, bytes_read: Size) {
 
   @last_total = total
   if @bytes_written >= bytes_read { @is_counted = true }
+}
+
+// It's none if most of the sound came from writes that weren't counted.
+pub fn Writers.mean_write(self, first: Pid, tester: Int, bytes_read: Size) -> Size? {
+  counts = @find(first, tester).map(writer => written_by(writer.id)) catch Unreadable {
+    return none
+  }
+
+  bytes = counts.sum(count => count.bytes)
+  if bytes < bytes_read / 2 { return none }
+  try bytes.checked_div(counts.sum(count => count.writes))
+}
+
+fn Writers.find(self, first: Pid, tester: Int) -> List<Writer> {
+  tree.everyone(first, tester)
+    .filter_map(id => Writer { id, is_nonblocking: (try @link_in(id)).is_nonblocking })
 }
 
 fn Writers.link_in(self, id: Pid) -> OpenFile? {
@@ -130,10 +145,14 @@ fn open_file(id: Int, descriptor: Str) -> OpenFile? {
   }
 }
 
+data Written { bytes: Size, writes: Size }
+
 // This counts its writes to any file, and those of the children that it has waited for.
-fn bytes_written_by(id: Pid) -> Size {
+fn written_by(id: Pid) -> Written {
   counts = io.read_text("/proc/{id}/io") catch _ { fail Unreadable {} }
-  field(counts, "wchar:") else fail Unreadable {}
+  bytes = field(counts, "wchar:") else fail Unreadable {}
+  writes = field(counts, "syscw:") else fail Unreadable {}
+  Written { bytes, writes }
 }
 
 fn field(text: Str, label: Str, radix: Int = 10) -> Size? {

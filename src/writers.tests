@@ -18,7 +18,7 @@ fn add_process(id: Pid, parent: Pid, function: Str, inode: Int = 77, flags: Str 
   set_written(id, 0)
 }
 
-fn set_written(id: Pid, bytes: Int) { put("{id}/io", "rchar: 5\nwchar: {bytes}\n") }
+fn set_written(id: Pid, bytes: Int) { put("{id}/io", "rchar: 5\nwchar: {bytes}\nsyscw: 25\n") }
 
 // It has written 100 bytes.
 fn engine_in(function: Str, page_bytes: Size? = 10, flags: Str = "01") -> Writers {
@@ -74,4 +74,10 @@ test "an engine isn't stalled if its waits or its writes can't be seen, or it ha
   expect writers.after(101) == :unknown
   _ = Fs.files.swap_remove("/proc/12/fdinfo/5")
   expect writers.after(50) == :unknown
+}
+
+test "the size of a write is only given if those that were counted made most of the sound" {
+  writers = engine_in("0")
+  expect writers.mean_write(first, tester, 100) == 4
+  expect writers.mean_write(first, tester, 300) is none
 }

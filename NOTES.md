@@ -19,7 +19,7 @@ These were decided here. The owner may want them otherwise.
 11. The test has exited within two seconds of its `--limit`.
 12. A test that's done before its limit ends at once, with the report and exit code that it would have had with no limit.
 13. If the command that I gave crashes during a run with pauses, that run is ENDED EARLY.
-14. An engine that always writes large blocks as fast as they're read is never taken for stalled or too slow.
+14. An engine that always writes large blocks as fast as they're read loses no pass to the rules on stalls and slow engines.
 
 ## Other rules
 - The engine writes raw, interleaved samples to standard output. One that only talks to ALSA, JACK or PipeWire can't be tested.

@@ -221,13 +221,13 @@ test "a pattern is ok just if the engine's own writing would see the buffer thro
   length: Short,
   gap: Short,
 ) {
-  // This engine has no link, and what doesn't fit in the buffer is lost at each pause.
+  // This engine has no link, and what doesn't fit in the buffer is lost at each pause or stall.
   var level = 20, lowest = 20
   for pause in 1..=count {
     running = if pause < count { gap } else { 40 }
     asleep = min(ms_to_wake, running)
     frozen_level = min(level, 20) - length
-    waking_level = frozen_level + ready_frames - asleep
+    waking_level = min(frozen_level + ready_frames, 20) - asleep
     lowest = min(lowest, min(frozen_level, waking_level))
     level = waking_level + (running - asleep) * (frames_per_ms - 1)
   }
@@ -238,6 +238,11 @@ test "a pattern is ok just if the engine's own writing would see the buffer thro
   // A period is one frame, and that much doubt may go against the engine.
   if lowest < 0 { expect outcome != :passed }
   if lowest >= 1 { expect outcome == :passed }
+}
+
+test "what a ready block leaves in the link doesn't cover the stall that follows it" {
+  judged = trial_over(60, Habits { ready_bytes: 100, ms_to_wake: 25 }, "1ms").verdict
+  expect judged.doubts == [:carried_through_stall(5)]
 }
 
 type AnyTime = Int where 6 <= it <= 110

@@ -251,7 +251,8 @@ fn listen(setup: Setup, script: Script, take space: List<u8>) -> Playback? {
       sleep(expected_by - now)
 
       // There may be sound in the link, behind which the engine could stall unheard.
-      playback.step(playback.limit(script), check_activity())
+      activity: Activity = if script.pattern is none { :unknown } else { check_activity() }
+      playback.step(playback.limit(script), activity)
     } else {
       // The link is small, so an engine could only refill slowly if it was read once a period.
       wait_for_output(expected_by - now)

@@ -271,6 +271,12 @@ test "whenever a stall comes, a run is ok just if the buffer would outlast it wi
   if lowest >= 1 { expect outcome == :passed }
 }
 
+test "an undisturbed run isn't judged for a stall that the link covered" {
+  stalls = Habits { ms_until_stall: 30, ms_stalled: 25, steady_starts: [] }
+  expect results(stalls, ["1ms"]).trials.map(each => each.verdict.outcome())
+    == [:passed, :passed, :unchecked]
+}
+
 type Many = Int where 1 <= it <= 12
 
 test "however long a burst is, a fault at its last pause is found behind the link" (

@@ -29,7 +29,7 @@ These were decided here. The owner may want them otherwise.
 - If a run with pauses can't begin, because the engine won't start, ends before the buffer has filled or is too slow to fill it, no further run is made. Standard error names its pattern and the reason. The runs that were made are reported, and the last line counts the patterns that weren't tried. That one is among them, even if some of its runs were made, and it has no answer line.
 - At `--limit`, a pause ends at once, and no engine is started. A run that was playing is never ok, and one that hadn't filled its buffer has no row. The last line counts the patterns that weren't finished as not tried, except one that has an answer line.
 - A run that `--limit` cuts short is reported with any fault that it had, which can make the exit code 1. A dropout in it doesn't settle its value in a search, so at the easiest value there's no answer line, and the exit code is 2.
-- The command has crashed if its own process died of a signal, or exited with a code other than 0, before the test began to end it. One that's still dumping its core has too. In an undisturbed run, only the end of the output counts.
+- The command has crashed if its own process died of a signal, or exited with a code other than 0, before the test began to end it. One that's still dumping its core has too, though if it has to be killed, the report gives signal 9. In an undisturbed run, only the end of the output counts.
 - A run with pauses that ends with its buffer dry, where the engine has been unfrozen and has written nothing for the last 500 ms, is ENDED EARLY as well as DROPOUT. So is one that `--limit` cuts short in that state.
 - A run that had played to its end by the limit counts in full, even if its engine was still being ended. If that was the last run, the test isn't out of time.
 - A stopped search's best value is the hardest that passed all of its repeats.

@@ -302,6 +302,6 @@ fn main() -> u8 {
     }
   })
 
-  if received is some(signal) { Signals.exit_with_signal(signal) }
+  if received is some(signal) { process.end_self_by(signal) }
   exit_code
 }

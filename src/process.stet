@@ -256,3 +256,14 @@ pub fn measure(link: Link) -> Size {
     total += count
   }
 }
+
+// Has this program end by a signal that it caught, and no longer catches.
+pub fn end_self_by(signal: unix.SignalKind) {
+  // If these two are left until the exit, about one in fifty ends up as a plain exit code.
+  if signal is :quit | :xcpu {
+    _ = unix.ProcessControl.signal(unix.Process.pid(), signal)
+    _ = tasks.sleep(grace)
+  }
+
+  Signals.exit_with_signal(signal)
+}

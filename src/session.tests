@@ -18,7 +18,11 @@ fn results(habits: Habits, patterns: [Str]) -> Results {
   results_with(habits, synth.plan(patterns))
 }
 
-fn trial(habits: Habits, pattern: Str) -> Trial { results(habits, [pattern]).trials[2] }
+fn trial(habits: Habits, pattern: Str) -> Trial {
+  require synth.plan([pattern]).longest_run() <= 24h  // The program refuses a longer one.
+
+  results(habits, [pattern]).trials[2]
+}
 
 fn Trial.faults(self) -> List<Fault> { Fault.all.filter(fault => @verdict.has(fault)) }
 

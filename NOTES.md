@@ -1,10 +1,5 @@
 # Notes
 
-## Open questions
-These were decided here. The owner may want them otherwise.
-
-- **Is a crash before the buffer has filled "during a run with pauses"?** It isn't. That run couldn't begin, as an earlier ticket has it, so it has no row, standard error gives the signal or the exit code, and the test stops.
-
 ## Rules that must always hold
 1. No sample is lost, repeated, reordered or made up: the samples received equal those played plus those still buffered.
 2. I'm told of a dropout exactly when the buffer ran dry, and of changed data exactly when a sample differs and the first that does was neither received nor waiting in the link at the run's first pause. One is never reported as the other.
@@ -26,7 +21,7 @@ These were decided here. The owner may want them otherwise.
 - The engine is the command that's given, and every process that it starts. One that a service runs for it, as with `docker run` or `ssh`, isn't frozen. The test can't tell that client from a real engine, so such a run can be called ok.
 - All counts are in frames, which have one sample for each channel.
 - Playback begins when the buffer first fills. The engine has `--startup` plus the buffer's length for that.
-- If a run with pauses can't begin, because the engine won't start, ends before the buffer has filled or is too slow to fill it, no further run is made. Standard error names its pattern and the reason. The runs that were made are reported, and the last line counts the patterns that weren't tried. That one is among them, even if some of its runs were made, and it has no answer line.
+- If a run with pauses can't begin, because the engine won't start, ends before the buffer has filled or is too slow to fill it, no further run is made. That run has no row, so a crash before the buffer has filled isn't ENDED EARLY. Standard error names its pattern and the reason, with any signal or exit code. The runs that were made are reported, and the last line counts the patterns that weren't tried. That one is among them, even if some of its runs were made, and it has no answer line.
 - At `--limit`, a pause ends at once, and no engine is started. A run that was playing is never ok, and one that hadn't filled its buffer has no row. The last line counts the patterns that weren't finished as not tried, except one that has an answer line.
 - A run that `--limit` cuts short is reported with any fault that it had, which can make the exit code 1. A dropout in it doesn't settle its value in a search, so at the easiest value there's no answer line, and the exit code is 2.
 - The command has crashed if its own process died of a signal, or exited with a code other than 0, before the test began to end it. One that's still dumping its core has too, though if it has to be killed, the report gives signal 9. In an undisturbed run, only the end of the output counts.
@@ -59,7 +54,7 @@ These were decided here. The owner may want them otherwise.
 - The report says so if the test itself woke 5 ms late or more, or late enough to explain a dropout. The verdict stands.
 - The report lists a run's first ten dropouts, and counts them all. Its times are rounded up to 0.1 ms.
 - Every process that the engine started is frozen, even an orphan or one that left its group. Each is stopped only once its parent has stopped, and is resumed before it. A pause's planned length counts from when the last of them was told to stop. It's confirmed only if /proc shows all of their threads stopped, both as it begins and as it ends. So on a kernel that doesn't list children in /proc, no run with pauses is ok.
-- After each run all of the engine's processes get SIGTERM, and SIGKILL a second later. One whose output has closed first gets a second to exit by itself, which `--limit` can cut to 100 ms. Its input is /dev/null, and its errors go to ours.
+- If the command's own process is still running after a run, all of the engine's processes get SIGTERM, and SIGKILL a second later. If it has ended by itself, the others are just killed. One whose output has closed first gets a second to exit by itself, which `--limit` can cut to 100 ms. Its input is /dev/null, and its errors go to ours.
 - After Ctrl-C, or any other fatal signal that can be caught, there's no report. The engine is resumed and ended, and the test ends by that signal. SIGINT, SIGTERM, SIGHUP, SIGQUIT and SIGXCPU stay ignored if they were when it started.
 - Rule 5 has a limit. After `kill -9`, a fault's signal such as SIGABRT, a second Ctrl-C, a panic or running out of memory, a helper process named stet-exec kills the engine a moment after the test exits. If that helper is killed too, parts of the engine can be left running or frozen.
 - Rule 11 has limits. The run that's cut short is compared in full, as rules 2 and 10 come first. That takes up to half a second for each gigabyte of its samples, on top of the second that an engine gets to exit. And a standard error that's full holds the test up until it's read.

@@ -16,5 +16,7 @@ run() {
 
 has() { grep -qE -- "$2" "$1" || { echo "expected '$2' in $1:"; cat "$1"; exit 1; }; }
 
+is_empty() { [ ! -s "$1" ] || { echo "expected nothing in $1:"; cat "$1"; exit 1; }; }
+
 # prints LINE...: checks that these lines are all of `out`.
 prints() { printf '%s\n' "$@" | diff - out || { cat err; exit 1; }; }

@@ -36,3 +36,8 @@ has out '^20ms .* DROPOUT, ENDED EARLY$'
 
 # A --watch that's given is used as it is.
 run 0 -b 1s --lead 20ms --watch 300ms -p 20ms python3 "$engine" hanging
+
+# There's no report if the sound is shorter than a run.
+run 2 -b 400ms -p 20ms head -c 130000 /dev/zero
+is_empty out
+has err 'but the test needs'

@@ -10,7 +10,6 @@ advice='writes are too small for the link.*try --pipe'
   || has err "$advice"
 
 briefly='--lead 30ms --watch 100ms'
-is_quiet() { [ ! -s err ] || { cat err; exit 1; }; }
 
 # No engine survives this pause. A write is small by the sound that it holds, and by the link's size.
 for case in 48000:2 48000:96 8000:4 192000:384; do
@@ -20,15 +19,19 @@ done
 
 for case in 48000:192 8000:32 48000:1000000 1000000:2000; do
   run 1 -r "${case%:*}" $briefly -p 150ms sh -c "echo > runs; dd if=/dev/zero bs=${case#*:}; true"
-  is_quiet
+  is_empty err
 done
 
 # A search's answer may be the link's too.
-run 0 --find pause --brief --step 250ms --repeat 1 -b 450ms $briefly -p 500ms dd if=/dev/zero bs=64
-has err "$advice"
+for buffer in 400ms 450ms; do
+  run 0 --find pause --brief --step 250ms --repeat 1 -b $buffer $briefly -p 500ms \
+    dd if=/dev/zero bs=64
+  prints '500ms: longest pause 250ms, 500ms gave DROPOUT'
+  has err "$advice"
+done
 
 # There's nothing to say if the link served it, or is a pipe already.
 run 0 -b 400ms $briefly -p 1ms dd if=/dev/zero bs=64
-is_quiet
+is_empty err
 run 1 --pipe $briefly -p 150ms dd if=/dev/zero bs=64
-is_quiet
+is_empty err

@@ -3,7 +3,7 @@
 import ./audio { Format, FrameBytes, due_by }
 import ./buffer { Buffer }
 import ./engine { Activity, Ending, Engine }
-import ./link { Link }
+import ./link_model { LinkModel }
 import ./pattern { Pattern }
 import ./stalls { Stalls }
 
@@ -76,30 +76,30 @@ pub type Playback {
   pub readonly format: Format,
   pub readonly began: MonotonicTime,
   pub readonly buffer: Buffer,
-  // A twin of the buffer that gets only the engine's own writing, and nothing that was waiting in
-  // the link at a freeze. The engine is read as fast as this one has room.
+  // The unaided buffer gets only the engine's own writing, and nothing that was waiting in the link
+  // at a freeze. The engine is read as fast as this one has room.
   pub readonly unaided: Buffer,
   pub readonly samples: List<u8>,    // all that was read, in order
-  pub readonly set_aside: Size = 0,  // how many of those frames the twin doesn't get
-  link: Link,
-  pub readonly stalls: Stalls,  // what the twin got from the link between the pauses
+  pub readonly set_aside: Size = 0,  // how many of those frames `unaided` doesn't get
+  link: LinkModel,
+  pub readonly stalls: Stalls,  // what the unaided buffer got from the link between the pauses
   pub readonly pauses: List<Pause> = [],
   pub readonly is_closed: Bool = false,     // whether the engine's output ended before the run did
   pub readonly quiet_since: Duration = 0s,  // The engine has written nothing since then.
   // The most that this program overslept. The engine can't be blamed for that.
-  pub readonly longest_stall: Duration = 0s,
+  pub readonly longest_holdup: Duration = 0s,
 }
   // Neither buffer gets a frame that wasn't read from the engine.
   claim @unaided.received + @set_aside <= @samples.size / @format.frame_bytes()
   claim @buffer.received + @link.head_start <= @unaided.received + @set_aside
 
-  // The twin is asked for the same frames, and is never better off.
+  // The unaided buffer is asked for the same frames, and is never better off.
   claim @unaided.capacity == @buffer.capacity
   claim @unaided.played + @unaided.silent == @buffer.played + @buffer.silent
   claim @unaided.buffered <= @buffer.buffered and @unaided.played <= @buffer.played
 
-  // Of all that was written before a resume, the twin gets no more than it could have played or
-  // held by the time of the freeze.
+  // Of all that was written before a resume, the unaided buffer gets no more than it could have
+  // played or held by the time of the freeze.
   claim every pause in @pauses {
     pause.written - @set_aside <= due_by(@format, pause.start) + @buffer.capacity
   }
@@ -158,7 +158,7 @@ pub fn record(setup: Setup, script: Script) -> Recording {
 
   if setup.time_left() <= 0s { fail Failure.out_of_time }
 
-  // Growing the list during playback would stall the listener. And running out of memory exits at
+  // Growing the list during playback would hold the listener up. And running out of memory exits at
   // once, so it had better happen while there's no engine to stop.
   var space = List<u8>()
   space.reserve(script.most_frames() * setup.format.frame_bytes())
@@ -225,13 +225,13 @@ fn listen(setup: Setup, script: Script, take space: List<u8>) -> Playback? {
   var playback = try fill(setup, space)
   time_allowed = setup.deadline - playback.began
   var expected_by = 0s, turn_ends = script.lead
-  playback.step(playback.limit(script))
+  playback.step(playback.frames_allowed(script))
   loop {
     invariant is_true_record(playback, setup)
 
     now = playback.buffer.time()
-    playback.note_stall(now - expected_by)
-    if playback.is_closed or playback.frames_read() >= playback.limit(script) { break }
+    playback.note_holdup(now - expected_by)
+    if playback.is_closed or playback.frames_read() >= playback.frames_allowed(script) { break }
     if now >= time_allowed { break }
 
     if now >= turn_ends {
@@ -252,11 +252,11 @@ fn listen(setup: Setup, script: Script, take space: List<u8>) -> Playback? {
 
       // There may be sound in the link, behind which the engine could stall unheard.
       activity: Activity = if script.pattern is none { :unknown } else { check_activity() }
-      playback.step(playback.limit(script), activity)
+      playback.step(playback.frames_allowed(script), activity)
     } else {
       // The link is small, so an engine could only refill slowly if it was read once a period.
       wait_for_output(expected_by - now)
-      playback.step(playback.limit(script))
+      playback.step(playback.frames_allowed(script))
     }
   }
 
@@ -267,10 +267,12 @@ fn listen(setup: Setup, script: Script, take space: List<u8>) -> Playback? {
   playback
 }
 
-fn Playback.note_stall(edit self, length: Duration) { @longest_stall = max(@longest_stall, length) }
+fn Playback.note_holdup(edit self, length: Duration) {
+  @longest_holdup = max(@longest_holdup, length)
+}
 
 // How many frames may have been read by now.
-fn Playback.limit(self, script: Script) -> Size {
+fn Playback.frames_allowed(self, script: Script) -> Size {
   script.max_frames + min(@set_aside, script.extra_frames)
 }
 
@@ -295,7 +297,7 @@ fn Playback.pause(edit self, length: Duration, deadline: MonotonicTime, script: 
   claim after Engine.freeze returned _ { Engine.resume called }
   claim @buffer.capacity == old @buffer.capacity and only_gained_reads(@samples, old @samples)
 
-  // Nothing is set aside that the twin could have played or held when the pause began.
+  // Nothing is set aside that the unaided buffer could have played or held when the pause began.
   claim if succeeds and @set_aside != old @set_aside {
     due = due_by(@format, result.start) - (old @unaided.played + old @unaided.silent)
     result.written - @set_aside
@@ -313,12 +315,13 @@ fn Playback.pause(edit self, length: Duration, deadline: MonotonicTime, script: 
     script.most_frames(),
   )
 
-  // Frames that the twin had room for weren't waiting. They just came after its last look.
+  // Frames that the unaided buffer had room for weren't waiting. They just came after its last
+  // look.
   room = @unaided.room_after(@format.frames_in(pause.start) - @unaided.asked())
   waiting = max(pause.written - @set_aside - @unaided.received - room, 0)
   @set_aside += waiting
   @link.hold(waiting)
-  @step(@limit(script))
+  @step(@frames_allowed(script))
   if not (last_step <= pause.start <= pause.end <= @buffer.time()) {
     panic("the monotonic clock never goes back")
   }
@@ -431,7 +434,7 @@ fn fill(setup: Setup, take samples: List<u8>) -> Playback? {
     buffer: Buffer.full(capacity),
     unaided: Buffer.full(capacity),
     samples,
-    link: Link(setup.link_frames),
+    link: LinkModel(setup.link_frames),
     stalls: Stalls(),
   }
 }
@@ -444,13 +447,14 @@ fn Playback.step(edit self, max_frames: Size, activity: Activity = :unknown) {
   claim @buffer.trace[..@buffer.trace.size - 1] == old @buffer.trace
   claim last Clock.monotonic returned time and @buffer.time() == time - old @began
 
-  // The twin plays what it had, and then receives every whole frame that wasn't set aside.
+  // The unaided buffer plays what it had, and then receives every whole frame that wasn't set
+  // aside.
   claim @set_aside == old @set_aside
   claim @unaided.silent - old @unaided.silent
     == max(@buffer.asked() - (old @buffer).asked() - old @unaided.buffered, 0)
   claim @unaided.received + @set_aside == @samples.size / @format.frame_bytes()
 
-  // The buffer gets as many, if they fit.
+  // The listener's buffer gets as many, if they fit.
   claim @buffer.buffered == @buffer.capacity
     or @buffer.received - old @buffer.received >= @unaided.received - old @unaided.received
 

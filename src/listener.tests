@@ -17,7 +17,7 @@ test "a fast engine is read at the rate of playback" {
   playback = recorded(Habits {}).playback
   buffer = playback.buffer
   expect (buffer.received, buffer.played, buffer.buffered, buffer.silent) == (220, 200, 20, 0)
-  expect playback.samples.size == 440 and not playback.is_closed and playback.longest_stall == 0s
+  expect playback.samples.size == 440 and not playback.is_closed and playback.longest_holdup == 0s
   expect not Engine.is_running
 }
 
@@ -31,7 +31,7 @@ test "playback doesn't begin until the buffer is full" {
   expect recorded(Habits { silent_for: 45ms, bytes_per_ms: 2 }).playback.buffer.silent == 0
 }
 
-test "a run reads no more than its limit" {
+test "a run reads no more than it's allowed" {
   playback = recorded(Habits {}, Script { ..undisturbed, max_frames: 70 }).playback
   expect playback.buffer.received == 70 and Engine.bytes_read == 140
 }
@@ -70,7 +70,7 @@ test "a burst's pauses and gaps have their planned lengths, and the watch follow
   playback = recorded(Habits {}, pausing("3x5ms/7ms")).playback
   expect playback.pauses.map(pause => (pause.start, pause.end))
     == [(10ms, 15ms), (22ms, 27ms), (34ms, 39ms)]
-  expect playback.buffer.asked() == 89 and playback.longest_stall == 0s
+  expect playback.buffer.asked() == 89 and playback.longest_holdup == 0s
 }
 
 test "a burst empties a buffer that outlasts each of its pauses" {

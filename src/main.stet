@@ -136,7 +136,7 @@ fn make_plan(options: Options, link_bytes: Size, began: MonotonicTime) -> Plan {
   plan
 }
 
-fn run_test(plan: Plan, link: process.Link, is_brief: Bool) -> u8 {
+fn run_test(plan: Plan, link: process.LinkKind, is_brief: Bool) -> u8 {
   claim before session.run(given) { given == plan }
 
   // What's printed is the report on this test's results.
@@ -282,7 +282,7 @@ fn until_fatal_signal(work: fn() -> u8) -> (u8, SignalKind?) {
 fn main() -> u8 {
   began = Clock.monotonic()
   options = cli.read<Options>("stutter") catch e { return cli.report(e) }
-  link: process.Link = if options.pipe { :pipe } else { :socket }
+  link: process.LinkKind = if options.pipe { :pipe } else { :socket }
   link_bytes = process.measure(link) catch process.NoLink {
     return complain("the engine didn't start: its output couldn't be set up")
   }

@@ -20,13 +20,13 @@ const recheck_delay = 50us
 
 // What the engine's standard output is. A pipe holds 64 KB, or a third of a second of CD sound,
 // and hands all of that over the moment that a pause ends. A socket can be cut to about 4 KB.
-pub type Link = socket | pipe
+pub type LinkKind = socket | pipe
 
 const pages_in_a_pipe = 16
 
 pub type Process {
   command: Command,
-  link: Link,
+  link: LinkKind,
   link_bytes: Size,
   deadline: MonotonicTime,
   running: Running? = none,
@@ -46,7 +46,7 @@ type Running {
 pub fn Process.new(
   program: Setting,
   arguments: [Text],
-  link: Link,
+  link: LinkKind,
   link_bytes: Size,
   deadline: MonotonicTime,
 ) -> Process {
@@ -229,7 +229,7 @@ fn discard(output: net.ConnId) {
 pub type NoLink {}
 
 // Returns our end, and then the engine's.
-fn open(link: Link) -> (net.Conn, net.Conn) {
+fn open(link: LinkKind) -> (net.Conn, net.Conn) {
   match link {
     :pipe => {
       :ok(ours, theirs) = Exec.pipe() else fail NoLink {}
@@ -246,7 +246,7 @@ fn open(link: Link) -> (net.Conn, net.Conn) {
 }
 
 // Fills a spare link, to see how many bytes it holds on this system.
-pub fn measure(link: Link) -> Size {
+pub fn measure(link: LinkKind) -> Size {
   (_ours, theirs) = open(link)
   filler = List.filled(65_536, u8(0))
   var total: Size = 0

@@ -11,7 +11,7 @@ import ./verdict { Doubt, Fault, Outcome }
 const max_listed_dropouts = 10
 
 // An idle desktop often wakes a program a millisecond or two late.
-const notable_stall = 5ms
+const notable_holdup = 5ms
 
 pub const slow_engine: LogLine =
   "the engine is slower than playback, as neither undisturbed run kept its buffer full"
@@ -139,7 +139,7 @@ fn details(setup: Setup, trial: Trial, lists_dropouts: Bool) -> List<Text> {
   var lines = List<Text>()
   if overrun(trial) is some(line) { lines.push(line) }
   if lists_dropouts { lines.append(dropout_details(format, trial)) }
-  if stall(setup, trial) is some(line) { lines.push(line) }
+  if holdup(setup, trial) is some(line) { lines.push(line) }
   if trial.verdict.change is some(change) {
     lines.push(
       "Changed data: {frames(change.frames)} unlike the undisturbed run, starting at {place(format, change.first)}."
@@ -168,14 +168,14 @@ fn overrun(trial: Trial) -> Text? {
 }
 
 // The listener can't tell its own lateness from the engine's, so it owns up to any that matters.
-fn stall(setup: Setup, trial: Trial) -> Text? {
-  held_up = "The test itself was held up for {ms(trial.longest_stall)} ms"
+fn holdup(setup: Setup, trial: Trial) -> Text? {
+  held_up = "The test itself was held up for {ms(trial.longest_holdup)} ms"
   shortfall = trial.needed - setup.capacity()
-  if 0 < shortfall <= setup.format.frames_in(trial.longest_stall) {
+  if 0 < shortfall <= setup.format.frames_in(trial.longest_holdup) {
     return "{held_up}, which may be why the buffer ran dry."
   }
 
-  if trial.longest_stall < notable_stall { return none }
+  if trial.longest_holdup < notable_holdup { return none }
   "{held_up}, which may have raised this run's figures."
 }
 
@@ -209,13 +209,14 @@ fn explain(format: Format, doubt: Doubt) -> Text {
       "the system didn't confirm that all of the engine was stopped for each whole pause"
     :nothing_new => "no more was read after the last pause than the link may have held before it"
     :carried_by_link(silence) => "the link carried it, as the engine's own writing would have left {amount(format, silence)} of silence"
-    :carried_through_stall(overrun) =>
-      "the link carried it through a stall, which outlasted the buffer by {amount(format, overrun)}"
+    :carried_through_stall(shortfall) => "the link carried it through a stall, which outlasted the buffer by {amount(format, shortfall)}"
   }
 }
 
 fn answer_lines(format: Format, answers: [Answer]) -> Text {
-  answers.map(answer => "{answer.pattern}: {finding(format, answer)}, {limit(answer)}\n").join("")
+  answers
+    .map(answer => "{answer.pattern}: {finding(format, answer)}, {obstacle(answer)}\n")
+    .join("")
 }
 
 fn finding(format: Format, answer: Answer) -> Text {
@@ -227,7 +228,7 @@ fn finding(format: Format, answer: Answer) -> Text {
 }
 
 // Why the search went no further.
-fn limit(answer: Answer) -> Text {
+fn obstacle(answer: Answer) -> Text {
   if not answer.is_finished { return "out of time" }
   failed = answer.failed else return "the end of the range"
   value = failed.attempt?.value else panic("a search's run has a value")

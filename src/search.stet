@@ -46,7 +46,8 @@ pub spec fn are_adjacent(
   }
 }
 
-// The values are ranked from the easiest, which is 0. Those in `cleared..limit` are still in doubt.
+// The values are ranked from the easiest, which is 0. Those in `cleared..failed_from` are still in
+// doubt.
 pub type Search {
   pub readonly goal: Goal,
   pub readonly least: Span,
@@ -54,9 +55,9 @@ pub type Search {
   fewest_steps: Size,
   count: Size,
   cleared: Size = 0,
-  limit: Size,
+  failed_from: Size,
 }
-  claim @cleared <= @limit <= @count and @count > 0
+  claim @cleared <= @failed_from <= @count and @count > 0
   claim @fewest_steps == @least.micros().ceil_div(@goal.step.micros())
   claim @fewest_steps + @count - 1 == @most.micros() / @goal.step.micros()
 
@@ -75,7 +76,7 @@ pub fn Search.between(goal: Goal, least: Span, most: Duration) -> Search? {
   fewest_steps = least.micros().ceil_div(goal.step.micros())
   count = most / goal.step - fewest_steps + 1
   if count > 0 {
-    Search { goal, least, most, fewest_steps, count, limit: count }
+    Search { goal, least, most, fewest_steps, count, failed_from: count }
   } else {
     none
   }
@@ -88,7 +89,7 @@ pub fn Search.passed(self) -> Value? {
 
 // The easiest value that has failed.
 pub fn Search.failed(self) -> Value? {
-  if @limit < @count { @value(@limit) } else { none }
+  if @failed_from < @count { @value(@failed_from) } else { none }
 }
 
 // The value to try, or none if the search is over.
@@ -101,7 +102,7 @@ pub fn Search.next(self) -> Value? {
 
   claim if result is none { are_adjacent(@passed(), @failed(), @goal, @least, @most) }
 
-  if @cleared < @limit { @value(@next_rank()) } else { none }
+  if @cleared < @failed_from { @value(@next_rank()) } else { none }
 }
 
 // Takes in whether the `next` value passed.
@@ -110,12 +111,12 @@ pub fn Search.note(edit self, has_passed: Bool) {
   claim @passed() == if has_passed { (old self).next() } else { (old self).passed() }
   claim @failed() == if has_passed { (old self).failed() } else { (old self).next() }
 
-  if has_passed { @cleared = @next_rank() + 1 } else { @limit = @next_rank() }
+  if has_passed { @cleared = @next_rank() + 1 } else { @failed_from = @next_rank() }
 }
 
 // The easiest comes first, so that each value that's assumed to pass lies between two that did.
 fn Search.next_rank(self) -> Size {
-  if @cleared == 0 { 0 } else { (@cleared + @limit) / 2 }
+  if @cleared == 0 { 0 } else { (@cleared + @failed_from) / 2 }
 }
 
 fn Search.value(self, rank: Size) -> Value {

@@ -23,7 +23,7 @@ pub type Trial {
   pub readonly buffered: Size,
   pub readonly needed: Size,
   pub readonly refill: Duration?,  // from the end of the last pause until the buffer was full again
-  pub readonly longest_stall: Duration,
+  pub readonly longest_holdup: Duration,
   pub readonly has_small_writes: Bool,
 }
   claim @received == @played + @buffered
@@ -113,7 +113,7 @@ spec fn has_figures_of(trial: Trial, recording: Recording) -> Bool {
 spec fn went_well(recording: Recording, attempt: Attempt?, watch: Duration) -> Bool {
   playback = recording.playback
   playback.unaided.silent == 0
-    and playback.stalls.overrun == 0
+    and playback.stalls.shortfall == 0
     and not has_ended_early(recording, attempt is not none)
     and not recording.is_cut_short
     and playback.pauses.size >= (attempt?.pattern.count else 0)
@@ -269,7 +269,7 @@ proof fn still_rests_on(answer: Answer, place: Int, earlier: [Trial], trials: [T
 
 // What passed is a value of the pattern's range, and the next harder failed or is out of range. An
 // unfinished search only says what passed.
-spec fn is_at_the_limit(answer: Answer, pattern: Pattern, goal: Goal, plan: Plan) -> Bool {
+spec fn is_at_the_edge(answer: Answer, pattern: Pattern, goal: Goal, plan: Plan) -> Bool {
   opaque
   (least, most) = plan.ends(goal, pattern)
   (answer.pattern, answer.target) == (pattern, goal.target)
@@ -354,11 +354,11 @@ pub fn run(plan: Plan) -> Results {
     }
   }
 
-  // Nobody is given a limit that wasn't tried in full, or that an easier run contradicts.
+  // Nobody is given an answer that wasn't tried in full, or that an easier run contradicts.
   claim if succeeds and plan.goal is some(goal) {
     result.answers.size <= plan.patterns.size and every place, answer in result.answers {
       rests_on(answer, place, result.trials, plan)
-        and is_at_the_limit(answer, plan.patterns[place], goal, plan)
+        and is_at_the_edge(answer, plan.patterns[place], goal, plan)
     }
   }
 
@@ -406,8 +406,7 @@ pub fn run(plan: Plan) -> Results {
 
     invariant if plan.goal is some(goal) {
       answers.size == place and every at, answer in answers {
-        rests_on(answer, at, trials, plan)
-          and is_at_the_limit(answer, plan.patterns[at], goal, plan)
+        rests_on(answer, at, trials, plan) and is_at_the_edge(answer, plan.patterns[at], goal, plan)
       }
     }
 
@@ -480,7 +479,7 @@ fn run_search(
   claim if fails :interrupted { listener.record failed :interrupted }
   claim every at in old trials.size..trials.size { is_of_search(trials[at], place, goal, plan) }
   claim if succeeds { rests_on(result, place, trials, plan) }
-  claim if succeeds { is_at_the_limit(result, plan.patterns[place], goal, plan) }
+  claim if succeeds { is_at_the_edge(result, plan.patterns[place], goal, plan) }
 
   pattern = plan.patterns[place]
   var search = plan.search_of(goal, pattern) else panic("a range with no values is refused")
@@ -734,7 +733,7 @@ fn summarize(
     } else {
       none
     },
-    longest_stall: playback.longest_stall,
+    longest_holdup: playback.longest_holdup,
     has_small_writes: recording.write_bytes is some(bytes) and plan.setup.is_small_write(bytes),
   }
 }

@@ -110,8 +110,8 @@ test "there are no results if an undisturbed run can't begin" {
 }
 
 test "there are no results if a run with pauses is interrupted as it begins" {
-  stalls = Habits { good_starts: 2, bad_start: :stays_silent }
-  expect tasks.limit_waits(170ms, () => results(stalls, ["5ms"])) fails :interrupted
+  mute = Habits { good_starts: 2, bad_start: :stays_silent }
+  expect tasks.limit_waits(170ms, () => results(mute, ["5ms"])) fails :interrupted
   expect Engine.starts == 3
 }
 
@@ -263,8 +263,8 @@ test "whenever a stall comes, a run is ok just if the buffer would outlast it wi
   for ms in 3..73 + length + 40 + link_frames {
     level -= 1
     lowest = min(lowest, level)
-    is_held_up = 0 <= ms - ms_until_stall < ms_stalled or 0 <= ms - 73 < length
-    if not is_held_up { level = min(level + 8, 20) }
+    is_idle = 0 <= ms - ms_until_stall < ms_stalled or 0 <= ms - 73 < length
+    if not is_idle { level = min(level + 8, 20) }
   }
 
   habits = Habits { bytes_per_ms: 16, ms_until_stall, ms_stalled }
@@ -341,8 +341,8 @@ test "a value fails if only its last repeat does" {
 }
 
 test "a search that a run can't begin in has no answer, and keeps its runs" {
-  stalls = Habits { good_starts: 5, bad_start: :stays_silent }
-  found = results_with(stalls, synth.search(:buffer, 10ms, ["30ms", "5ms", "6ms"]))
+  mute = Habits { good_starts: 5, bad_start: :stays_silent }
+  found = results_with(mute, synth.search(:buffer, 10ms, ["30ms", "5ms", "6ms"]))
   expect found.tried() == [20, 20, 20] and found.answers.size == 1
   expect found.untried?.count == 2 and found.untried?.reason == :too_slow_to_start(60ms)
 }
@@ -419,15 +419,15 @@ test "there are no results if the undisturbed runs weren't finished in time" {
 }
 
 test "a test that runs out of time while an engine starts keeps the runs before it" {
-  stalls = Habits { good_starts: 3, bad_start: :stays_silent }
-  (found, _) = results_within(300ms, stalls, synth.plan(["30ms", "5ms", "6ms"]))
+  mute = Habits { good_starts: 3, bad_start: :stays_silent }
+  (found, _) = results_within(300ms, mute, synth.plan(["30ms", "5ms", "6ms"]))
   expect found?.trials.map(each => each.faults()) == [[], [], [:dropout]]
   expect found?.untried?.count == 2 and found?.untried?.reason == :out_of_time
 }
 
 test "a run that can't begin before the limit isn't out of time" {
-  stalls = Habits { good_starts: 2, bad_start: :stays_silent }
-  (found, _) = results_within(1s, stalls, synth.plan(["5ms"]))
+  mute = Habits { good_starts: 2, bad_start: :stays_silent }
+  (found, _) = results_within(1s, mute, synth.plan(["5ms"]))
   expect found?.untried?.reason == :too_slow_to_start(70ms)
 }
 

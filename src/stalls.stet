@@ -5,12 +5,12 @@ import ./audio { FrameBytes }
 pub type Stalls {
   // How many frames fewer the buffer would hold, if the link had given it nothing in a stall.
   owed: Size = 0,
-  pub readonly overrun: Size = 0,          // the most frames that it would then have been short of
+  pub readonly shortfall: Size = 0,        // the most frames that it would then have been short of
   pub readonly idle_since: Duration = 0s,  // when the engine was last seen to write, or to try to
 
   // These are from the last look that found the engine free to write.
   bytes_written: Size = 0,
-  lead: Int = 0,           // how many more frames it had written than the buffer had received
+  backlog: Int = 0,        // how many more frames it had written than the buffer had received
   was_free: Bool = false,  // whether that was the latest look
 }
 
@@ -36,11 +36,11 @@ pub fn Stalls.note(
     }
     :free(bytes_written) => {
       // It may have been waiting at any time that it wasn't seen, so then only a gain counts.
-      lead = bytes_written / frame_bytes - received
-      if @was_free or lead > @lead { @owed = max(@owed + @lead - lead, 0) }
+      backlog = bytes_written / frame_bytes - received
+      if @was_free or backlog > @backlog { @owed = max(@owed + @backlog - backlog, 0) }
       if bytes_written != @bytes_written { @idle_since = now }
       @bytes_written = bytes_written
-      @lead = lead
+      @backlog = backlog
     }
   }
 
@@ -49,5 +49,5 @@ pub fn Stalls.note(
 
 // Plays `due` frames from a buffer that holds `buffered`.
 pub fn Stalls.play(edit self, due: Size, buffered: Size) {
-  @overrun = max(@overrun, @owed + due - buffered)
+  @shortfall = max(@shortfall, @owed + due - buffered)
 }

@@ -12,18 +12,18 @@ fn after(looks: [Activity]) -> Stalls {
 fn having_written(counts: [Size]) -> List<Activity> { counts.map(count => Activity.free(count)) }
 
 test "stalls add up unless the engine makes up for them in between" {
-  expect after(having_written([50, 50, 50, 53, 53, 53])).overrun == 0
-  expect after(having_written([50, 50, 50, 51, 51, 51])).overrun == 2
+  expect after(having_written([50, 50, 50, 53, 53, 53])).shortfall == 0
+  expect after(having_written([50, 50, 50, 51, 51, 51])).shortfall == 2
 }
 
 test "what's written ahead of a stall doesn't cover it" {
   stalls = after(having_written([10, 99, 99, 99, 99]))
-  expect stalls.overrun == 1 and stalls.idle_since == 1ms
+  expect stalls.shortfall == 1 and stalls.idle_since == 1ms
 }
 
 test "a wait for room ends a stall, and a time that wasn't seen doesn't add to one" {
   stall = having_written([50, 50, 50])
-  expect after(stall + [:waiting_for_room] + stall).overrun == 0
-  expect after(stall + [:unknown, :unknown, :free(50)]).overrun == 0
-  expect after(stall + [:unknown] + stall).overrun == 2
+  expect after(stall + [:waiting_for_room] + stall).shortfall == 0
+  expect after(stall + [:unknown, :unknown, :free(50)]).shortfall == 0
+  expect after(stall + [:unknown] + stall).shortfall == 2
 }

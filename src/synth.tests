@@ -101,8 +101,8 @@ fn Synth.ms_stalled_by(self, time: MonotonicTime) -> Int {
 }
 
 fn Synth.write(edit self, bytes: Size) {
-  limit = min(@bytes_read + @habits.link_bytes, @last_byte)
-  @bytes_made = min(@bytes_made + bytes, limit)
+  most = min(@bytes_read + @habits.link_bytes, @last_byte)
+  @bytes_made = min(@bytes_made + bytes, most)
 }
 
 fn Synth.note(edit self, event: Event) { @diary.push((Clock.monotonic(), event)) }

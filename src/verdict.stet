@@ -42,7 +42,7 @@ pub type Doubt =
   | not_seen_to_stop
   | nothing_new  // All that was read after the last pause may have been written before it.
   | carried_by_link(silent_frames: Size)  // what the listener would have heard without it
-  | carried_through_stall(overrun_frames: Size)
+  | carried_through_stall(shortfall: Size)
 
 pub table Fault | label: Str {
   dropout       | "DROPOUT"
@@ -96,7 +96,7 @@ pub fn judge(
   // A run passes if, and only if, it was carried out in full and nothing went wrong.
   claim (result.outcome() is :passed)
     == (playback.unaided.silent == 0
-      and playback.stalls.overrun == 0
+      and playback.stalls.shortfall == 0
       and comparison is :same
       and not is_slow
       and not has_ended_early(recording, planned_pauses > 0)
@@ -167,8 +167,8 @@ fn find_doubts(
 
   Playback { buffer, unaided, stalls, .. } = recording.playback
   if buffer.silent == 0 and unaided.silent > 0 { doubts.push(:carried_by_link(unaided.silent)) }
-  if unaided.silent == 0 and stalls.overrun > 0 {
-    doubts.push(:carried_through_stall(stalls.overrun))
+  if unaided.silent == 0 and stalls.shortfall > 0 {
+    doubts.push(:carried_through_stall(stalls.shortfall))
   }
 
   doubts
@@ -179,9 +179,9 @@ fn follows_a_pause(recording: Recording, change: Change) -> Bool {
   recording.playback.pauses.first() is some(first) and change.first >= first.written
 }
 
-// Pauses that run over can use up the run's limit on frames before the watch is done. It's enough
-// that the rest of the watch is in the unaided buffer, since that has been compared and can't drop
-// out.
+// Pauses that run over can use up the frames that a run may read before the watch is done. It's
+// enough that the rest of the watch is in the unaided buffer, since that has been compared and
+// can't drop out.
 fn frames_unwatched(playback: Playback, watch: Duration) -> Size? {
   last = try playback.pauses.last()
   covered = playback.unaided.received + playback.unaided.silent

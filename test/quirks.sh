@@ -23,8 +23,8 @@ has out '^3 runs: 3 ok; 1 pattern not tried$'
 has err '30ms'
 
 # A pattern that wasn't tried outranks a run that's UNCHECKED.
-stalls='echo >> runs; [ $(wc -l < runs) -le 3 ] || exec sleep 60; exec cat /dev/urandom'
-run 2 --startup 500ms --buffer 500ms --watch 100ms -p 20ms -p 2x5ms/5ms -p 40ms sh -c "$stalls"
+mute='echo >> runs; [ $(wc -l < runs) -le 3 ] || exec sleep 60; exec cat /dev/urandom'
+run 2 --startup 500ms --buffer 500ms --watch 100ms -p 20ms -p 2x5ms/5ms -p 40ms sh -c "$mute"
 has out '^3 runs: 2 ok, 1 UNCHECKED; 2 patterns not tried$'
 has err "2x5ms/5ms.* hadn't filled the buffer after 1s$"
 

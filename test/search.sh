@@ -1,5 +1,5 @@
 #!/bin/sh
-# Has the built program, $PROGRAM, search for the limits of real engines.
+# Has the built program, $PROGRAM, search for the smallest buffers and longest pauses of real engines.
 . "$(dirname "$0")/checks.sh"
 
 # With no -p, the pattern is one pause as long as the buffer. Each value has three runs.

@@ -2,19 +2,19 @@
 //
 // The test empties the real link at each freeze, to see what the engine writes afterward. What it
 // finds is a head start that the listener is still owed. But the engine can then fill the link
-// again, so without a limit the listener would gain another link's worth at every pause.
+// again, so without a cap the listener would gain another link's worth at every pause.
 
-pub type Link {
+pub type LinkModel {
   pub readonly size: Size,
   pub readonly head_start: Size = 0,
   streak: Size = 0,  // how many frames have been read since the real link was last found empty
 }
   claim @head_start <= @size
 
-pub fn Link.new(size: Size) -> Link { Link { size } }
+pub fn LinkModel.new(size: Size) -> LinkModel { LinkModel { size } }
 
 // Takes in the frames that were waiting at a freeze.
-pub fn Link.hold(edit self, waiting: Size) {
+pub fn LinkModel.hold(edit self, waiting: Size) {
   claim @head_start <= old @head_start + waiting
 
   // An engine can enlarge its own link.
@@ -25,7 +25,7 @@ pub fn Link.hold(edit self, waiting: Size) {
 
 // How many frames reach a buffer that has `room`, at a look that read `written` new ones. If that
 // was all that it asked for, more may be waiting.
-pub fn Link.deliver(edit self, written: Size, got_all: Bool, room: Size) -> Size {
+pub fn LinkModel.deliver(edit self, written: Size, got_all: Bool, room: Size) -> Size {
   claim min(written, room) <= result <= room
   claim result + @head_start <= written + old @head_start
 
@@ -44,7 +44,7 @@ pub fn Link.deliver(edit self, written: Size, got_all: Bool, room: Size) -> Size
 }
 
 test "what was waiting is delivered as the buffer has room, up to the link's size" {
-  var link = Link(10)
+  var link = LinkModel(10)
   link.hold(8)
   expect link.deliver(0, false, 3) == 3
   link.hold(8)
@@ -52,14 +52,14 @@ test "what was waiting is delivered as the buffer has room, up to the link's siz
 }
 
 test "an engine's backlog and the head start together are no more than the link holds" {
-  var link = Link(10)
+  var link = LinkModel(10)
   link.hold(10)
   for _ in 0..3 { expect link.deliver(2, true, 2) == 2 }
   expect link.deliver(0, false, 99) == 4
 }
 
 test "a link that's found to hold more than was measured delivers it all" {
-  var link = Link(10)
+  var link = LinkModel(10)
   link.hold(50)
   expect link.deliver(0, false, 99) == 50
 }

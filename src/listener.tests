@@ -1,4 +1,3 @@
-import sim
 import tasks
 import ./buffer { Dropout }
 import ./synth { Habits, setup, synth }
@@ -8,8 +7,7 @@ with Engine = synth()
 const undisturbed = Script { lead: 200ms, max_frames: 1000 }
 
 fn recorded(habits: Habits, script: Script = undisturbed) -> Recording {
-  sim.set_max_delay(0ms)
-  Engine.habits = habits
+  Engine.prepare(habits)
   record(setup, script)
 }
 
@@ -103,8 +101,7 @@ fn recorded_for(
   script: Script,
   period: Duration = 1ms,
 ) -> Recording? {
-  sim.set_max_delay(0ms)
-  Engine.habits = habits
+  Engine.prepare(habits)
   deadline = Clock.monotonic() + time
   recording: Recording? = record(Setup { ..setup, period, deadline }, script) catch :out_of_time {
     none

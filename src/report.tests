@@ -1,4 +1,3 @@
-import sim
 import ./engine { Engine }
 import ./pattern { Span }
 import ./search { Target }
@@ -8,8 +7,7 @@ import ./synth { Habits, synth }
 with Engine = synth()
 
 fn report_with(habits: Habits, plan: Plan) -> Text {
-  sim.set_max_delay(0ms)
-  Engine.habits = habits
+  Engine.prepare(habits)
   render(plan, session.run(plan))
 }
 
@@ -252,7 +250,7 @@ test "the whole report on two searches" {
 }
 
 test "a brief report has only the answers" {
-  sim.set_max_delay(0ms)
+  Engine.prepare(Habits {})
   plan = synth.search(:buffer, 5ms, ["2x12ms/15ms", "30ms"])
   expect render(plan, session.run(plan), is_brief: true) == """
     2x12ms/15ms: smallest buffer 15ms (15 frames), 10ms gave DROPOUT

@@ -1,4 +1,3 @@
-import sim
 import tasks
 import ./engine { Engine }
 import ./listener { Setup }
@@ -9,8 +8,7 @@ import ./verdict { Fault, Outcome }
 with Engine = synth()
 
 fn results_with(habits: Habits, plan: Plan) -> Results {
-  sim.set_max_delay(0ms)
-  Engine.habits = habits
+  Engine.prepare(habits)
   run(plan)
 }
 
@@ -200,15 +198,9 @@ test "a block that came just before a freeze is the engine's own, if the buffer 
 
 // Tries one pattern over a link of any size, and watches for longer than that and the buffer.
 fn trial_over(link_frames: Size, habits: Habits, pattern: Str) -> Trial {
-  sim.set_max_delay(0ms)
-  Engine.habits = Habits { ..habits, link_bytes: 2 * link_frames }
   setup = Setup { ..synth.setup, link_frames }
-  run(Plan {
-    ..synth.plan([pattern]),
-    setup,
-    lead: 70ms,
-    watch: 40ms + link_frames * 1ms,
-  }).trials[2]
+  plan = Plan { ..synth.plan([pattern]), setup, lead: 70ms, watch: 40ms + link_frames * 1ms }
+  results_with(Habits { ..habits, link_bytes: 2 * link_frames }, plan).trials[2]
 }
 
 type Few = Int where 1 <= it <= 4

@@ -84,7 +84,13 @@ pub shared type Synth {
   worked_until: MonotonicTime = MonotonicTime.distant_past(),
 }
 
-pub fn synth(habits: Habits = Habits {}) -> Synth { Synth { habits } }
+pub fn synth() -> Synth { Synth {} }
+
+// Sets a simulation up. No task wakes late in it, so a run's figures are exact.
+pub fn Synth.prepare(edit self, habits: Habits) {
+  sim.set_max_delay(0ms)
+  @habits = habits
+}
 
 // Makes the bytes that it has had time for.
 fn Synth.work(edit self) {

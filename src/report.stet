@@ -129,8 +129,7 @@ fn label(trial: Trial) -> Text {
   match trial.verdict.outcome() {
     :passed => "ok"
     :unchecked => "UNCHECKED"
-    :failed =>
-      Fault.all.filter(fault => trial.verdict.has(fault)).map(fault => fault.label).join(", ")
+    :failed => trial.verdict.faults().map(fault => fault.label).join(", ")
   }
 }
 

@@ -22,8 +22,6 @@ fn trial(habits: Habits, pattern: Str) -> Trial {
   results(habits, [pattern]).trials[2]
 }
 
-fn Trial.faults(self) -> List<Fault> { Fault.all.filter(fault => @verdict.has(fault)) }
-
 fn outcome(habits: Habits, patterns: [Str]) -> Outcome {
   verdict.overall(results(habits, patterns).trials.map(each => each.verdict))
 }
@@ -57,15 +55,15 @@ test "a pattern counts as not tried if one of its repeats can't begin" {
 
 test "a dropout and changed data are different faults" {
   skips = Habits { on_resume: :skips_a_frame }
-  expect trial(Habits {}, "5ms").faults() == []
-  expect trial(Habits {}, "30ms").faults() == [:dropout]
-  expect trial(skips, "5ms").faults() == [:changed_data]
-  expect trial(skips, "30ms").faults() == [:dropout, :changed_data]
+  expect trial(Habits {}, "5ms").verdict.faults() == []
+  expect trial(Habits {}, "30ms").verdict.faults() == [:dropout]
+  expect trial(skips, "5ms").verdict.faults() == [:changed_data]
+  expect trial(skips, "30ms").verdict.faults() == [:dropout, :changed_data]
 }
 
 test "the verdict goes by the measured pause, and not by the planned one" {
   overrun = trial(Habits { ms_to_stop: 30 }, "5ms")
-  expect overrun.faults() == [:dropout] and overrun.needed == 30
+  expect overrun.verdict.faults() == [:dropout] and overrun.needed == 30
   expect overrun.pauses.map(pause => pause.length()) == [30ms]
 }
 
@@ -78,20 +76,22 @@ test "a slower engine takes longer to refill, and one with no time to spare neve
 
 test "an engine that crashes when it's resumed has ended early" {
   crashed = trial(Habits { on_resume: :crashes }, "3x5ms/20ms")
-  expect crashed.faults() == [:ended_early] and crashed.verdict.early_end == :closed(:exited(7))
+  expect crashed.verdict.faults() == [:ended_early]
+    and crashed.verdict.early_end == :closed(:exited(7))
   expect crashed.verdict.doubts == [:pauses_missed(1), :nothing_new]
 }
 
 test "a crash is reported though the run is over before its output is" {
   plan = Plan { ..synth.plan(["1ms"]), watch: 1ms }
   crashed = results_with(Habits { on_resume: :crashes, is_seen_to_stop: false }, plan).trials[2]
-  expect crashed.faults() == [:ended_early] and crashed.verdict.early_end == :crashed(:exited(7))
+  expect crashed.verdict.faults() == [:ended_early]
+    and crashed.verdict.early_end == :crashed(:exited(7))
 }
 
 test "a crash is still reported if the engine then won't start again" {
   locking = Habits { on_resume: :crashes, good_starts: 3, bad_start: :exits_at_once }
   trials = results(locking, ["5ms", "6ms"]).trials
-  expect trials.map(each => each.faults()) == [[], [], [:ended_early]]
+  expect trials.map(each => each.verdict.faults()) == [[], [], [:ended_early]]
 }
 
 test "no pattern is tried after one whose run can't begin" {
@@ -115,9 +115,9 @@ test "there are no results if a run with pauses is interrupted as it begins" {
 
 test "an engine that hangs when it's resumed doesn't pass, even if the buffer outlasts the run" {
   hangs = Habits { on_resume: :hangs }
-  expect trial(hangs, "5ms").faults() == [:dropout]
+  expect trial(hangs, "5ms").verdict.faults() == [:dropout]
   brief = run(Plan { ..synth.plan(["5ms"]), watch: 10ms }).trials[2]
-  expect brief.faults() == [] and brief.verdict.doubts == [:nothing_new]
+  expect brief.verdict.faults() == [] and brief.verdict.doubts == [:nothing_new]
 }
 
 test "an engine that never repeats its sound isn't blamed for changed data, and doesn't pass" {
@@ -130,7 +130,7 @@ test "an engine that never repeats its sound isn't blamed for changed data, and 
 test "a difference that came before any pause isn't changed data, and doesn't pass" {
   reseeded = Habits { reseeded_from_byte: 0 }
   expect trial(reseeded, "5ms").verdict.outcome() == :unchecked
-  expect trial(reseeded, "30ms").faults() == [:dropout]
+  expect trial(reseeded, "30ms").verdict.faults() == [:dropout]
 }
 
 test "the first frame that differs is changed data just if it was written after the first pause" {
@@ -150,7 +150,7 @@ test "a pause that the system didn't confirm doesn't pass" {
 }
 
 test "an engine that's too slow drops out undisturbed" {
-  expect results(Habits { bytes_per_ms: 1 }, ["1ms"]).trials[0].faults() == [:dropout]
+  expect results(Habits { bytes_per_ms: 1 }, ["1ms"]).trials[0].verdict.faults() == [:dropout]
 }
 
 test "an engine has to play for as long as the longest run" {
@@ -168,7 +168,7 @@ test "a long burst is made in full, though each pause runs a little over" {
 
 test "a burst that runs so far over that the reference is used up doesn't pass" {
   burst = trial(Habits { ms_to_stop: 4 }, "200x1ms/3ms")
-  expect burst.faults() == [] and burst.verdict.doubts.first() is some(:pauses_missed(_))
+  expect burst.verdict.faults() == [] and burst.verdict.doubts.first() is some(:pauses_missed(_))
 }
 
 test "a burst that runs so far over that part of the watch is lost doesn't pass" {
@@ -287,35 +287,37 @@ test "however long a burst is, a fault at its last pause is found behind the lin
   )
 
   habits = Habits { bytes_per_ms: 2 * link_frames, on_resume, calm_resumes: count - 1 }
-  expect trial_over(link_frames, habits, "{count}x2ms/{gap}ms").faults() == [fault]
+  expect trial_over(link_frames, habits, "{count}x2ms/{gap}ms").verdict.faults() == [fault]
 }
 
-fn Trial.time(self) -> Duration? { @attempt?.value?.time }
+fn time_tried(made: Trial) -> Duration? { made.attempt?.value?.time }
 
 // The values of the runs with pauses, in milliseconds.
-fn Results.tried(self) -> List<Int> { @trials.filter_map(each => each.time()?.ms()) }
+fn tried(found: Results) -> List<Int> { found.trials.filter_map(each => time_tried(each)?.ms()) }
 
 // What passed, and what failed.
-fn Answer.times(self) -> (Duration?, Duration?) { (@passed?.time, @failed?.time()) }
+fn times(answer: Answer) -> (Duration?, Duration?) {
+  (answer.passed?.time, answer.failed?.attempt?.value?.time)
+}
 
 test "each pattern has its own search for the smallest buffer" {
   found = results_with(Habits {}, synth.search(:buffer, 2ms, ["9ms", "30ms"]))
-  expect found.tried() == [20, 20, 10, 10, 4, 6, 8, 20] and Engine.starts == 10
-  expect found.answers.map(answer => answer.times()) == [(10ms, 8ms), (none, 20ms)]
+  expect tried(found) == [20, 20, 10, 10, 4, 6, 8, 20] and Engine.starts == 10
+  expect found.answers.map(answer => times(answer)) == [(10ms, 8ms), (none, 20ms)]
   expect found.trials[2..].map(each => each.pauses[0].start.ms())
     == [10, 17, 10, 17, 10, 10, 10, 10]
 }
 
 test "a search for the longest pause keeps the pattern's count and gap" {
   found = results_with(Habits {}, synth.search(:pause, 6ms, ["2x35ms/15ms", "13ms"]))
-  expect found.answers.map(answer => answer.times()) == [(18ms, 24ms), (12ms, none)]
+  expect found.answers.map(answer => times(answer)) == [(18ms, 24ms), (12ms, none)]
   expect found.trials[2].pauses.map(pause => (pause.start, pause.end))
     == [(10ms, 16ms), (31ms, 37ms)]
 }
 
 test "a buffer that the period forbids isn't tried" {
   found = results_with(Habits {}, synth.search(:buffer, 500us, ["1ms"]))
-  expect found.answers[0].times() == (2ms, none)
+  expect times(found.answers[0]) == (2ms, none)
 }
 
 test "the default watch follows the buffer that's tried, and one that's given doesn't" {
@@ -328,14 +330,15 @@ test "the default watch follows the buffer that's tried, and one that's given do
 test "a value fails if only its last repeat does" {
   once = Habits { on_resume: :skips_a_frame, calm_starts: [3, 4, 5, 7, 8] }
   found = results_with(once, synth.search(:buffer, 5ms, ["2ms"]))
-  expect found.tried() == [20, 20, 10, 10, 15, 15] and found.answers[0].times() == (15ms, 10ms)
-  expect found.answers[0].failed == found.trials[5] and found.trials[5].faults() == [:changed_data]
+  expect tried(found) == [20, 20, 10, 10, 15, 15] and times(found.answers[0]) == (15ms, 10ms)
+  expect found.answers[0].failed == found.trials[5]
+    and found.trials[5].verdict.faults() == [:changed_data]
 }
 
 test "a search that a run can't begin in has no answer, and keeps its runs" {
   mute = Habits { good_starts: 5, bad_start: :stays_silent }
   found = results_with(mute, synth.search(:buffer, 10ms, ["30ms", "5ms", "6ms"]))
-  expect found.tried() == [20, 20, 20] and found.answers.size == 1
+  expect tried(found) == [20, 20, 20] and found.answers.size == 1
   expect found.untried?.count == 2 and found.untried?.reason == :too_slow_to_start(60ms)
 }
 
@@ -354,7 +357,7 @@ test "however the runs go, an answer is a step from what failed, and all up to i
   plan = Plan { ..synth.search(target, step * 1ms, ["{length + 10}ms"]), repeats }
   found = results_with(Habits { on_resume, calm_starts }, plan)
   runs = found.trials[2..]
-  (passed, failed) = found.answers[0].times()
+  (passed, failed) = times(found.answers[0])
   (easiest, hardest, stride) = match target {
     :buffer => (20 / step * step * 1ms, max(step, 2) * 1ms, -step * 1ms)
     :pause => (step * 1ms, (length + 10) / step * step * 1ms, step * 1ms)
@@ -367,9 +370,9 @@ test "however the runs go, an answer is a step from what failed, and all up to i
   }
 
   expect failed == if best == hardest { none } else { best + stride }
-  expect runs.count(each => each.time() == best) == repeats
+  expect runs.count(each => time_tried(each) == best) == repeats
   for each in runs {
-    time = each.time() else panic("a search's run has a value")
+    time = time_tried(each) else panic("a search's run has a value")
     if (best - time) / stride >= 0 { expect each.verdict.outcome() == :passed }
   }
 }
@@ -413,7 +416,7 @@ test "there are no results if the undisturbed runs weren't finished in time" {
 test "a test that runs out of time while an engine starts keeps the runs before it" {
   mute = Habits { good_starts: 3, bad_start: :stays_silent }
   (found, _) = results_within(300ms, mute, synth.plan(["30ms", "5ms", "6ms"]))
-  expect found?.trials.map(each => each.faults()) == [[], [], [:dropout]]
+  expect found?.trials.map(each => each.verdict.faults()) == [[], [], [:dropout]]
   expect found?.untried?.count == 2 and found?.untried?.reason == :out_of_time
 }
 
@@ -433,7 +436,9 @@ test "a run that's cut short keeps the faults that it had, and is otherwise unch
   plan = Plan { ..synth.plan(["5ms"]), watch: 200ms }
   (some(found), _) = results_within(550ms, Habits { on_resume }, plan) else panic("it got that far")
   cut = found.trials[2]
-  expect cut.faults() == faults and cut.verdict.is_cut_short() and cut.verdict.outcome() != :passed
+  expect cut.verdict.faults() == faults
+    and cut.verdict.is_cut_short()
+    and cut.verdict.outcome() != :passed
   expect found.untried?.reason == :out_of_time
 }
 
@@ -472,13 +477,12 @@ test "wherever a search is stopped, its answer is the hardest value that passed 
   (some(found), _) = results_within(each(20..120) * 7ms, Habits {}, plan) else return
   passes = found.trials[2..].count(trial => trial.verdict.outcome() is :passed)
   if found.untried is none {
-    expect found.answers.map(answer => (answer.times(), answer.is_finished))
-      == [((10ms, 8ms), true)]
+    expect found.answers.map(answer => (times(answer), answer.is_finished)) == [((10ms, 8ms), true)]
   } else if passes < 2 {
     expect found.answers.is_empty()
   } else {
     best = if passes < 4 { 20ms } else { 10ms }
-    expect found.answers.map(answer => (answer.times(), answer.is_finished))
+    expect found.answers.map(answer => (times(answer), answer.is_finished))
       == [((best, none), false)]
   }
 }
@@ -492,7 +496,7 @@ test "changed data fails a search, even in the run that was cut short" {
 test "a dropout in the run that was cut short doesn't finish its search" {
   plan = Plan { ..synth.search(:pause, 30ms, ["30ms"]), watch: 200ms }
   (some(found), _) = results_within(650ms, Habits {}, plan) else panic("it got that far")
-  expect found.trials[2].faults() == [:dropout] and found.answers.is_empty()
+  expect found.trials[2].verdict.faults() == [:dropout] and found.answers.is_empty()
   expect found.search_outcome() != :failed
 }
 
@@ -522,7 +526,7 @@ test "the 500 ms count from the engine's last write, and not from when the link 
 test "sound that comes back hasn't ended early, however long it was frozen or silent for" {
   (pattern, ms_to_wake) = each(("900ms", Size(0)), ("5ms", Size(590)))
   plan = Plan { ..synth.plan([pattern]), watch: 600ms }
-  expect results_with(Habits { ms_to_wake }, plan).trials[2].faults() == [:dropout]
+  expect results_with(Habits { ms_to_wake }, plan).trials[2].verdict.faults() == [:dropout]
 }
 
 type Midway = Int where 21 <= it <= 80

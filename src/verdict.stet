@@ -197,6 +197,8 @@ pub fn Verdict.has(self, fault: Fault) -> Bool {
   }
 }
 
+pub fn Verdict.faults(self) -> List<Fault> { Fault.all.filter(fault => @has(fault)) }
+
 // Whether the buffer ran dry, or would have but for the link.
 pub fn Verdict.ran_short(self) -> Bool {
   @has(:dropout) or @doubts.any(doubt => doubt is :carried_by_link(_) | :carried_through_stall(_))

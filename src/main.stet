@@ -14,6 +14,7 @@ import ./pattern { Pattern, Span }
 import ./plan { Attempt, Plan, Repeats }
 import ./process { Process }
 import ./report
+import ./results { found_a_fault }
 import ./search { Goal, Target }
 import ./session
 import ./verdict
@@ -172,14 +173,14 @@ fn run_test(plan: Plan, link: process.LinkKind, is_brief: Bool) -> u8 {
       == (io.write_stdout returned _ and any session.run returned results {
         results.answers.size == plan.patterns.size
           and results.answers.all(answer => answer.is_finished and answer.passed is not none)
-          and not session.found_a_fault(results)
+          and not found_a_fault(results)
       })
   }
 
   claim if plan.goal is not none {
     (result == 1)
       == (io.write_stdout returned _
-        and any session.run returned results { session.found_a_fault(results) })
+        and any session.run returned results { found_a_fault(results) })
   }
 
   // Changed data or a crash is never hidden, whichever run it came in.

@@ -4,7 +4,8 @@ import unicode
 import ./audio { Format }
 import ./listener { Setup }
 import ./plan { Plan }
-import ./session { Answer, Results, Trial }
+import ./results { Answer, Results }
+import ./trial { Trial }
 import ./verdict { Doubt, Fault, Outcome }
 
 // A slow engine can drop out thousands of times. The table counts them all.

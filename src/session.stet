@@ -2,163 +2,25 @@
 // pattern. A search makes those repeats at each value that it tries.
 import system
 import ./audio { due_by }
-import ./buffer { fell_behind, silence_in_replay }
-import ./engine { Ending, is_a_crash }
-import ./listener { Pause, Recording, Script }
+import ./buffer { fell_behind }
+import ./engine { Ending }
+import ./listener { Recording, Script }
 import ./pattern { Pattern }
 import ./plan { Attempt, Plan }
 import ./report
-import ./samples { Comparison, Reference }
-import ./search { Goal, Target, Value, are_adjacent, hardness, is_value }
-import ./verdict { Outcome, Verdict, has_ended_early }
-
-// What's kept of one run. An undisturbed one has no attempt.
-pub type Trial {
-  pub readonly attempt: Attempt?,
-  pub readonly verdict: Verdict,
-  pub readonly pauses: List<Pause>,
-  pub readonly frames_read: Size,  // those received, and any that were still on their way
-  pub readonly received: Size,
-  pub readonly played: Size,
-  pub readonly buffered: Size,
-  pub readonly needed: Size,
-  pub readonly refill: Duration?,  // from the end of the last pause until the buffer was full again
-  pub readonly longest_holdup: Duration,
-  pub readonly has_small_writes: Bool,
+import ./results { Answer, Results, Untried }
+import ./samples { Reference }
+import ./search { Goal, Value, are_adjacent, hardness, is_value }
+import ./trial {
+  Trial, is_paused_trial, is_undisturbed_trial, is_watched_if_ok, summarize, summarize_paused,
 }
-  claim @received == @played + @buffered
-
-  // A pause is never blamed for a frame that was received before it, or was waiting in the link.
-  claim if @verdict.change is some(change) {
-    @pauses.first() is some(first) and change.first >= first.written
-  }
-
-// There's an answer for each search that was finished, in the patterns' order. One that ran out of
-// time has one too, if a value had passed.
-pub data Results {
-  trials: List<Trial>,
-  answers: List<Answer>,
-  untried: Untried? = none,
-  is_slow: Bool,  // whether the engine is slower than playback
-}
-
-pub data Answer {
-  pattern: Pattern,
-  target: Target,
-  passed: Value?,  // the hardest value that passed
-  failed: Trial?,  // the run that failed at the next harder one, or at the easiest if none passed
-  is_finished: Bool = true,  // If it isn't, it cites no failed run.
-}
-
-// A run with the `first` of these patterns couldn't begin or ran out of time, so the test went no
-// further.
-pub data Untried { count: Size, first: Pattern, reason: listener.Failure }
 
 // The engine ended by itself in an undisturbed run, after this many frames.
 pub data TooShort { frames: Size, ending: Ending }
 
-// A search causes dropouts on purpose, so one at a tried value is only a fault if nothing passed.
-pub spec fn found_a_fault(results: Results) -> Bool {
-  (any trial in results.trials {
-    trial.verdict.has(:changed_data)
-      or trial.verdict.has(:ended_early)
-      or (trial.attempt is none and trial.verdict.has(:dropout))
-  })
-    or any answer in results.answers {
-      answer.passed is none and answer.failed is some(failed) and failed.verdict.has(:dropout)
-    }
-}
-
-// The outcome of a test with a search, as far as it went.
-pub fn Results.search_outcome(self) -> Outcome {
-  claim (result is :failed) == found_a_fault(self)
-  claim (result is :passed)
-    == (not found_a_fault(self) and @answers.all(answer => answer.passed is not none))
-
-  for trial in @trials {
-    if trial.verdict.has(:changed_data) or trial.verdict.has(:ended_early) { return :failed }
-    if trial.attempt is none and trial.verdict.has(:dropout) { return :failed }
-  }
-
-  fruitless = @answers.filter(answer => answer.passed is none)
-  if fruitless.any(answer => answer.failed?.verdict.has(:dropout) == true) { return :failed }
-  if fruitless.is_empty() { :passed } else { :unchecked }
-}
-
-// Whether the engine makes small writes, and its sound didn't always come in time.
-pub fn Results.may_need_a_pipe(self) -> Bool {
-  @trials.any(trial => trial.has_small_writes)
-    and (@is_slow or @trials.any(trial => trial.verdict.ran_short()))
-}
-
-// A trial's figures and its dropouts are those of this recording.
-spec fn has_figures_of(trial: Trial, recording: Recording) -> Bool {
-  playback = recording.playback
-  trace = playback.buffer.trace
-  trial.frames_read == playback.samples.size / playback.format.frame_bytes()
-    and trial.received == playback.buffer.received
-    and trial.played == playback.buffer.played
-    and trial.pauses == playback.pauses
-    and (every size: Size {
-      (silence_in_replay(trace, size) == 0) == (size >= trial.needed)
-    })
-    and trial.verdict.dropouts.sum(dropout => dropout.frames)
-      == silence_in_replay(trace, playback.buffer.capacity)
-    and trial.verdict.has(:dropout) == (trial.needed > playback.buffer.capacity)
-    and trial.verdict.has(:ended_early) == has_ended_early(recording, trial.attempt is not none)
-    and trial.verdict.is_cut_short() == recording.is_cut_short
-}
-
-// Leaving the samples aside, the run was made in full and nothing went wrong.
-spec fn went_well(recording: Recording, attempt: Attempt?, watch: Duration) -> Bool {
-  playback = recording.playback
-  playback.unaided.silent == 0
-    and playback.stalls.shortfall == 0
-    and not has_ended_early(recording, attempt is not none)
-    and not recording.is_cut_short
-    and playback.pauses.size >= (attempt?.pattern.count else 0)
-    and playback.pauses.all(pause => pause.was_confirmed)
-    and (playback.pauses.last() is none
-      or playback.pauses.last() is some(last)
-        and playback.buffer.received > last.received + recording.link_frames
-        and playback.unaided.received >= due_by(playback.format, last.end + watch))
-}
-
-spec fn is_undisturbed_trial(trial: Trial, own: Recording, plan: Plan) -> Bool {
-  opaque
-  has_figures_of(trial, own)
-    and trial.attempt is none
-    and not trial.verdict.has(:changed_data)
-    and (trial.verdict.outcome() is :passed) == went_well(own, none, plan.watch_of(none))
-}
-
 spec fn both_fell_behind(first: Recording, second: Recording, plan: Plan) -> Bool {
   margin = due_by(plan.setup.format, plan.setup.period)
   fell_behind(first.playback.buffer, margin) and fell_behind(second.playback.buffer, margin)
-}
-
-// It's judged by its own recording, against those of the two undisturbed runs.
-spec fn is_paused_trial(
-  trial: Trial,
-  own: Recording,
-  first: [u8],
-  second: [u8],
-  is_slow: Bool,
-  plan: Plan,
-) -> Bool {
-  opaque
-  heard = own.playback.samples
-  frame_bytes = plan.setup.format.frame_bytes()
-  has_figures_of(trial, own)
-    and (trial.verdict.has(:ended_early) or not is_a_crash(own.ending))
-    and trial.verdict.has(:changed_data)
-      == (samples.is_changed(heard, first, second, frame_bytes)
-        and trial.pauses.first() is some(pause)
-        and samples.agree(heard, first, pause.written * frame_bytes))
-    and (trial.verdict.outcome() is :passed)
-      == (went_well(own, trial.attempt, plan.watch_of(trial.attempt))
-        and not is_slow
-        and samples.is_unchanged(heard, first, second, frame_bytes))
 }
 
 // Each trial is a true account of its own run.
@@ -294,13 +156,6 @@ spec fn is_of_search(trial: Trial, place: Int, goal: Goal, plan: Plan) -> Bool {
       plan.ends(goal, attempt.pattern).0,
       plan.ends(goal, attempt.pattern).1,
     )
-}
-
-spec fn is_watched_if_ok(trial: Trial, plan: Plan) -> Bool {
-  opaque
-  if trial.verdict.outcome() is :passed and trial.pauses.last() is some(last) {
-    trial.received >= due_by(plan.setup.format, last.end + plan.watch_of(trial.attempt))
-  }
 }
 
 // The latest run was still playing at the deadline.
@@ -656,84 +511,4 @@ fn record_undisturbed(plan: Plan) -> Recording {
   }
 
   recording
-}
-
-fn summarize_paused(
-  recording: Recording,
-  attempt: Attempt,
-  reference: Reference,
-  plan: Plan,
-) -> Trial {
-  proved require reference.frame_bytes == plan.setup.format.frame_bytes()
-  claim is_paused_trial(
-    result, recording, reference.samples, reference.second, reference.is_slow, plan,
-  )
-  claim result.attempt == attempt and result.verdict.is_cut_short() == recording.is_cut_short
-  claim if recording.playback.format == plan.setup.format { is_watched_if_ok(result, plan) }
-
-  summarize(
-    recording,
-    attempt,
-    reference.judge(recording.playback.samples),
-    reference.is_slow,
-    plan,
-  )
-}
-
-fn summarize(
-  recording: Recording,
-  attempt: Attempt?,
-  comparison: Comparison,
-  is_slow: Bool,
-  plan: Plan,
-) -> Trial {
-  // No frame is reported as received that wasn't read.
-  claim result.received <= result.frames_read
-
-  // Nobody is told that their buffer was big enough for a run that dropped out, or the reverse.
-  claim (result.needed > recording.playback.buffer.capacity) == result.verdict.has(:dropout)
-
-  // The needed size covers every pause, for as long as it really lasted.
-  claim every pause in result.pauses {
-    result.needed >= due_by(recording.playback.format, pause.length())
-  }
-
-  claim has_figures_of(result, recording) and result.attempt == attempt
-  claim if recording.playback.format == plan.setup.format { is_watched_if_ok(result, plan) }
-  claim if result.verdict.change is some(change) { comparison == :changed(change) }
-  claim result.verdict.has(:changed_data)
-    == (comparison is :changed(change)
-      and result.pauses.first() is some(first)
-      and change.first >= first.written)
-
-  claim (result.verdict.outcome() is :passed)
-    == (went_well(recording, attempt, plan.watch_of(attempt))
-      and comparison is :same
-      and not is_slow)
-
-  playback = recording.playback
-  buffer = playback.buffer
-  Trial {
-    attempt,
-    verdict: verdict.judge(
-      recording,
-      attempt?.pattern.count else 0,
-      plan.watch_of(attempt),
-      comparison,
-      is_slow,
-    ),
-    pauses: playback.pauses,
-    frames_read: playback.frames_read(),
-    received: buffer.received,
-    played: buffer.played,
-    buffered: buffer.buffered,
-    needed: buffer.needed(),
-    refill: if playback.pauses.last() is some(last) {
-      buffer.refill_time(last.end, plan.setup.margin())
-    } else {
-      none
-    },
-    longest_holdup: playback.longest_holdup,
-    has_small_writes: recording.write_bytes is some(bytes) and plan.setup.is_small_write(bytes),
-  }
 }

@@ -12,22 +12,22 @@ fn results_with(habits: Habits, plan: Plan) -> Results {
   run(plan)
 }
 
-fn results(habits: Habits, patterns: [Str]) -> Results {
+fn results_of(habits: Habits, patterns: [Str]) -> Results {
   results_with(habits, synth.plan(patterns))
 }
 
-fn trial(habits: Habits, pattern: Str) -> Trial {
+fn trial_of(habits: Habits, pattern: Str) -> Trial {
   require synth.plan([pattern]).longest_run() <= 24h  // The program refuses a longer one.
 
-  results(habits, [pattern]).trials[2]
+  results_of(habits, [pattern]).trials[2]
 }
 
 fn outcome(habits: Habits, patterns: [Str]) -> Outcome {
-  verdict.overall(results(habits, patterns).trials.map(each => each.verdict))
+  verdict.overall(results_of(habits, patterns).trials.map(each => each.verdict))
 }
 
 test "each pattern gets a fresh engine, after two undisturbed runs" {
-  trials = results(Habits {}, ["5ms", "30ms", "2x9ms/9ms"]).trials
+  trials = results_of(Habits {}, ["5ms", "30ms", "2x9ms/9ms"]).trials
   expect Engine.starts == 5 and not Engine.is_running
   expect trials.map(each => each.needed) == [1, 1, 5, 30, 9]
   expect trials.map(each => each.verdict.outcome()) == [:passed, :passed, :passed, :failed, :passed]
@@ -55,27 +55,27 @@ test "a pattern counts as not tried if one of its repeats can't begin" {
 
 test "a dropout and changed data are different faults" {
   skips = Habits { on_resume: :skips_a_frame }
-  expect trial(Habits {}, "5ms").verdict.faults() == []
-  expect trial(Habits {}, "30ms").verdict.faults() == [:dropout]
-  expect trial(skips, "5ms").verdict.faults() == [:changed_data]
-  expect trial(skips, "30ms").verdict.faults() == [:dropout, :changed_data]
+  expect trial_of(Habits {}, "5ms").verdict.faults() == []
+  expect trial_of(Habits {}, "30ms").verdict.faults() == [:dropout]
+  expect trial_of(skips, "5ms").verdict.faults() == [:changed_data]
+  expect trial_of(skips, "30ms").verdict.faults() == [:dropout, :changed_data]
 }
 
 test "the verdict goes by the measured pause, and not by the planned one" {
-  overrun = trial(Habits { ms_to_stop: 30 }, "5ms")
+  overrun = trial_of(Habits { ms_to_stop: 30 }, "5ms")
   expect overrun.verdict.faults() == [:dropout] and overrun.needed == 30
   expect overrun.pauses.map(pause => pause.length()) == [30ms]
 }
 
 test "a slower engine takes longer to refill, and one with no time to spare never does" {
   // One frame is left, and 7 wait in the link. The 11 that make it 19 come as the engine gains.
-  expect trial(Habits { bytes_per_ms: 6 }, "19ms").refill == 6ms
-  expect trial(Habits { bytes_per_ms: 4 }, "19ms").refill == 11ms
-  expect trial(Habits { bytes_per_ms: 2 }, "19ms").refill is none
+  expect trial_of(Habits { bytes_per_ms: 6 }, "19ms").refill == 6ms
+  expect trial_of(Habits { bytes_per_ms: 4 }, "19ms").refill == 11ms
+  expect trial_of(Habits { bytes_per_ms: 2 }, "19ms").refill is none
 }
 
 test "an engine that crashes when it's resumed has ended early" {
-  crashed = trial(Habits { on_resume: :crashes }, "3x5ms/20ms")
+  crashed = trial_of(Habits { on_resume: :crashes }, "3x5ms/20ms")
   expect crashed.verdict.faults() == [:ended_early]
     and crashed.verdict.early_end == :closed(:exited(7))
   expect crashed.verdict.doubts == [:pauses_missed(1), :nothing_new]
@@ -90,7 +90,7 @@ test "a crash is reported though the run is over before its output is" {
 
 test "a crash is still reported if the engine then won't start again" {
   locking = Habits { on_resume: :crashes, good_starts: 3, bad_start: :exits_at_once }
-  trials = results(locking, ["5ms", "6ms"]).trials
+  trials = results_of(locking, ["5ms", "6ms"]).trials
   expect trials.map(each => each.verdict.faults()) == [[], [], [:ended_early]]
 }
 
@@ -98,46 +98,46 @@ test "no pattern is tried after one whose run can't begin" {
   bad_start = each(synth.BadStart.all)
   good_starts = each(2..5)
   Results { trials, untried, .. } =
-    results(Habits { good_starts, bad_start }, ["1ms", "2ms", "3ms"])
+    results_of(Habits { good_starts, bad_start }, ["1ms", "2ms", "3ms"])
   expect trials.size == good_starts and Engine.starts == good_starts + 1 and not Engine.is_running
   expect untried?.count == 5 - good_starts and untried?.first.length == (good_starts - 1) * 1ms
 }
 
 test "there are no results if an undisturbed run can't begin" {
-  expect results(Habits { good_starts: each(0, 1) }, ["5ms"]) fails :not_started(_)
+  expect results_of(Habits { good_starts: each(0, 1) }, ["5ms"]) fails :not_started(_)
 }
 
 test "there are no results if a run with pauses is interrupted as it begins" {
   mute = Habits { good_starts: 2, bad_start: :stays_silent }
-  expect tasks.limit_waits(170ms, () => results(mute, ["5ms"])) fails :interrupted
+  expect tasks.limit_waits(170ms, () => results_of(mute, ["5ms"])) fails :interrupted
   expect Engine.starts == 3
 }
 
 test "an engine that hangs when it's resumed doesn't pass, even if the buffer outlasts the run" {
   hangs = Habits { on_resume: :hangs }
-  expect trial(hangs, "5ms").verdict.faults() == [:dropout]
+  expect trial_of(hangs, "5ms").verdict.faults() == [:dropout]
   brief = run(Plan { ..synth.plan(["5ms"]), watch: 10ms }).trials[2]
   expect brief.verdict.faults() == [] and brief.verdict.doubts == [:nothing_new]
 }
 
 test "an engine that never repeats its sound isn't blamed for changed data, and doesn't pass" {
   noisy = Habits { noise_from_byte: 50 }
-  expect trial(noisy, "5ms").verdict.doubts == [:not_compared(25)]
+  expect trial_of(noisy, "5ms").verdict.doubts == [:not_compared(25)]
   expect outcome(noisy, ["5ms"]) == :unchecked
   expect outcome(noisy, ["5ms", "30ms"]) == :failed
 }
 
 test "a difference that came before any pause isn't changed data, and doesn't pass" {
   reseeded = Habits { reseeded_from_byte: 0 }
-  expect trial(reseeded, "5ms").verdict.outcome() == :unchecked
-  expect trial(reseeded, "30ms").verdict.faults() == [:dropout]
+  expect trial_of(reseeded, "5ms").verdict.outcome() == :unchecked
+  expect trial_of(reseeded, "30ms").verdict.faults() == [:dropout]
 }
 
 test "the first frame that differs is changed data just if it was written after the first pause" {
   // The buffer holds 20 frames, 10 more have come in by the end of the lead, and 7 wait in the
   // link.
   frame = each(0..60)
-  judged = trial(Habits { reseeded_from_byte: 2 * frame }, "2x5ms/10ms").verdict
+  judged = trial_of(Habits { reseeded_from_byte: 2 * frame }, "2x5ms/10ms").verdict
   expect judged.change?.first == if frame >= 37 { frame } else { none }
   expect judged.outcome() == if frame >= 37 { :failed } else { :unchecked }
   expect judged.doubts == if frame >= 37 { [] } else { [:differed_before_pause(frame)] }
@@ -150,50 +150,50 @@ test "a pause that the system didn't confirm doesn't pass" {
 }
 
 test "an engine that's too slow drops out undisturbed" {
-  expect results(Habits { bytes_per_ms: 1 }, ["1ms"]).trials[0].verdict.faults() == [:dropout]
+  expect results_of(Habits { bytes_per_ms: 1 }, ["1ms"]).trials[0].verdict.faults() == [:dropout]
 }
 
 test "an engine has to play for as long as the longest run" {
   expect outcome(Habits { total_bytes: 170 }, ["5ms"]) == :passed
-  expect results(Habits { total_bytes: 168 }, ["5ms"]) fails TooShort {
+  expect results_of(Habits { total_bytes: 168 }, ["5ms"]) fails TooShort {
     frames: 84,
     ending: :exited(0),
   }
 }
 
 test "a long burst is made in full, though each pause runs a little over" {
-  burst = trial(Habits { ms_to_stop: 2 }, "200x1ms/3ms")
+  burst = trial_of(Habits { ms_to_stop: 2 }, "200x1ms/3ms")
   expect burst.pauses.size == 200 and burst.verdict.outcome() == :passed
 }
 
 test "a burst that runs so far over that the reference is used up doesn't pass" {
-  burst = trial(Habits { ms_to_stop: 4 }, "200x1ms/3ms")
+  burst = trial_of(Habits { ms_to_stop: 4 }, "200x1ms/3ms")
   expect burst.verdict.faults() == [] and burst.verdict.doubts.first() is some(:pauses_missed(_))
 }
 
 test "a burst that runs so far over that part of the watch is lost doesn't pass" {
-  burst = trial(Habits { ms_to_stop: 3 }, "35x1ms/3ms")
+  burst = trial_of(Habits { ms_to_stop: 3 }, "35x1ms/3ms")
   expect burst.pauses.size == 35 and burst.verdict.outcome() == :unchecked
 }
 
 test "a burst isn't ok just because the link was full when it began" {
   // In these 25 ms the engine only has time to make 2 frames, and the buffer holds 20.
-  expect trial(Habits { bytes_per_ms: 4 }, "2x12ms/1ms").verdict.outcome() == :unchecked
+  expect trial_of(Habits { bytes_per_ms: 4 }, "2x12ms/1ms").verdict.outcome() == :unchecked
 }
 
 test "the link doesn't cover for an engine that's slow to get going" {
-  expect trial(Habits { ms_to_wake: 12 }, "10ms").verdict.outcome() == :unchecked
+  expect trial_of(Habits { ms_to_wake: 12 }, "10ms").verdict.outcome() == :unchecked
 }
 
 test "the link doesn't count against an engine that refills the buffer by itself" {
-  expect trial(Habits {}, "4x15ms/10ms").verdict.outcome() == :passed
+  expect trial_of(Habits {}, "4x15ms/10ms").verdict.outcome() == :passed
 }
 
 test "a block that came just before a freeze is the engine's own, if the buffer had room for it" {
   // This engine never catches up, so the buffer only lasts if it gets those blocks.
-  expect trial(Habits { bytes_per_ms: 2 }, "10x2ms/2ms").verdict.outcome() != :passed
+  expect trial_of(Habits { bytes_per_ms: 2 }, "10x2ms/2ms").verdict.outcome() != :passed
   caught = Habits { bytes_per_ms: 2, is_caught_writing: true }
-  expect trial(caught, "10x2ms/2ms").verdict.outcome() == :passed
+  expect trial_of(caught, "10x2ms/2ms").verdict.outcome() == :passed
 }
 
 // Tries one pattern over a link of any size, and watches for longer than that and the buffer.
@@ -269,7 +269,7 @@ test "whenever a stall comes, a run is ok just if the buffer would outlast it wi
 
 test "an undisturbed run isn't judged for a stall that the link covered" {
   stalls = Habits { ms_until_stall: 30, ms_stalled: 25, steady_starts: [] }
-  expect results(stalls, ["1ms"]).trials.map(each => each.verdict.outcome())
+  expect results_of(stalls, ["1ms"]).trials.map(each => each.verdict.outcome())
     == [:passed, :passed, :unchecked]
 }
 
@@ -540,7 +540,7 @@ test "a run with pauses is ok only if an undisturbed one was nearly full in its 
   steady_starts: List<Size> = [each(1..=3), 3]
   frames_behind = (53 - ms_until_stall).clamp(0, ms_stalled)
   is_slow = steady_starts[0] == 3 and frames_behind > 1
-  found = results(Habits { bytes_per_ms: 2, ms_until_stall, ms_stalled, steady_starts }, ["5ms"])
+  found = results_of(Habits { bytes_per_ms: 2, ms_until_stall, ms_stalled, steady_starts }, ["5ms"])
   expect found.trials.map(each => each.verdict.outcome())
     == [:passed, :passed, if is_slow { :unchecked } else { :passed }]
 }
@@ -548,6 +548,6 @@ test "a run with pauses is ok only if an undisturbed one was nearly full in its 
 test "a pipe is advised just if writes are small and the buffer ran dry, or would have" {
   write_bytes: Size = each(1, 2)
   (pattern, ran_short) = each(("5ms", false), ("30ms", true), ("2x12ms/1ms", true))
-  expect results(Habits { bytes_per_ms: 4, write_bytes }, [pattern]).may_need_a_pipe()
+  expect results_of(Habits { bytes_per_ms: 4, write_bytes }, [pattern]).may_need_a_pipe()
     == (write_bytes == 1 and ran_short)
 }

@@ -53,7 +53,6 @@ pub type Reference {
   pub readonly second: ProofOnly<List<u8>>,  // the other undisturbed run's samples
   pub readonly frames: Size,  // how many frames both undisturbed runs reached
   pub readonly repeated: Size,  // how many of those, from the start, were the same in both
-  pub readonly is_slow: Bool,  // whether neither kept up with playback
 }
   claim @repeated <= @frames and @frames * @frame_bytes <= @samples.size
   claim @frames == min(@samples.size, @second.size) / @frame_bytes
@@ -82,30 +81,14 @@ spec fn has_parted(run: [u8], first: [u8], second: [u8], bytes: Int) -> Bool {
 
 // It takes two undisturbed runs to tell a change that a pause caused from an engine that never
 // makes the same sound twice.
-pub fn Reference.new(
-  take first: List<u8>,
-  second: [u8],
-  frame_bytes: FrameBytes,
-  is_slow: Bool = false,
-) -> Reference {
+pub fn Reference.new(take first: List<u8>, second: [u8], frame_bytes: FrameBytes) -> Reference {
   claim result.samples == old first
     and result.second == second
     and result.frame_bytes == frame_bytes
-    and result.is_slow == is_slow
-  claim result.frames == min(result.samples.size, second.size) / frame_bytes
-  claim (result.repeated == result.frames)
-    == (result.samples[..result.frames * frame_bytes] == second[..result.frames * frame_bytes])
-
-  // The repeated part is all that they agree on, and no more.
-  claim result.samples[..result.repeated * frame_bytes] == second[..result.repeated * frame_bytes]
-  claim if result.repeated < result.frames {
-    end = (result.repeated + 1) * frame_bytes
-    result.samples[..end] != second[..end]
-  }
 
   frames = min(first.size, second.size) / frame_bytes
   repeated = compare(first, second, frame_bytes, frames)?.first else frames
-  Reference { frame_bytes, samples: first, second: proof_only(second), frames, repeated, is_slow }
+  Reference { frame_bytes, samples: first, second: proof_only(second), frames, repeated }
 }
 
 pub type Comparison =

@@ -3,15 +3,13 @@
 part session_terms
 
 import system
-import ./audio { due_by }
-import ./buffer { fell_behind }
+import ./baseline { Baseline, both_fell_behind, is_baseline_of }
 import ./engine { Ending }
 import ./listener { Recording, Script }
 import ./pattern { Pattern }
 import ./plan { Attempt, Plan }
 import ./report
 import ./results { Answer, Results, Untried }
-import ./samples { Reference }
 import ./search { Goal, Value, are_adjacent, hardness, is_value }
 import ./trial {
   Trial, is_paused_trial, is_undisturbed_trial, is_watched_if_ok, summarize, summarize_paused,
@@ -75,7 +73,7 @@ pub fn run(plan: Plan) -> Results {
   claim if succeeds {
     listener.record.calls[0].result is some(first)
       and listener.record.calls[1].result is some(second)
-      and result.is_slow == both_fell_behind(first, second, plan)
+      and result.is_slow == both_fell_behind(first, second, plan.setup)
   }
 
   claim if succeeds and result.untried is none { listener.record.calls.size == result.trials.size }
@@ -91,7 +89,7 @@ pub fn run(plan: Plan) -> Results {
   }
 
   var trials = List<Trial>(), answers = List<Answer>(), untried: Untried? = none
-  reference = make_reference(plan, edit trials)
+  baseline = make_baseline(plan, edit trials)
   for place, pattern in plan.patterns {
     invariant untried is none and listener.record never failed _
     invariant every answer in answers { answer.is_finished }
@@ -115,10 +113,10 @@ pub fn run(plan: Plan) -> Results {
     spec found = answers
     {
       if plan.goal is some(goal) {
-        answers.push(run_search(plan, place, goal, reference, edit trials))
+        answers.push(run_search(plan, place, goal, baseline, edit trials))
         if not answers[place].is_finished { fail listener.Failure.out_of_time }
       } else {
-        run_repeats(plan, place, none, reference, edit trials)
+        run_repeats(plan, place, none, baseline, edit trials)
       }
     } catch reason {
       if reason is :interrupted { fail reason }
@@ -131,45 +129,31 @@ pub fn run(plan: Plan) -> Results {
 
     prove every at in 2..earlier.size {
       listener.record.calls[at].result is some(own)
-        and is_paused_trial(
-          trials[at],
-          own,
-          reference.samples,
-          reference.second,
-          reference.is_slow,
-          plan,
-        )
+        and is_paused_trial(trials[at], own, baseline, plan)
     }
 
     prove every at in earlier.size..trials.size {
       listener.record.calls[at].result is some(own)
-        and is_paused_trial(
-          trials[at],
-          own,
-          reference.samples,
-          reference.second,
-          reference.is_slow,
-          plan,
-        )
+        and is_paused_trial(trials[at], own, baseline, plan)
     }
 
     if untried is not none { break }
   }
 
-  Results { trials, answers, untried, is_slow: reference.is_slow }
+  Results { trials, answers, untried, is_slow: baseline.is_slow }
 }
 
 fn run_search(
   plan: Plan,
   place: Size,
   goal: Goal,
-  reference: Reference,
+  baseline: Baseline,
   edit trials: List<Trial>,
 ) -> Answer {
   proved require place < plan.patterns.size
-  proved require reference.frame_bytes == plan.setup.format.frame_bytes()
+  proved require baseline.reference.frame_bytes == plan.setup.format.frame_bytes()
   proved require every trial in trials { trial.attempt?.place != place }
-  claim gained_their_runs(trials, old trials, reference, plan)
+  claim gained_their_runs(trials, old trials, baseline, plan)
   claim made_runs_for(trials.size - old trials.size)
   claim if fails :out_of_time or (succeeds and not result.is_finished) {
     ran_out_of_time()
@@ -186,7 +170,7 @@ fn run_search(
   var search = plan.search_of(goal, pattern) else panic("a range with no values is refused")
   var answer = Answer { pattern, target: goal.target, passed: none, failed: none }
   while search.next() is some(value) {
-    invariant gained_their_runs(trials, old trials, reference, plan)
+    invariant gained_their_runs(trials, old trials, baseline, plan)
     invariant listener.record.calls.size == trials.size - old trials.size
     invariant answer.is_finished and listener.record never failed _
     invariant search.goal == goal and (search.least, search.most) == plan.ends(goal, pattern)
@@ -208,7 +192,7 @@ fn run_search(
 
     invariant rests_on(answer, place, trials, plan)
 
-    run_repeats(plan, place, value, reference, edit trials) catch reason {
+    run_repeats(plan, place, value, baseline, edit trials) catch reason {
       if reason is not :out_of_time or answer.passed is none { fail reason }
       return Answer { ..answer, failed: none, is_finished: false }
     }
@@ -227,12 +211,12 @@ fn run_repeats(
   plan: Plan,
   place: Size,
   value: Value?,
-  reference: Reference,
+  baseline: Baseline,
   edit trials: List<Trial>,
 ) {
   proved require place < plan.patterns.size
-  proved require reference.frame_bytes == plan.setup.format.frame_bytes()
-  claim gained_their_runs(trials, old trials, reference, plan)
+  proved require baseline.reference.frame_bytes == plan.setup.format.frame_bytes()
+  claim gained_their_runs(trials, old trials, baseline, plan)
   claim made_runs_for(trials.size - old trials.size)
   claim if fails :out_of_time { ran_out_of_time() } else { fails == (listener.record failed _) }
   claim if fails {
@@ -253,7 +237,7 @@ fn run_repeats(
 
   pattern = plan.patterns[place]
   for repeat in 0..plan.repeats {
-    invariant gained_their_runs(trials, old trials, reference, plan)
+    invariant gained_their_runs(trials, old trials, baseline, plan)
     invariant listener.record.calls.size == trials.size - old trials.size == repeat
     invariant listener.record never failed _
     invariant are_repeats(trials, old trials.size, place, value, plan)
@@ -261,7 +245,7 @@ fn run_repeats(
       every at in old trials.size..trials.size { trials[at].verdict.outcome() is :passed }
     }
 
-    trials.push(run_once(plan, Attempt { place, pattern, value, repeat }, reference))
+    trials.push(run_once(plan, Attempt { place, pattern, value, repeat }, baseline))
     trial = trials[trials.size - 1]
     if value is not none {
       Log.line("stutter: {system.unquoted_line(report.progress(plan, trial))}")
@@ -273,8 +257,8 @@ fn run_repeats(
   }
 }
 
-fn run_once(plan: Plan, attempt: Attempt, reference: Reference) -> Trial {
-  proved require reference.frame_bytes == plan.setup.format.frame_bytes()
+fn run_once(plan: Plan, attempt: Attempt, baseline: Baseline) -> Trial {
+  proved require baseline.reference.frame_bytes == plan.setup.format.frame_bytes()
 
   // The pauses are the attempt's. They begin when they were asked to, and are watched for as long.
   claim before listener.record(setup, script) {
@@ -293,23 +277,23 @@ fn run_once(plan: Plan, attempt: Attempt, reference: Reference) -> Trial {
     result.attempt == attempt
       and is_watched_if_ok(result, plan)
       and listener.record.calls[0].result is some(own)
-      and is_paused_trial(result, own, reference.samples, reference.second, reference.is_slow, plan)
+      and is_paused_trial(result, own, baseline, plan)
   }
 
   // A run reads no further than the reference goes, since the rest couldn't be compared.
-  max_frames = min(plan.max_frames(), reference.frames)
+  max_frames = min(plan.max_frames(), baseline.reference.frames)
   script = Script {
     lead: plan.lead_of(attempt.repeat),
     pattern: attempt.pauses(),
     watch: plan.watch_of(attempt),
     max_frames,
-    extra_frames: reference.frames - max_frames,
+    extra_frames: baseline.reference.frames - max_frames,
   }
 
-  summarize_paused(listener.record(plan.setup_of(attempt), script), attempt, reference, plan)
+  summarize_paused(listener.record(plan.setup_of(attempt), script), attempt, baseline, plan)
 }
 
-fn make_reference(plan: Plan, edit trials: List<Trial>) -> Reference {
+fn make_baseline(plan: Plan, edit trials: List<Trial>) -> Baseline {
   proved require trials.is_empty()
   claim listener.record.calls.size <= 2
   claim if succeeds { listener.record never failed _ }
@@ -322,10 +306,7 @@ fn make_reference(plan: Plan, edit trials: List<Trial>) -> Reference {
       and is_undisturbed_trial(trials[0], first, plan)
       and runs[1].result is some(second)
       and is_undisturbed_trial(trials[1], second, plan)
-      and result.samples == first.playback.samples
-      and result.second == second.playback.samples
-      and result.is_slow == both_fell_behind(first, second, plan)
-      and result.frame_bytes == plan.setup.format.frame_bytes()
+      and is_baseline_of(result, first, second, plan.setup)
   }
 
   first = record_undisturbed(plan)
@@ -334,11 +315,7 @@ fn make_reference(plan: Plan, edit trials: List<Trial>) -> Reference {
   // These two define the right samples, so only their playback is judged.
   trials.push(summarize(first, none, :same, is_slow: false, plan: plan))
   trials.push(summarize(second, none, :same, is_slow: false, plan: plan))
-
-  frame_bytes = plan.setup.format.frame_bytes()
-  margin = plan.setup.margin()
-  is_slow = not first.playback.buffer.kept_up(margin) and not second.playback.buffer.kept_up(margin)
-  Reference(first.playback.samples, second.playback.samples, frame_bytes, is_slow)
+  Baseline(first, second, plan.setup)
 }
 
 fn record_undisturbed(plan: Plan) -> Recording {

@@ -1,11 +1,6 @@
 // The terms that the claims in session.stet are stated in. Nothing here is ever run.
 part of session
 
-spec fn both_fell_behind(first: Recording, second: Recording, plan: Plan) -> Bool {
-  margin = due_by(plan.setup.format, plan.setup.period)
-  fell_behind(first.playback.buffer, margin) and fell_behind(second.playback.buffer, margin)
-}
-
 // Each trial is a true account of its own run.
 spec fn match_their_runs(trials: [Trial], plan: Plan) -> Bool {
   runs = listener.record.calls
@@ -14,16 +9,10 @@ spec fn match_their_runs(trials: [Trial], plan: Plan) -> Bool {
     and is_undisturbed_trial(trials[0], first, plan)
     and runs[1].result is some(second)
     and is_undisturbed_trial(trials[1], second, plan)
+    and last make_baseline returned baseline
+    and is_baseline_of(baseline, first, second, plan.setup)
     and every at in 2..trials.size {
-      runs[at].result is some(own)
-        and is_paused_trial(
-          trials[at],
-          own,
-          first.playback.samples,
-          second.playback.samples,
-          both_fell_behind(first, second, plan),
-          plan,
-        )
+      runs[at].result is some(own) and is_paused_trial(trials[at], own, baseline, plan)
     }
 }
 
@@ -42,7 +31,7 @@ spec fn are_in_order(trials: [Trial], plan: Plan) -> Bool {
 spec fn gained_their_runs(
   trials: [Trial],
   earlier: [Trial],
-  reference: Reference,
+  baseline: Baseline,
   plan: Plan,
 ) -> Bool {
   runs = listener.record.calls
@@ -50,14 +39,7 @@ spec fn gained_their_runs(
     and trials[..earlier.size] == earlier
     and every at in earlier.size..trials.size {
       runs[at - earlier.size].result is some(own)
-        and is_paused_trial(
-          trials[at],
-          own,
-          reference.samples,
-          reference.second,
-          reference.is_slow,
-          plan,
-        )
+        and is_paused_trial(trials[at], own, baseline, plan)
         and is_watched_if_ok(trials[at], plan)
     }
 }

@@ -1,10 +1,11 @@
 // Sums one run's recording up as its verdict and its figures, so that its samples needn't be kept.
 import ./audio { due_by }
+import ./baseline { Baseline }
 import ./buffer { silence_in_replay }
 import ./engine { is_a_crash }
 import ./listener { Pause, Recording }
 import ./plan { Attempt, Plan }
-import ./samples { Comparison, Reference }
+import ./samples { Comparison }
 import ./verdict { Verdict, has_ended_early }
 
 // What's kept of one run. An undisturbed one has no attempt.
@@ -31,21 +32,19 @@ pub type Trial {
 pub fn summarize_paused(
   recording: Recording,
   attempt: Attempt,
-  reference: Reference,
+  baseline: Baseline,
   plan: Plan,
 ) -> Trial {
-  proved require reference.frame_bytes == plan.setup.format.frame_bytes()
-  claim is_paused_trial(
-    result, recording, reference.samples, reference.second, reference.is_slow, plan,
-  )
+  proved require baseline.reference.frame_bytes == plan.setup.format.frame_bytes()
+  claim is_paused_trial(result, recording, baseline, plan)
   claim result.attempt == attempt and result.verdict.is_cut_short() == recording.is_cut_short
   claim if recording.playback.format == plan.setup.format { is_watched_if_ok(result, plan) }
 
   summarize(
     recording,
     attempt,
-    reference.judge(recording.playback.samples),
-    reference.is_slow,
+    baseline.reference.judge(recording.playback.samples),
+    baseline.is_slow,
     plan,
   )
 }
@@ -150,16 +149,11 @@ pub spec fn is_undisturbed_trial(trial: Trial, own: Recording, plan: Plan) -> Bo
 }
 
 // It's judged by its own recording, against those of the two undisturbed runs.
-pub spec fn is_paused_trial(
-  trial: Trial,
-  own: Recording,
-  first: [u8],
-  second: [u8],
-  is_slow: Bool,
-  plan: Plan,
-) -> Bool {
+pub spec fn is_paused_trial(trial: Trial, own: Recording, baseline: Baseline, plan: Plan) -> Bool {
   opaque
   heard = own.playback.samples
+  first = baseline.reference.samples
+  second = baseline.reference.second
   frame_bytes = plan.setup.format.frame_bytes()
   has_figures_of(trial, own)
     and (trial.verdict.has(:ended_early) or not is_a_crash(own.ending))
@@ -169,7 +163,7 @@ pub spec fn is_paused_trial(
         and samples.agree(heard, first, pause.written * frame_bytes))
     and (trial.verdict.outcome() is :passed)
       == (went_well(own, trial.attempt, plan.watch_of(trial.attempt))
-        and not is_slow
+        and not baseline.is_slow
         and samples.is_unchanged(heard, first, second, frame_bytes))
 }
 

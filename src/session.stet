@@ -12,7 +12,8 @@ import ./report
 import ./results { Answer, Results, Untried }
 import ./search { Goal, Value, are_adjacent, hardness, is_value }
 import ./trial {
-  Trial, is_paused_trial, is_undisturbed_trial, is_watched_if_ok, summarize, summarize_paused,
+  Trial, is_paused_trial, is_undisturbed_trial, is_watched_if_ok, summarize_paused,
+  summarize_undisturbed,
 }
 
 // The engine ended by itself in an undisturbed run, after this many frames.
@@ -311,10 +312,8 @@ fn make_baseline(plan: Plan, edit trials: List<Trial>) -> Baseline {
 
   first = record_undisturbed(plan)
   second = record_undisturbed(plan)
-
-  // These two define the right samples, so only their playback is judged.
-  trials.push(summarize(first, none, :same, is_slow: false, plan: plan))
-  trials.push(summarize(second, none, :same, is_slow: false, plan: plan))
+  trials.push(summarize_undisturbed(first, plan))
+  trials.push(summarize_undisturbed(second, plan))
   Baseline(first, second, plan.setup)
 }
 

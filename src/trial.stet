@@ -5,7 +5,7 @@ import ./buffer { silence_in_replay }
 import ./engine { is_a_crash }
 import ./listener { Pause, Recording }
 import ./plan { Attempt, Plan }
-import ./samples { Comparison }
+import ./samples
 import ./verdict { Verdict, has_ended_early }
 
 // What's kept of one run. An undisturbed one has no attempt.
@@ -29,6 +29,14 @@ pub type Trial {
     @pauses.first() is some(first) and change.first >= first.written
   }
 
+// The undisturbed runs define the right samples, so only their playback is judged.
+pub fn summarize_undisturbed(recording: Recording, plan: Plan) -> Trial {
+  claim is_undisturbed_trial(result, recording, plan) and result.attempt is none
+  claim if recording.playback.format == plan.setup.format { is_watched_if_ok(result, plan) }
+
+  summarize_playback(recording, none, plan)
+}
+
 pub fn summarize_paused(
   recording: Recording,
   attempt: Attempt,
@@ -39,23 +47,16 @@ pub fn summarize_paused(
   claim is_paused_trial(result, recording, baseline, plan)
   claim result.attempt == attempt and result.verdict.is_cut_short() == recording.is_cut_short
   claim if recording.playback.format == plan.setup.format { is_watched_if_ok(result, plan) }
+  claim if result.verdict.change is some(change) {
+    baseline.reference.judge(recording.playback.samples) == :changed(change)
+  }
 
-  summarize(
-    recording,
-    attempt,
-    baseline.reference.judge(recording.playback.samples),
-    baseline.is_slow,
-    plan,
-  )
+  var trial = summarize_playback(recording, attempt, plan)
+  trial.verdict.check_against(baseline, recording.playback)
+  trial
 }
 
-pub fn summarize(
-  recording: Recording,
-  attempt: Attempt?,
-  comparison: Comparison,
-  is_slow: Bool,
-  plan: Plan,
-) -> Trial {
+fn summarize_playback(recording: Recording, attempt: Attempt?, plan: Plan) -> Trial {
   // No frame is reported as received that wasn't read.
   claim result.received <= result.frames_read
 
@@ -69,28 +70,15 @@ pub fn summarize(
 
   claim has_figures_of(result, recording) and result.attempt == attempt
   claim if recording.playback.format == plan.setup.format { is_watched_if_ok(result, plan) }
-  claim if result.verdict.change is some(change) { comparison == :changed(change) }
-  claim result.verdict.has(:changed_data)
-    == (comparison is :changed(change)
-      and result.pauses.first() is some(first)
-      and change.first >= first.written)
-
+  claim not result.verdict.has(:changed_data)
   claim (result.verdict.outcome() is :passed)
-    == (went_well(recording, attempt, plan.watch_of(attempt))
-      and comparison is :same
-      and not is_slow)
+    == went_well(recording, attempt, plan.watch_of(attempt))
 
   playback = recording.playback
   buffer = playback.buffer
   Trial {
     attempt,
-    verdict: verdict.judge(
-      recording,
-      attempt?.pattern.count else 0,
-      plan.watch_of(attempt),
-      comparison,
-      is_slow,
-    ),
+    verdict: verdict.judge(recording, attempt?.pattern.count else 0, plan.watch_of(attempt)),
     pauses: playback.pauses,
     frames_read: playback.frames_read(),
     received: buffer.received,

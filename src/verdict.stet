@@ -1,10 +1,11 @@
 // Decides what a recording shows. It goes by what was measured. Of the plan, it only uses the
 // number of pauses and the time to watch after them, to tell whether the run was made in full.
 import ./audio { due_by }
+import ./baseline { Baseline }
 import ./buffer { Dropout }
 import ./engine { Ending, is_a_crash }
 import ./listener { Playback, Recording }
-import ./samples { Change, Comparison }
+import ./samples { Change }
 
 pub data Verdict {
   dropouts: List<Dropout>,
@@ -56,27 +57,18 @@ pub table Outcome | exit_code: u8 {
   unchecked       | 3
 }
 
-pub fn judge(
-  recording: Recording,
-  planned_pauses: Size,
-  watch: Duration,
-  comparison: Comparison,
-  is_slow: Bool,
-) -> Verdict {
+// Judges a run by its playback alone. One with pauses is then put through `check_against`.
+pub fn judge(recording: Recording, planned_pauses: Size, watch: Duration) -> Verdict {
   spec playback = recording.playback
 
   // Each fault has its own cause, and no other.
   claim result.has(:dropout) == (playback.buffer.silent > 0)
-  claim result.has(:changed_data)
-    == (comparison is :changed(change)
-      and playback.pauses.first() is some(first)
-      and change.first >= first.written)
+  claim not result.has(:changed_data)
   claim result.has(:ended_early) == has_ended_early(recording, planned_pauses > 0)
   claim result.is_cut_short() == recording.is_cut_short
 
-  // Its figures are the recording's and the comparison's.
+  // Its figures are the recording's.
   claim result.dropouts.sum(dropout => dropout.frames) == playback.buffer.silent
-  claim if result.change is some(change) { comparison == :changed(change) }
 
   // Nobody is told that their buffer outlasted a pause that was really longer.
   claim every pause in playback.pauses {
@@ -97,8 +89,6 @@ pub fn judge(
   claim (result.outcome() is :passed)
     == (playback.unaided.silent == 0
       and playback.stalls.shortfall == 0
-      and comparison is :same
-      and not is_slow
       and not has_ended_early(recording, planned_pauses > 0)
       and not recording.is_cut_short
       and playback.pauses.size >= planned_pauses
@@ -112,14 +102,41 @@ pub fn judge(
 
   Verdict {
     dropouts: recording.playback.buffer.dropouts(),
-    change: if comparison is :changed(change) and follows_a_pause(recording, change) {
-      change
-    } else {
-      none
-    },
+    change: none,
     early_end: find_early_end(recording, planned_pauses),
-    doubts: find_doubts(recording, planned_pauses, watch, comparison, is_slow),
+    doubts: find_doubts(recording, planned_pauses, watch),
   }
+}
+
+// Adds what only the undisturbed runs can show: whether the samples changed, and whether the engine
+// is slow.
+pub fn Verdict.check_against(edit self, baseline: Baseline, playback: Playback) {
+  proved require @change is none
+  spec judged = baseline.reference.judge(playback.samples)
+
+  // Changed data has its own cause, and has no bearing on the other faults.
+  claim @has(:changed_data)
+    == (judged is :changed(change)
+      and playback.pauses.first() is some(first)
+      and change.first >= first.written)
+  claim if @change is some(change) { judged == :changed(change) }
+  claim @dropouts == old @dropouts and @early_end == old @early_end
+  claim @is_cut_short() == (old self).is_cut_short()
+
+  claim (@outcome() is :passed)
+    == ((old self).outcome() is :passed and judged is :same and not baseline.is_slow)
+
+  // These are about the engine, and so go before the doubts about this one run.
+  var doubts = List<Doubt>()
+  if baseline.is_slow { doubts.push(:slower_than_playback) }
+  match baseline.reference.judge(playback.samples) {
+    :same => {}
+    :same_until(frame) => doubts.push(:not_compared(frame))
+    :changed(change) if follows_a_pause(playback, change) => @change = change
+    :changed(change) => doubts.push(:differed_before_pause(change.first))
+  }
+
+  @doubts = doubts + @doubts
 }
 
 fn find_early_end(recording: Recording, planned_pauses: Size) -> EarlyEnd? {
@@ -136,21 +153,9 @@ fn find_early_end(recording: Recording, planned_pauses: Size) -> EarlyEnd? {
   if is_dry and quiet_for >= quiet_limit { :stopped(quiet_for) } else { none }
 }
 
-fn find_doubts(
-  recording: Recording,
-  planned_pauses: Size,
-  watch: Duration,
-  comparison: Comparison,
-  is_slow: Bool,
-) -> List<Doubt> {
+fn find_doubts(recording: Recording, planned_pauses: Size, watch: Duration) -> List<Doubt> {
   pauses = recording.playback.pauses
   var doubts = List<Doubt>()
-  if is_slow { doubts.push(:slower_than_playback) }
-  if comparison is :same_until(frame) { doubts.push(:not_compared(frame)) }
-  if comparison is :changed(change) and not follows_a_pause(recording, change) {
-    doubts.push(:differed_before_pause(change.first))
-  }
-
   if recording.is_cut_short {
     doubts.push(:out_of_time)
   } else if pauses.size < planned_pauses {
@@ -175,8 +180,8 @@ fn find_doubts(
 }
 
 // A frame that was waiting in the link at the first pause came before it.
-fn follows_a_pause(recording: Recording, change: Change) -> Bool {
-  recording.playback.pauses.first() is some(first) and change.first >= first.written
+fn follows_a_pause(playback: Playback, change: Change) -> Bool {
+  playback.pauses.first() is some(first) and change.first >= first.written
 }
 
 // Pauses that run over can use up the frames that a run may read before the watch is done. It's

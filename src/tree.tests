@@ -1,17 +1,7 @@
 import system { FakeDisk }
+import ./fake_proc { add_thread, first, keeper, put, remove, tester }
 
 with Fs, Disk, FileInfo, FileControl = FakeDisk.new()
-
-const tester: Pid = 10
-const keeper: Pid = 11
-const first: Pid = 12
-
-fn add_thread(id: Pid, thread: Pid, state: Str, parent: Int, started: Str, flags: Int = 0) {
-  fields = "{state} {parent} {id} 0 0 0 {flags} {"0 ".repeat(12)}{thread * 100} 0 0"
-  stat = "{thread} (a) S 1 1) {fields}\n"
-  Fs.files["/proc/{id}/task/{thread}/stat"] = copy stat.bytes
-  Fs.files["/proc/{id}/task/{thread}/children"] = copy started.bytes
-}
 
 // Process 14 was started by a second thread, and 15 is an orphan.
 fn add_engine() {
@@ -77,8 +67,8 @@ test "an engine didn't stay frozen if a process has woken or appeared" {
 
 test "a process that can't be read isn't passed over" {
   add_engine()
-  path = each("/proc/14/task/14/stat", "/proc/12/task/13/children", "/proc/11/task/11/children")
-  if each(true, false) { _ = Fs.files.swap_remove(path) } else { Fs.files[path] = ['?'] }
+  path = each("14/task/14/stat", "12/task/13/children", "11/task/11/children")
+  if each(true, false) { remove(path) } else { put(path, "?") }
   expect members(first, tester) fails Unreadable {}
 }
 
@@ -86,7 +76,7 @@ test "a running process is listed, though one of its threads ends before that's 
   add_engine()
   add_thread(15, 15, "R", keeper, "")
   add_thread(15, 16, "R", keeper, "")
-  _ = Fs.files.swap_remove("/proc/15/task/16/stat")
+  remove("15/task/16/stat")
   expect members(first, tester).has(Member { id: 15, start_time: 1500, is_still: false })
 }
 

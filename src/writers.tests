@@ -1,17 +1,12 @@
 import system { FakeDisk }
+import ./fake_proc { add_thread, first, keeper, put, remove, tester }
 
 with Fs, Disk, FileInfo, FileControl = FakeDisk.new()
 
-const tester: Pid = 10
-const keeper: Pid = 11
-const first: Pid = 12
 const link = FileId { mount: 3, inode: 77 }
 
-fn put(path: Str, text: Str) { Fs.files["/proc/{path}"] = copy text.bytes }
-
 fn add_process(id: Pid, parent: Pid, function: Str, inode: Int = 77, flags: Str = "01") {
-  put("{id}/task/{id}/stat", "{id} (a) S {parent} {"0 ".repeat(20)}\n")
-  put("{id}/task/{id}/children", "")
+  add_thread(id, id, "S", parent, "")
   put("{parent}/task/{parent}/children", "{id} ")
   put("{id}/task/{id}/wchan", function)
   put("{id}/fdinfo/5", "pos:\t0\nflags:\t{flags}\nmnt_id:\t3\nino:\t{inode}\n")
@@ -72,7 +67,7 @@ test "an engine isn't stalled if its waits or its writes can't be seen, or it ha
   expect hidden.after(50) == :unknown
   var writers = engine_in("hrtimer_nanosleep")
   expect writers.after(101) == :unknown
-  _ = Fs.files.swap_remove("/proc/12/fdinfo/5")
+  remove("12/fdinfo/5")
   expect writers.after(50) == :unknown
 }
 

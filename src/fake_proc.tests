@@ -1,12 +1,13 @@
 // A simulated /proc. A test file that uses it has the same `with` line.
 import system { FakeDisk }
-import ./tree { Pid }
+import ./tree { Pid, Tree }
 
 with Fs, Disk, FileInfo, FileControl = FakeDisk.new()
 
 pub const tester: Pid = 10
 pub const keeper: Pid = 11
 pub const first: Pid = 12
+pub const engine_tree = Tree { first, tester }
 
 pub fn put(path: Str, text: Str) { Fs.files["/proc/{path}"] = copy text.bytes }
 

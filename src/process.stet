@@ -6,7 +6,7 @@ import system
 import tasks
 import unix
 import ./engine { Ending, Engine }
-import ./tree { Member, Pid, Unreadable }
+import ./tree { Member, Pid, Tree, Unreadable }
 import ./writers { Writers }
 
 // How long the engine has to exit, between SIGTERM and SIGKILL.
@@ -96,14 +96,14 @@ pub Process is Engine {
 
   fn check_activity(edit self) -> Engine.check_activity {
     edit running = @current()
-    first = Pid.of(Exec.pid(running.child)) else return :seen(:unknown)
-    :seen(running.writers.activity(first, unix.Process.pid(), running.bytes_read))
+    processes = running.processes() else return :seen(:unknown)
+    :seen(running.writers.activity(processes, running.bytes_read))
   }
 
   fn measure_writes(edit self) -> Engine.measure_writes {
     running = @current()
-    first = Pid.of(Exec.pid(running.child)) else return :unknown
-    mean = running.writers.mean_write(first, unix.Process.pid(), running.bytes_read)
+    processes = running.processes() else return :unknown
+    mean = running.writers.mean_write(processes, running.bytes_read)
     :bytes(mean else return :unknown)
   }
 
@@ -170,6 +170,12 @@ pub Process is Engine {
 
 fn Process.current(self) -> edit Running { @running else panic("an engine has been started") }
 
+// It's none once the first process has been reaped. Its id may then go to a stranger, so this is
+// asked each time, and never kept.
+fn Running.processes(self) -> Tree? {
+  Tree { first: try Pid.of(Exec.pid(@child)), tester: unix.Process.pid() }
+}
+
 // Once the first process has stopped, this stops the others, a generation at a time.
 fn Running.freeze_the_rest(
   edit self,
@@ -202,14 +208,14 @@ fn Running.freeze_the_rest(
 
 // This is about the first process alone. `Exec.has_ended` would wait for all the others to go too.
 fn Running.is_alive(self) -> Bool {
-  first = Pid.of(Exec.pid(@child)) else return false
+  first = @processes()?.first else return false
   not tree.is_dying(first) and unix.Process.is_alive(first)
 }
 
 // It's empty if they can't be listed just now, which never counts as frozen.
 fn Running.members(self) -> List<Member> {
-  first = Pid.of(Exec.pid(@child)) else return []
-  tree.members(first, unix.Process.pid()) catch Unreadable { [] }
+  processes = @processes() else return []
+  processes.members() catch Unreadable { [] }
 }
 
 // Reads and drops the output until this task is canceled.

@@ -4,17 +4,21 @@ import io
 
 pub type Pid = Int where it > 1
 
+// An engine's processes: the `first`, which runs its command, and all that came from that one.
+// `tester` is this program's own id.
+pub data Tree { first: Pid, tester: Int }
+
 // With its `start_time`, an id names one process even if the id is used again.
 pub data Member { id: Pid, start_time: Int, is_still: Bool }
 
 // /proc didn't say, as when a process ends while it's being read.
 pub data Unreadable {}
 
-// The engine's `first` process and all that came from it, each after its parent. The list is only
-// whole if they're all still, since the children of one that's running are left out. It's too soon
-// to stop those: a shell would see its job stop, and a parent in vfork could never stop at all.
-pub fn members(first: Pid, tester: Int) -> List<Member> {
-  var found = List<Member>(), ids = roots(first, tester)
+// The processes, each after its parent. The list is only whole if they're all still, since the
+// children of one that's running are left out. It's too soon to stop those: a shell would see its
+// job stop, and a parent in vfork could never stop at all.
+pub fn Tree.members(self) -> List<Member> {
+  var found = List<Member>(), ids = @roots()
   while ids.pop() is some(id) {
     its_threads = threads(id)
     main_thread = read_stat(id, id)
@@ -32,8 +36,8 @@ pub fn members(first: Pid, tester: Int) -> List<Member> {
 
 // The engine's processes, running or not, each after its parent. If one ends while it's being read,
 // its children are left out.
-pub fn everyone(first: Pid, tester: Int) -> List<Pid> {
-  var found = List<Pid>(), ids = roots(first, tester)
+pub fn Tree.everyone(self) -> List<Pid> {
+  var found = List<Pid>(), ids = @roots()
   while ids.pop() is some(id) {
     found.push(id)
     ids.append(children(id, threads(id)) catch Unreadable { [] })
@@ -42,11 +46,11 @@ pub fn everyone(first: Pid, tester: Int) -> List<Pid> {
   found
 }
 
-fn roots(first: Pid, tester: Int) -> List<Pid> {
+fn Tree.roots(self) -> List<Pid> {
   // The runtime starts the engine through a keeper, which adopts its orphans. If that has died,
   // the new parent's children are other people's programs, and must not be frozen.
-  keeper = Pid.of(read_stat(first, first).parent) else fail Unreadable {}
-  if read_stat(keeper, keeper).parent != tester { fail Unreadable {} }
+  keeper = Pid.of(read_stat(@first, @first).parent) else fail Unreadable {}
+  if read_stat(keeper, keeper).parent != @tester { fail Unreadable {} }
   children(keeper, threads(keeper))
 }
 

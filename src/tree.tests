@@ -1,5 +1,5 @@
 import system { FakeDisk }
-import ./fake_proc { add_thread, first, keeper, put, remove, tester }
+import ./fake_proc { add_thread, engine_tree, first, keeper, put, remove, tester }
 
 with Fs, Disk, FileInfo, FileControl = FakeDisk.new()
 
@@ -15,7 +15,7 @@ fn add_engine() {
 test "orphans and any thread's children are found, each after its parent" {
   add_engine()
   add_thread(20, 20, "R", tester, "")
-  found = members(first, tester)
+  found = engine_tree.members()
   expect found.map(member => (member.id, member.start_time)) == [(15, 1500), (12, 1200), (14, 1400)]
   expect is_frozen(found)
 }
@@ -25,7 +25,7 @@ test "an engine isn't frozen while any thread of any process could go on" {
   state = each("R", "S", "D", "T", "t", "Z")
   (id, thread) = each((first, Pid(16)), (Pid(14), Pid(14)), (Pid(15), Pid(15)))
   add_thread(id, thread, state, keeper, "")
-  expect is_frozen(members(first, tester)) == "TtZ".contains(state)
+  expect is_frozen(engine_tree.members()) == "TtZ".contains(state)
 }
 
 // Each process is started by an earlier one, or else is an orphan. All that are listed and still
@@ -47,29 +47,29 @@ test "a process is listed exactly when all of those above it have stopped" (
     if has_stopped { clear_above.push(id) }
   }
 
-  found = members(first, tester)
+  found = engine_tree.members()
   expect found.map(member => member.id).sorted() == expected
   expect is_frozen(found) == processes.all(((_, has_stopped)) => has_stopped)
 }
 
 test "an engine didn't stay frozen if a process has woken or appeared" {
   add_engine()
-  earlier = members(first, tester)
+  earlier = engine_tree.members()
   expect stayed_frozen(earlier, earlier) and not stayed_frozen(earlier, [])
 
   add_thread(14, 14, "S", first, "")
-  expect not stayed_frozen(earlier, members(first, tester))
+  expect not stayed_frozen(earlier, engine_tree.members())
 
   add_thread(14, 14, "T", first, "16 ")
   add_thread(16, 16, "T", 14, "")
-  expect not stayed_frozen(earlier, members(first, tester))
+  expect not stayed_frozen(earlier, engine_tree.members())
 }
 
 test "a process that can't be read isn't passed over" {
   add_engine()
   path = each("14/task/14/stat", "12/task/13/children", "11/task/11/children")
   if each(true, false) { remove(path) } else { put(path, "?") }
-  expect members(first, tester) fails Unreadable {}
+  expect engine_tree.members() fails Unreadable {}
 }
 
 test "a running process is listed, though one of its threads ends before that's read" {
@@ -77,7 +77,7 @@ test "a running process is listed, though one of its threads ends before that's 
   add_thread(15, 15, "R", keeper, "")
   add_thread(15, 16, "R", keeper, "")
   remove("15/task/16/stat")
-  expect members(first, tester).has(Member { id: 15, start_time: 1500, is_still: false })
+  expect engine_tree.members().has(Member { id: 15, start_time: 1500, is_still: false })
 }
 
 test "if the keeper has died, no stranger is taken for part of the engine" {
@@ -85,7 +85,7 @@ test "if the keeper has died, no stranger is taken for part of the engine" {
   add_thread(5, 5, "S", 1, "10 12 ")
   add_thread(tester, tester, "R", 5, "")
   add_thread(first, first, "T", each(1, 5), "")
-  expect members(first, tester) fails Unreadable {}
+  expect engine_tree.members() fails Unreadable {}
 }
 
 test "a process is dying once each of its threads is exiting or has had a fatal signal" {

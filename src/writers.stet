@@ -2,7 +2,7 @@
 // link can't tell, for as long as there's sound in it.
 import io
 import ./engine { Activity }
-import ./tree { Pid, Unreadable }
+import ./tree { Pid, Tree, Unreadable }
 
 pub data FileId { mount: Size, inode: Size }
 
@@ -27,14 +27,14 @@ pub fn Writers.new(take link_ids: List<FileId>, page_bytes: Size?) -> Writers {
   Writers { link_ids, page_bytes }
 }
 
-pub fn Writers.activity(edit self, first: Pid, tester: Int, bytes_read: Size) -> Activity {
-  @look(first, tester, bytes_read) catch Unreadable {
+pub fn Writers.activity(edit self, processes: Tree, bytes_read: Size) -> Activity {
+  @look(processes, bytes_read) catch Unreadable {
     @waiter = none
     :unknown
   }
 }
 
-fn Writers.look(edit self, first: Pid, tester: Int, bytes_read: Size) -> Activity {
+fn Writers.look(edit self, processes: Tree, bytes_read: Size) -> Activity {
   // This is asked once a period, so the usual answer mustn't take a look at every thread.
   if @waiter is some((writer, thread))
       and @is_waiting(writer, sleeps_in(writer.id, thread), bytes_read) {
@@ -42,7 +42,7 @@ fn Writers.look(edit self, first: Pid, tester: Int, bytes_read: Size) -> Activit
   }
 
   @waiter = none
-  @found = @find(first, tester)
+  @found = @find(processes)
 
   // With no writer left, the sound is complete.
   if @found.is_empty() { return :unknown }
@@ -88,18 +88,16 @@ fn Writers.count_writes(edit self, bytes_read: Size) {
 }
 
 // It's none if most of the sound came from writes that weren't counted.
-pub fn Writers.mean_write(self, first: Pid, tester: Int, bytes_read: Size) -> Size? {
-  counts = @find(first, tester).map(writer => written_by(writer.id)) catch Unreadable {
-    return none
-  }
+pub fn Writers.mean_write(self, processes: Tree, bytes_read: Size) -> Size? {
+  counts = @find(processes).map(writer => written_by(writer.id)) catch Unreadable { return none }
 
   bytes = counts.sum(count => count.bytes)
   if bytes < bytes_read / 2 { return none }
   try bytes.checked_div(counts.sum(count => count.writes))
 }
 
-fn Writers.find(self, first: Pid, tester: Int) -> List<Writer> {
-  tree.everyone(first, tester)
+fn Writers.find(self, processes: Tree) -> List<Writer> {
+  processes.everyone()
     .filter_map(id => Writer { id, is_nonblocking: (try @link_in(id)).is_nonblocking })
 }
 

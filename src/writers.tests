@@ -1,5 +1,5 @@
 import system { FakeDisk }
-import ./fake_proc { add_thread, first, keeper, put, remove, tester }
+import ./fake_proc { add_thread, engine_tree, first, keeper, put, remove, tester }
 
 with Fs, Disk, FileInfo, FileControl = FakeDisk.new()
 
@@ -23,7 +23,7 @@ fn engine_in(function: Str, page_bytes: Size? = 10, flags: Str = "01") -> Writer
   Writers([link], page_bytes)
 }
 
-fn Writers.after(edit self, bytes_read: Size) -> Activity { @activity(first, tester, bytes_read) }
+fn Writers.after(edit self, bytes_read: Size) -> Activity { @activity(engine_tree, bytes_read) }
 
 test "an engine is waiting for room for just as long as it's blocked in a write" {
   (function, page_bytes) =
@@ -73,6 +73,6 @@ test "an engine isn't stalled if its waits or its writes can't be seen, or it ha
 
 test "the size of a write is only given if those that were counted made most of the sound" {
   writers = engine_in("0")
-  expect writers.mean_write(first, tester, 100) == 4
-  expect writers.mean_write(first, tester, 300) is none
+  expect writers.mean_write(engine_tree, 100) == 4
+  expect writers.mean_write(engine_tree, 300) is none
 }

@@ -9,6 +9,7 @@ import tasks
 import unix { SignalKind }
 import ./audio { Format }
 import ./engine { Engine }
+import ./link { LinkKind }
 import ./listener { Setup }
 import ./pattern { Pattern, Span }
 import ./plan { Attempt, Plan, Repeats }
@@ -137,7 +138,7 @@ fn make_plan(options: Options, link_bytes: Size, began: MonotonicTime) -> Plan {
   plan
 }
 
-fn run_test(plan: Plan, link: process.LinkKind, is_brief: Bool) -> u8 {
+fn run_test(plan: Plan, link: LinkKind, is_brief: Bool) -> u8 {
   claim before session.run(given) { given == plan }
 
   // What's printed is the report on this test's results.
@@ -283,23 +284,18 @@ fn until_fatal_signal(work: fn() -> u8) -> (u8, SignalKind?) {
 fn main() -> u8 {
   began = Clock.monotonic()
   options = cli.read<Options>("stutter") catch e { return cli.report(e) }
-  link: process.LinkKind = if options.pipe { :pipe } else { :socket }
-  link_bytes = process.measure(link) catch process.NoLink {
+  kind: LinkKind = if options.pipe { :pipe } else { :socket }
+  link = process.measure(kind) catch process.NoLink {
     return complain("the engine didn't start: its output couldn't be set up")
   }
 
-  plan = make_plan(options, link_bytes, began) catch e { return cli.report(e) }
+  plan = make_plan(options, link.bytes, began) catch e { return cli.report(e) }
 
   // A signal cancels the test, which then resumes the engine and gives it time to exit.
   (exit_code, received) = until_fatal_signal(() => {
-    with Engine = Process(
-      options.engine.setting(),
-      options.arguments.texts(),
-      link,
-      link_bytes,
-      plan.setup.deadline,
-    ) {
-      run_test(plan, link, options.brief)
+    with Engine =
+        Process(options.engine.setting(), options.arguments.texts(), link, plan.setup.deadline) {
+      run_test(plan, link.kind, options.brief)
     }
   })
 

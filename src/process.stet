@@ -6,6 +6,7 @@ import system
 import tasks
 import unix
 import ./engine { Ending, Engine }
+import ./link { Link, LinkKind }
 import ./tree { Member, Pid, Tree, Unreadable }
 import ./writers { Writers }
 
@@ -18,19 +19,7 @@ const least_grace = 100ms
 // How long to leave a process that's about to stop, before looking at it again.
 const recheck_delay = 50us
 
-// What the engine's standard output is. A pipe holds 64 KB, or a third of a second of CD sound,
-// and hands all of that over the moment that a pause ends. A socket can be cut to about 4 KB.
-pub type LinkKind = socket | pipe
-
-const pages_in_a_pipe = 16
-
-pub type Process {
-  command: Command,
-  link: LinkKind,
-  link_bytes: Size,
-  deadline: MonotonicTime,
-  running: Running? = none,
-}
+pub type Process { command: Command, link: Link, deadline: MonotonicTime, running: Running? = none }
 
 type Running {
   child: exec.Child,
@@ -46,19 +35,24 @@ type Running {
 pub fn Process.new(
   program: Setting,
   arguments: [Text],
-  link: LinkKind,
-  link_bytes: Size,
+  link: Link,
   deadline: MonotonicTime,
 ) -> Process {
-  Process { command: exec.any_program(program, arguments), link, link_bytes, deadline }
+  Process { command: exec.any_program(program, arguments), link, deadline }
 }
 
 pub Process is Engine {
   fn start(edit self) -> Engine.start {
-    other_files = writers.open_files(unix.Process.pid())
-    (ours, theirs) = open(@link) catch NoLink { return :failed("its output couldn't be set up") }
-    link_ids = writers.open_files(unix.Process.pid()).filter(id => not other_files.has(id))
-    page_bytes = if @link is :pipe { @link_bytes / pages_in_a_pipe } else { none }
+    // The engine's writers are found by the ids that /proc gives the link. Stet doesn't say which
+    // descriptors a connection has, so those are the ids that appear among our files as it's
+    // opened.
+    tester = unix.Process.pid()
+    earlier_ids = writers.open_files(tester)
+    (ours, theirs) = open(@link.kind) catch NoLink {
+      return :failed("its output couldn't be set up")
+    }
+
+    link_ids = writers.open_files(tester).filter(id => not earlier_ids.has(id))
 
     // As a tree, all that the engine started is killed with it, even if this program is killed.
     options = exec.Start { output: :conn(theirs.id()), error: :inherit, group: :tree(0s) }
@@ -66,7 +60,7 @@ pub Process is Engine {
       :started(child) => @running = Running {
         child,
         output: ours,
-        writers: Writers(link_ids, page_bytes),
+        writers: Writers(@link, link_ids),
       }
       :not_runnable => return :failed("it isn't a program")
       :failed(cause) => return :failed("{cause}")
@@ -235,8 +229,8 @@ fn discard(output: net.ConnId) {
 pub type NoLink {}
 
 // Returns our end, and then the engine's.
-fn open(link: LinkKind) -> (net.Conn, net.Conn) {
-  match link {
+fn open(kind: LinkKind) -> (net.Conn, net.Conn) {
+  match kind {
     :pipe => {
       :ok(ours, theirs) = Exec.pipe() else fail NoLink {}
       (ours, theirs)
@@ -252,13 +246,13 @@ fn open(link: LinkKind) -> (net.Conn, net.Conn) {
 }
 
 // Fills a spare link, to see how many bytes it holds on this system.
-pub fn measure(link: LinkKind) -> Size {
-  (_ours, theirs) = open(link)
+pub fn measure(kind: LinkKind) -> Link {
+  (_ours, theirs) = open(kind)
   filler = List.filled(65_536, u8(0))
   var total: Size = 0
   loop {
     :sent(count) = Net.write_some(theirs, filler) else fail NoLink {}
-    if count == 0 { return total }
+    if count == 0 { return Link { kind, bytes: total } }
     total += count
   }
 }

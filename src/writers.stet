@@ -2,6 +2,7 @@
 // link can't tell, for as long as there's sound in it.
 import io
 import ./engine { Activity }
+import ./link { Link }
 import ./tree { Pid, Tree, Unreadable }
 
 pub data FileId { mount: Size, inode: Size }
@@ -12,19 +13,20 @@ data Writer { id: Pid, is_nonblocking: Bool }
 
 // The processes that have the link open.
 pub type Writers {
-  link_ids: List<FileId>,
-  // A pipe has room once a page of it has been read. A socket may have none until it's empty.
-  page_bytes: Size?,
+  link: Link,
+  link_ids: List<FileId>,  // what /proc calls its two ends
   found: List<Writer> = [],
   waiter: (Writer, Pid)? = none,  // the thread that was last seen waiting for room
-  last_total: Size = 0,
+  last_total: Size = 0,  // what those that were found had written, when that was last counted
   bytes_written: Size = 0,  // Unlike the total, this doesn't fall when a process exits.
-  read_by_last_write: Size = 0,
-  is_counted: Bool = false,  // The system doesn't count what's written by send or splice.
+  read_by_last_write: Size = 0,  // how much the test had read when `bytes_written` last rose
+  // Whether `bytes_written` has ever covered all that was read. If it hasn't, it can't be trusted,
+  // as the system doesn't count what's written by send or splice.
+  is_counted: Bool = false,
 }
 
-pub fn Writers.new(take link_ids: List<FileId>, page_bytes: Size?) -> Writers {
-  Writers { link_ids, page_bytes }
+pub fn Writers.new(link: Link, take link_ids: List<FileId>) -> Writers {
+  Writers { link, link_ids }
 }
 
 pub fn Writers.activity(edit self, processes: Tree, bytes_read: Size) -> Activity {
@@ -56,7 +58,8 @@ fn Writers.look(edit self, processes: Tree, bytes_read: Size) -> Activity {
         return :waiting_for_room
       }
 
-      if function == "0" and tree.is_asleep(writer.id, thread) { is_hidden = true }
+      // If it's asleep and /proc won't say where, it could be waiting for room.
+      if function == no_function and tree.is_asleep(writer.id, thread) { is_hidden = true }
     }
   }
 
@@ -72,8 +75,7 @@ fn Writers.is_waiting(edit self, writer: Writer, function: Str, bytes_read: Size
   }
 
   @count_writes(bytes_read)
-  page = @page_bytes else return true
-  bytes_read - @read_by_last_write < page
+  not @link.has_room_after(bytes_read - @read_by_last_write)
 }
 
 fn Writers.count_writes(edit self, bytes_read: Size) {
@@ -111,16 +113,20 @@ fn Writers.link_in(self, id: Pid) -> OpenFile? {
 
 // Which of these names a kernel shows depends on its version, and on how it was compiled.
 fn Writers.is_wait_for_room(self, function: Str) -> Bool {
-  if @page_bytes is none {
-    ["sock_alloc_send", "wait_for_wmem", "unix_stream_send"].any(name => function.contains(name))
-  } else {
-    ["pipe_write", "pipe_wait", "wait_for_space", "splice"].any(name => function.contains(name))
+  match @link.kind {
+    :socket =>
+      ["sock_alloc_send", "wait_for_wmem", "unix_stream_send"].any(name => function.contains(name))
+    :pipe =>
+      ["pipe_write", "pipe_wait", "wait_for_space", "splice"].any(name => function.contains(name))
   }
 }
 
-// The kernel's function that a thread sleeps in. It's "0" if it's running, or that can't be seen.
+// What /proc gives for a thread that's running, or whose wait it won't show.
+const no_function = "0"
+
+// The kernel's function that a thread sleeps in.
 fn sleeps_in(id: Pid, thread: Pid) -> Text {
-  io.read_text("/proc/{id}/task/{thread}/wchan") catch _ { "0" }
+  io.read_text("/proc/{id}/task/{thread}/wchan") catch _ { no_function }
 }
 
 pub fn open_files(id: Int) -> List<FileId> {

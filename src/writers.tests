@@ -3,7 +3,9 @@ import ./fake_proc { add_thread, engine_tree, first, keeper, put, remove, tester
 
 with Fs, Disk, FileInfo, FileControl = FakeDisk.new()
 
-const link = FileId { mount: 3, inode: 77 }
+const link_id = FileId { mount: 3, inode: 77 }
+const socket = Link { kind: :socket, bytes: 160 }
+const pipe = Link { kind: :pipe, bytes: 160 }  // Its pages have 10 bytes.
 
 fn add_process(id: Pid, parent: Pid, function: Str, inode: Int = 77, flags: Str = "01") {
   add_thread(id, id, "S", parent, "")
@@ -16,19 +18,18 @@ fn add_process(id: Pid, parent: Pid, function: Str, inode: Int = 77, flags: Str 
 fn set_written(id: Pid, bytes: Int) { put("{id}/io", "rchar: 5\nwchar: {bytes}\nsyscw: 25\n") }
 
 // It has written 100 bytes.
-fn engine_in(function: Str, page_bytes: Size? = 10, flags: Str = "01") -> Writers {
+fn engine_in(function: Str, output: Link = pipe, flags: Str = "01") -> Writers {
   add_process(keeper, tester, "do_wait")
   add_process(first, keeper, function, flags: flags)
   set_written(first, 100)
-  Writers([link], page_bytes)
+  Writers(output, [link_id])
 }
 
 fn Writers.after(edit self, bytes_read: Size) -> Activity { @activity(engine_tree, bytes_read) }
 
 test "an engine is waiting for room for just as long as it's blocked in a write" {
-  (function, page_bytes) =
-    each(("sock_alloc_send_pskb", Size.of(-1)), ("anon_pipe_write", Size.of(10)))
-  var writers = engine_in(function, page_bytes)
+  (function, output) = each(("sock_alloc_send_pskb", socket), ("anon_pipe_write", pipe))
+  var writers = engine_in(function, output)
   expect writers.after(50) == :waiting_for_room and writers.after(90) == :waiting_for_room
   put("12/task/12/wchan", "hrtimer_nanosleep")
   expect writers.after(91) == :free(100)
@@ -43,7 +44,7 @@ test "a process that writes to some other pipe is left out" {
 
 test "one that may be waiting is taken to be, until the link must have had room" {
   (function, flags) = each(("ep_poll", "01"), ("do_select", "01"), ("hrtimer_nanosleep", "04001"))
-  var on_socket = engine_in(function, none, flags), on_pipe = engine_in(function, 10, flags)
+  var on_socket = engine_in(function, socket, flags), on_pipe = engine_in(function, pipe, flags)
   expect on_socket.after(50) == :waiting_for_room and on_socket.after(99) == :waiting_for_room
   expect on_pipe.after(50) == :waiting_for_room and on_pipe.after(59) == :waiting_for_room
   expect on_pipe.after(60) == :free(100)

@@ -30,13 +30,6 @@ pub fn Setup.capacity(self) -> Size { @format.frames_in(@buffer) }
 // An engine that keeps its own time hovers just below full, so within a period counts as full.
 pub fn Setup.margin(self) -> Size { @format.frames_in(@period) }
 
-// A socket holds only a few writes, however small, and each takes some microseconds to pass on. So
-// writes like these may not refill a buffer in time.
-pub fn Setup.is_small_write(self, bytes: Size) -> Bool {
-  frame_bytes = @format.frame_bytes()
-  bytes <= @format.frames_in(1ms) * frame_bytes / 2 and bytes < @link_frames * frame_bytes / 4
-}
-
 // A buffer has to hold more frames than one period plays.
 pub fn Setup.least_buffer(self) -> Duration {
   claim every buffer: Duration {

@@ -15,10 +15,10 @@ import ./pattern { Pattern, Span }
 import ./plan { Attempt, Plan, Repeats }
 import ./process { Process }
 import ./report
-import ./results { found_a_fault }
+import ./results { Results, found_a_fault }
 import ./search { Goal, Target }
 import ./session
-import ./verdict
+import ./warnings
 
 // Freezes a sound engine for planned moments, and reports dropouts and changed samples.
 // ENGINE writes raw samples to standard output.
@@ -193,54 +193,27 @@ fn run_test(plan: Plan, link: LinkKind, is_brief: Bool) -> u8 {
   claim if session.run failed _ { result == 2 and io.write_stdout never called }
 
   results = session.run(plan) catch e {
-    return match e {
-      listener.Failure(failure) => complain(explain(failure))
-      session.TooShort(short) => {
-        played = plan.setup.format.time_of(short.frames)
-        wanted = plan.setup.buffer + plan.longest_run()
-        complain(
-          "the engine's sound ended after {played}, with {short.ending}, but the test needs {wanted}"
-        )
-      }
-    }
-  }
-
-  if results.untried is some(untried) {
-    _ = complain(match untried.reason {
-      :out_of_time => explain(untried.reason)
-      else => "couldn't try {untried.first}: {explain(untried.reason)}"
+    return complain(match e {
+      listener.Failure(failure) => warnings.explain(failure)
+      session.TooShort(short) => warnings.too_short(plan, short.frames, short.ending)
     })
   }
 
-  // The answers wouldn't show this fault, and a search's log leaves these runs out.
-  for trial in results.trials {
-    if is_brief and trial.attempt is none and trial.verdict.has(:dropout) {
-      _ = complain("an undisturbed run had a DROPOUT")
-    }
-  }
-
-  if results.is_slow { _ = complain(report.slow_engine) }
-  if link is :socket and results.may_need_a_pipe() {
-    _ = complain(
-      "the engine's writes are too small for the link, which may have held it back, so try --pipe"
-    )
-  }
-
-  printed = report.render(plan, results, is_brief)
-  tasks.cancel_when(
-    () => io.write_stdout(printed),
-    () => quit_if_stuck(plan.setup.deadline),
-  ) catch e {
+  for warning in warnings.about(plan.setup, results, link, is_brief) { warn(warning) }
+  write_report(report.render(plan, results, is_brief), plan.setup.deadline) catch e {
     return complain("the report was lost: {e}")
   }
 
-  outcome = if plan.goal is none {
-    verdict.overall(results.trials.map(trial => trial.verdict))
-  } else {
-    results.search_outcome()
-  }
+  choose_exit_code(plan, results)
+}
 
+fn choose_exit_code(plan: Plan, results: Results) -> u8 {
+  outcome = if plan.goal is none { results.plain_outcome() } else { results.search_outcome() }
   if results.untried is none or outcome is :failed { outcome.exit_code } else { could_not_test }
+}
+
+fn write_report(text: Str, deadline: MonotonicTime) {
+  tasks.cancel_when(() => io.write_stdout(text), () => quit_if_stuck(deadline))
 }
 
 // The test has to exit within 2 s of its deadline, even if nobody reads its report. Canceling the
@@ -251,18 +224,13 @@ fn quit_if_stuck(deadline: MonotonicTime) {
   }
 }
 
-fn explain(failure: listener.Failure) -> LogLine {
-  match failure {
-    :not_started(reason) => "the engine didn't start: {reason}"
-    :ended_unheard(ending) =>
-      "the engine's sound ended before it had filled the buffer, with {ending}"
-    :too_slow_to_start(waited) => "the engine hadn't filled the buffer after {waited}"
-    :out_of_time => "out of time"
-    :interrupted => "interrupted"
-  }
-}
+fn warn(message: LogLine) { Log.line("stutter: {message}") }
 
-fn complain(message: LogLine) -> u8 { io.report(could_not_test, "stutter: {message}") }
+// Says why the test can't go on, and returns the exit code for that.
+fn complain(message: LogLine) -> u8 {
+  warn(message)
+  could_not_test
+}
 
 // Cancels `work` at any signal that would end the program and can be caught, and returns that too.
 fn until_fatal_signal(work: fn() -> u8) -> (u8, SignalKind?) {

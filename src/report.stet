@@ -7,6 +7,7 @@ import ./plan { Plan }
 import ./results { Answer, Results }
 import ./trial { Trial }
 import ./verdict { Doubt, Fault, Outcome }
+import ./warnings
 
 // A slow engine can drop out thousands of times. The table counts them all.
 const max_listed_dropouts = 10
@@ -14,16 +15,13 @@ const max_listed_dropouts = 10
 // An idle desktop often wakes a program a millisecond or two late.
 const notable_holdup = 5ms
 
-pub const slow_engine: LogLine =
-  "the engine is slower than playback, as neither undisturbed run kept its buffer full"
-
 pub fn render(plan: Plan, results: Results, is_brief: Bool = false) -> Text {
   answers = answer_lines(plan.setup.format, results.answers)
   if is_brief { return answers }
 
   var report = heading(plan.setup) + "\n" + overview(plan, results.trials)
   if results.is_slow {
-    report.add("\nNo run with pauses can be ok: {slow_engine}.\n")
+    report.add("\nNo run with pauses can be ok: {warnings.slow_engine}.\n")
   }
 
   for trial in results.trials {

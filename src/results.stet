@@ -26,6 +26,11 @@ pub data Answer {
 // further.
 pub data Untried { count: Size, first: Pattern, reason: listener.Failure }
 
+// The outcome of a test with no search, as far as it went.
+pub fn Results.plain_outcome(self) -> Outcome {
+  verdict.overall(@trials.map(trial => trial.verdict))
+}
+
 // A search causes dropouts on purpose, so one at a tried value is only a fault if nothing passed.
 pub spec fn found_a_fault(results: Results) -> Bool {
   (any trial in results.trials {
@@ -52,10 +57,4 @@ pub fn Results.search_outcome(self) -> Outcome {
   fruitless = @answers.filter(answer => answer.passed is none)
   if fruitless.any(answer => answer.failed?.verdict.has(:dropout) == true) { return :failed }
   if fruitless.is_empty() { :passed } else { :unchecked }
-}
-
-// Whether the engine makes small writes, and its sound didn't always come in time.
-pub fn Results.may_need_a_pipe(self) -> Bool {
-  @trials.any(trial => trial.has_small_writes)
-    and (@is_slow or @trials.any(trial => trial.verdict.ran_short()))
 }

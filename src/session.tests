@@ -544,10 +544,3 @@ test "a run with pauses is ok only if an undisturbed one was nearly full in its 
   expect found.trials.map(each => each.verdict.outcome())
     == [:passed, :passed, if is_slow { :unchecked } else { :passed }]
 }
-
-test "a pipe is advised just if writes are small and the buffer ran dry, or would have" {
-  write_bytes: Size = each(1, 2)
-  (pattern, ran_short) = each(("5ms", false), ("30ms", true), ("2x12ms/1ms", true))
-  expect results_of(Habits { bytes_per_ms: 4, write_bytes }, [pattern]).may_need_a_pipe()
-    == (write_bytes == 1 and ran_short)
-}

@@ -20,7 +20,7 @@ pub type Trial {
   pub readonly needed: Size,
   pub readonly refill: Duration?,  // from the end of the last pause until the buffer was full again
   pub readonly longest_holdup: Duration,
-  pub readonly has_small_writes: Bool,
+  pub readonly write_bytes: Size?,  // how much the engine wrote at a time, on average
 }
   claim @received == @played + @buffered
 
@@ -91,7 +91,7 @@ fn summarize_playback(recording: Recording, attempt: Attempt?, plan: Plan) -> Tr
       none
     },
     longest_holdup: playback.longest_holdup,
-    has_small_writes: recording.write_bytes is some(bytes) and plan.setup.is_small_write(bytes),
+    write_bytes: recording.write_bytes,
   }
 }
 

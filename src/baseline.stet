@@ -1,8 +1,9 @@
 // What the two undisturbed runs show of an engine. Every run with pauses is judged against it.
 import ./audio { due_by }
 import ./buffer { fell_behind }
-import ./listener { Recording, Setup }
+import ./listener { Recording }
 import ./samples { Reference }
+import ./setup { Setup }
 
 pub type Baseline {
   pub readonly reference: Reference,

@@ -1,6 +1,7 @@
 import tasks
 import ./buffer { Dropout }
-import ./synth { Habits, setup, synth }
+import ./pattern { Pattern }
+import ./synth { Habits, synth }
 
 with Engine = synth()
 
@@ -8,7 +9,7 @@ const undisturbed = Script { lead: 200ms, max_frames: 1000 }
 
 fn recorded(habits: Habits, script: Script = undisturbed) -> Recording {
   Engine.prepare(habits)
-  record(setup, script)
+  record(synth.setup, script)
 }
 
 test "a fast engine is read at the rate of playback" {
@@ -103,7 +104,10 @@ fn recorded_for(
 ) -> Recording? {
   Engine.prepare(habits)
   deadline = Clock.monotonic() + time
-  recording: Recording? = record(Setup { ..setup, period, deadline }, script) catch :out_of_time {
+  recording: Recording? = record(
+    Setup { ..synth.setup, period, deadline },
+    script,
+  ) catch :out_of_time {
     none
   }
 

@@ -10,7 +10,7 @@ import unix { SignalKind }
 import ./audio { Format }
 import ./engine { Engine }
 import ./link { LinkKind }
-import ./listener { Setup }
+import ./listener
 import ./pattern { Pattern, Span }
 import ./plan { Attempt, Plan, Repeats }
 import ./process { Process }
@@ -18,6 +18,7 @@ import ./report
 import ./results { Results, found_a_fault }
 import ./search { Goal, Target }
 import ./session
+import ./setup { Setup }
 import ./warnings
 
 // Freezes a sound engine for planned moments, and reports dropouts and changed samples.

@@ -1,8 +1,8 @@
 // What a whole test is to do, and how much sound that takes.
 import ./audio { due_by }
-import ./listener { Setup }
 import ./pattern { Pattern }
 import ./search { Goal, Search, Value }
+import ./setup { Setup }
 
 pub type Repeats = Int where 1 <= it <= 100
 

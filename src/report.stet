@@ -2,9 +2,9 @@
 // search found.
 import unicode
 import ./audio { Format }
-import ./listener { Setup }
 import ./plan { Plan }
 import ./results { Answer, Results }
+import ./setup { Setup }
 import ./trial { Trial }
 import ./verdict { Doubt, Fault, Outcome }
 import ./warnings

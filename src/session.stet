@@ -5,12 +5,13 @@ part session_terms
 import system
 import ./baseline { Baseline, both_fell_behind, is_baseline_of }
 import ./engine { Ending }
-import ./listener { Recording, Script }
+import ./listener { Recording }
 import ./pattern { Pattern }
 import ./plan { Attempt, Plan }
 import ./report
 import ./results { Answer, Results, Untried }
 import ./search { Goal, Value, are_adjacent, hardness, is_value }
+import ./setup { Script }
 import ./trial {
   Trial, is_paused_trial, is_undisturbed_trial, is_watched_if_ok, summarize_paused,
   summarize_undisturbed,

@@ -1,7 +1,7 @@
 import tasks
 import ./engine { Engine }
-import ./listener { Setup }
 import ./search { Target }
+import ./setup { Setup }
 import ./synth { Habits, synth }
 import ./verdict { Fault, Outcome }
 

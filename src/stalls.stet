@@ -1,6 +1,6 @@
 // Works out how much of a buffer's sound came out of the link while the engine was stalled.
-import ./engine { Activity }
 import ./audio { FrameBytes }
+import ./engine { Activity }
 
 pub type Stalls {
   // How many frames fewer the buffer would hold, if the link had given it nothing in a stall.

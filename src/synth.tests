@@ -3,10 +3,10 @@
 import sim
 import ./audio { Format }
 import ./engine { Engine }
-import ./listener { Setup }
 import ./pattern { Pattern, Span }
 import ./plan { Plan }
 import ./search { Goal, Target }
+import ./setup as setups { Setup }
 
 pub const format = Format { rate: 1000, channels: 1, encoding: :s16 }
 

@@ -2,9 +2,10 @@
 // answers could leave the reader unaware of.
 import ./engine { Ending }
 import ./link { LinkKind }
-import ./listener { Setup }
+import ./listener
 import ./plan { Plan }
 import ./results { Results }
+import ./setup { Setup }
 
 pub const slow_engine: LogLine =
   "the engine is slower than playback, as neither undisturbed run kept its buffer full"

@@ -25,6 +25,14 @@ pub type Activity =
   | free(bytes_written: Size)  // The link isn't holding it back. The count is from its start.
   | unknown
 
+// Why a run of the engine gave nothing to judge.
+pub type Failure =
+  | not_started(LogLine)
+  | ended_unheard(Ending)  // Its output ended before the buffer had filled once.
+  | too_slow_to_start(waited: Duration)
+  | out_of_time  // The deadline came before the buffer had filled.
+  | interrupted
+
 pub port Engine {
   start() within forever -> started | failed(LogLine)
 

@@ -2,8 +2,11 @@
 // it freezes and resumes the engine.
 import ./audio { Format, FrameBytes, due_by }
 import ./buffer { Buffer }
-import ./engine { Activity, Ending, Engine }
+import ./engine { Activity, Ending, Engine, Failure }
 import ./link_model { LinkModel }
+import ./reading {
+  empty_link, holds_all_that_was_read, only_gained_reads, read_until, wait_for_output,
+}
 import ./setup { Script, Setup }
 import ./stalls { Stalls }
 
@@ -78,13 +81,6 @@ pub data Recording {
   is_cut_short: Bool,  // whether it was still going at the deadline
 }
 
-pub type Failure =
-  | not_started(LogLine)
-  | ended_unheard(Ending)  // Its output ended before the buffer had filled once.
-  | too_slow_to_start(waited: Duration)
-  | out_of_time  // The deadline came before the buffer had filled.
-  | interrupted
-
 pub fn record(setup: Setup, script: Script) -> Recording {
   // Whatever happens in the run, an engine that was started is stopped, and one that was frozen is
   // resumed.
@@ -143,17 +139,6 @@ spec fn is_true_record(playback: Playback, setup: Setup) -> Bool {
 
 spec fn saw_time_run_out(setup: Setup) -> Bool {
   any Setup.time_left(given) returned left { given == setup and left <= 0s }
-}
-
-// Each read adds to the same list, so the last one leaves it whole.
-spec fn holds_all_that_was_read(samples: [u8]) -> Bool {
-  last Engine.read(into, _) returned _ and samples == into
-}
-
-// The samples were only added to, and only by reads.
-spec fn only_gained_reads(samples: [u8], earlier: [u8]) -> Bool {
-  samples.starts_with(earlier)
-    and if Engine.read never called { samples == earlier } else { holds_all_that_was_read(samples) }
 }
 
 spec fn are_as_measured(pauses: [Pause]) -> Bool {
@@ -335,31 +320,6 @@ fn make_pause(
   Pause { start, end, was_confirmed, received: buffer.received, written, step: buffer.trace.size }
 }
 
-fn empty_link(edit samples: List<u8>, max_bytes: Size) {
-  claim only_gained_reads(samples, old samples)
-
-  while samples.size < max_bytes {
-    had = samples.size
-    if Engine.read(edit samples, max_bytes - had) is :closed or samples.size == had { return }
-  }
-}
-
-type Reading = complete | closed | late
-
-fn read_until(edit samples: List<u8>, wanted: Size, longest: Duration) -> Reading {
-  claim samples.starts_with(old samples) and holds_all_that_was_read(samples)
-  claim if fails { fails :interrupted }
-
-  deadline = Clock.monotonic() + longest
-  loop {
-    if Engine.read(edit samples, wanted - samples.size) is :closed { return :closed }
-    if samples.size == wanted { return :complete }
-    time_left = deadline - Clock.monotonic()
-    if time_left <= 0s { return :late }
-    wait_for_output(time_left)
-  }
-}
-
 // Reads until the buffer is full for the first time.
 fn fill(setup: Setup, take samples: List<u8>) -> Playback? {
   proved require samples.is_empty()
@@ -464,10 +424,4 @@ fn check_activity() -> Activity {
 
   :seen(activity) = Engine.check_activity() else fail Failure.interrupted
   activity
-}
-
-fn wait_for_output(longest: Duration) {
-  claim if fails { fails :interrupted }
-
-  if Engine.wait_for_output(longest) is not :done { fail Failure.interrupted }
 }

@@ -8,9 +8,8 @@ import sockets
 import tasks
 import unix { SignalKind }
 import ./audio { Format }
-import ./engine { Engine }
+import ./engine { Engine, Failure }
 import ./link { LinkKind }
-import ./listener
 import ./pattern { Pattern, Span }
 import ./plan { Attempt, Plan, Repeats }
 import ./process { Process }
@@ -195,7 +194,7 @@ fn run_test(plan: Plan, link: LinkKind, is_brief: Bool) -> u8 {
 
   results = session.run(plan) catch e {
     return complain(match e {
-      listener.Failure(failure) => warnings.explain(failure)
+      Failure(failure) => warnings.explain(failure)
       session.TooShort(short) => warnings.too_short(plan, short.frames, short.ending)
     })
   }

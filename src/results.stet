@@ -1,5 +1,5 @@
 // What a whole test found.
-import ./listener
+import ./engine { Failure }
 import ./pattern { Pattern }
 import ./search { Target, Value }
 import ./trial { Trial }
@@ -24,7 +24,7 @@ pub data Answer {
 
 // A run with the `first` of these patterns couldn't begin or ran out of time, so the test went no
 // further.
-pub data Untried { count: Size, first: Pattern, reason: listener.Failure }
+pub data Untried { count: Size, first: Pattern, reason: Failure }
 
 // The outcome of a test with no search, as far as it went.
 pub fn Results.plain_outcome(self) -> Outcome {

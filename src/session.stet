@@ -4,7 +4,7 @@ part session_terms
 
 import system
 import ./baseline { Baseline, both_fell_behind, is_baseline_of }
-import ./engine { Ending }
+import ./engine { Ending, Failure }
 import ./listener { Recording }
 import ./pattern { Pattern }
 import ./plan { Attempt, Plan }
@@ -116,7 +116,7 @@ pub fn run(plan: Plan) -> Results {
     {
       if plan.goal is some(goal) {
         answers.push(run_search(plan, place, goal, baseline, edit trials))
-        if not answers[place].is_finished { fail listener.Failure.out_of_time }
+        if not answers[place].is_finished { fail Failure.out_of_time }
       } else {
         run_repeats(plan, place, none, baseline, edit trials)
       }
@@ -254,7 +254,7 @@ fn run_repeats(
     }
 
     // It's kept for any fault that it already had, but doesn't settle its value.
-    if trial.verdict.is_cut_short() { fail listener.Failure.out_of_time }
+    if trial.verdict.is_cut_short() { fail Failure.out_of_time }
     if value is not none and trial.verdict.outcome() is not :passed { return }
   }
 }
@@ -328,7 +328,7 @@ fn record_undisturbed(plan: Plan) -> Recording {
   }
 
   recording = listener.record(plan.setup, script)
-  if recording.is_cut_short { fail listener.Failure.out_of_time }
+  if recording.is_cut_short { fail Failure.out_of_time }
   if recording.playback.is_closed {
     fail TooShort { frames: recording.playback.buffer.received, ending: recording.ending }
   }

@@ -1,8 +1,7 @@
 // Decides and words what standard error says of a test: why it stopped, and what its report or its
 // answers could leave the reader unaware of.
-import ./engine { Ending }
+import ./engine { Ending, Failure }
 import ./link { LinkKind }
-import ./listener
 import ./plan { Plan }
 import ./results { Results }
 import ./setup { Setup }
@@ -48,7 +47,7 @@ fn is_small_write(setup: Setup, bytes: Size) -> Bool {
     and bytes < setup.link_frames * frame_bytes / 4
 }
 
-pub fn explain(failure: listener.Failure) -> LogLine {
+pub fn explain(failure: Failure) -> LogLine {
   match failure {
     :not_started(reason) => "the engine didn't start: {reason}"
     :ended_unheard(ending) =>

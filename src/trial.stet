@@ -3,8 +3,9 @@ import ./audio { due_by }
 import ./baseline { Baseline }
 import ./buffer { silence_in_replay }
 import ./engine { is_a_crash }
-import ./listener { Pause, Recording }
+import ./listener { Recording }
 import ./plan { Attempt, Plan }
+import ./playback { Pause }
 import ./samples
 import ./verdict { Verdict, has_ended_early }
 

@@ -4,7 +4,8 @@ import ./audio { due_by }
 import ./baseline { Baseline }
 import ./buffer { Dropout }
 import ./engine { Ending, is_a_crash }
-import ./listener { Playback, Recording }
+import ./listener { Recording }
+import ./playback { Playback }
 import ./samples { Change }
 
 pub data Verdict {

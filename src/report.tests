@@ -1,15 +1,12 @@
 import ./engine { Engine }
 import ./pattern { Span }
 import ./search { Target }
-import ./session
+import ./simulated { results_with }
 import ./synth { Habits, synth }
 
 with Engine = synth()
 
-fn report_with(habits: Habits, plan: Plan) -> Text {
-  Engine.prepare(habits)
-  render(plan, session.run(plan))
-}
+fn report_with(habits: Habits, plan: Plan) -> Text { render(plan, results_with(habits, plan)) }
 
 fn report_on(habits: Habits, patterns: [Str]) -> Text { report_with(habits, synth.plan(patterns)) }
 
@@ -250,9 +247,8 @@ test "the whole report on two searches" {
 }
 
 test "a brief report has only the answers" {
-  Engine.prepare(Habits {})
   plan = synth.search(:buffer, 5ms, ["2x12ms/15ms", "30ms"])
-  expect render(plan, session.run(plan), is_brief: true) == """
+  expect render(plan, results_with(Habits {}, plan), is_brief: true) == """
     2x12ms/15ms: smallest buffer 15ms (15 frames), 10ms gave DROPOUT
     30ms: no buffer found, 20ms gave DROPOUT
 

@@ -1,13 +1,8 @@
 import ./engine { Engine }
-import ./session
+import ./simulated { results_of }
 import ./synth { Habits, synth }
 
 with Engine = synth()
-
-fn results_of(habits: Habits, patterns: [Str]) -> Results {
-  Engine.prepare(habits)
-  session.run(synth.plan(patterns))
-}
 
 test "a pipe is advised just if writes are small and the buffer ran dry, or would have" {
   write_bytes: Size = each(1, 2)

@@ -1,8 +1,7 @@
 # What most of the shell scripts share.
 set -eu
-engine=$(dirname "$0")/quirky.py
-faulty=$(dirname "$0")/faulty.py
-stalling=$(dirname "$0")/stalling.py
+tone=$(dirname "$0")/engine.py
+silence=$(dirname "$0")/silence.py
 
 # run CODE ARGUMENT...: saves the report in `out` and the errors in `err`, and checks the exit code.
 run() {

@@ -11,8 +11,8 @@ ZEROS = ["cat", "/dev/zero"]
 SHORT = "--lead 30ms --watch 100ms"
 
 
-def quirky(*habit):
-    return ["python3", Path(__file__).parent / "quirky.py", *habit]
+def silence(*habit):
+    return ["python3", Path(__file__).parent / "silence.py", *habit]
 
 
 def run(limit, options, engine, stdout=subprocess.PIPE):
@@ -39,7 +39,7 @@ assert (done.returncode, done.stdout) == (0, "350ms: longest pause 100ms, 200ms 
 assert seconds < 30 and "out of time" not in done.stderr, (seconds, done)
 
 # Nor does one whose run can't begin.
-done, _ = run(60, f"{SHORT} -b 400ms -p 20ms -p 30ms", quirky("limited"))
+done, _ = run(60, f"{SHORT} -b 400ms -p 20ms -p 30ms", silence("limited"))
 assert done.stdout.endswith("\n3 runs: 3 ok; 1 pattern not tried\n"), done
 assert done.returncode == 2 and "out of time" not in done.stderr, done
 
@@ -50,22 +50,22 @@ assert stopped(2, 0.5, "-b 30s --period 10s", ZEROS) == ""
 
 # A search gives the best value that it has, if it has one.
 options = f"--find buffer --brief --step 100ms --repeat 1 -b 400ms {SHORT} -p 20ms"
-report = stopped(2, 4, options, quirky("stalling", "4"))
+report = stopped(2, 4, options, silence("slow_to_start", "from_run=4"))
 assert report == "20ms: smallest buffer 400ms (19200 frames), out of time\n", report
 
 options = f"{search} -b 250ms -p 150ms -p 300ms"
 finished = "150ms: longest pause 100ms, the end of the range\n"
-report = stopped(2, 4, options, quirky("stalling", "5"))
+report = stopped(2, 4, options, silence("slow_to_start", "from_run=5"))
 assert report == finished + "300ms: longest pause 100ms, out of time\n", report
-report = stopped(2, 4, options, quirky("stalling", "4"))
+report = stopped(2, 4, options, silence("slow_to_start", "from_run=4"))
 assert report == finished, report
 
 # A fault still gives 1.
-report = stopped(1, 4, f"{SHORT} -p 200ms -p 20ms", quirky("stalling", "4"))
+report = stopped(1, 4, f"{SHORT} -p 200ms -p 20ms", silence("slow_to_start", "from_run=4"))
 assert report.endswith("; 1 pattern not tried; out of time\n"), report
 
 # So does one in the run that's cut short. The undisturbed runs take 5 s, and this one 2.5 s more.
-report = stopped(1, 6.8, "-b 600ms --lead 30ms --watch 2270ms -p 200ms", quirky("forgetful"))
+report = stopped(1, 6.8, "-b 600ms --lead 30ms --watch 2270ms -p 200ms", silence("forgetful"))
 assert re.search(r"^200ms .*  CHANGED DATA$", report, re.MULTILINE), report
 
 # A pause ends at the limit, and counts for as long as it lasted.

@@ -37,24 +37,24 @@ prints '350ms: longest pause 100ms, 200ms gave DROPOUT' \
 
 # The link carries the smallest of these buffers, which is no pass.
 run 0 --find buffer --brief --step 200ms --repeat 1 --pipe -b 600ms --lead 100ms --watch 500ms \
-  -p 50ms python3 "$engine" drowsy
+  -p 50ms python3 "$silence" drowsy
 prints '50ms: smallest buffer 400ms (19200 frames), 200ms gave UNCHECKED'
 
 run 1 --find pause --brief --step 100ms --repeat 1 -b 400ms --lead 30ms --watch 150ms \
-  -p 300ms python3 "$engine" forgetful
+  -p 300ms python3 "$silence" forgetful
 prints '300ms: longest pause 100ms, 200ms gave CHANGED DATA'
 has err 'CHANGED DATA'
 
 run 1 --find buffer --brief --step 200ms --repeat 1 -b 200ms --lead 30ms --watch 200ms \
-  -p 300ms python3 "$engine" forgetful
+  -p 300ms python3 "$silence" forgetful
 prints '300ms: no buffer found, 200ms gave DROPOUT, CHANGED DATA'
 
 run 0 --find buffer --brief --step 160ms --repeat 2 -b 480ms --lead 30ms --watch 350ms \
-  -p 40ms python3 "$engine" moody
+  -p 40ms python3 "$silence" moody
 prints '40ms: smallest buffer 320ms (15360 frames), 160ms gave DROPOUT'
 
 run 2 --find pause --brief --step 50ms -b 125ms --lead 30ms --watch 150ms \
-  -p 200ms python3 "$engine" limited
+  -p 200ms python3 "$silence" limited
 is_empty out
 has err "couldn't try .?200ms"
 
@@ -66,7 +66,7 @@ has err "couldn't try 20ms: .* with signal 9$"
 
 # Each search has an answer, so only standard error can say what the fault was.
 run 1 --find pause --brief --step 10ms --repeat 1 -b 200ms --lead 30ms --watch 500ms \
-  -p 10ms python3 "$engine" hiccuping
+  -p 10ms python3 "$silence" cold
 prints '10ms: longest pause 10ms, the end of the range'
 has err 'an undisturbed run had a DROPOUT'
 

@@ -9,21 +9,24 @@ carried() {
 
 # However it's spent.
 for by in sleep spin poll log; do
-  carried --pipe -r 24000 --lead 30ms --watch 900ms python3 "$stalling" at=0.2 stall=0.4 by=$by
+  carried --pipe -r 24000 --lead 30ms --watch 900ms \
+    python3 "$silence" stalling at=0.2 seconds=0.4 by=$by
 done
 
 # Before the pause, and at the end of the watch.
-carried --pipe --lead 700ms --watch 400ms python3 "$stalling" at=0.1 stall=0.3
-carried --pipe -r 24000 --lead 30ms --watch 900ms python3 "$stalling" at=0.5 stall=60
+carried --pipe --lead 700ms --watch 400ms python3 "$silence" stalling at=0.1 seconds=0.3
+carried --pipe -r 24000 --lead 30ms --watch 900ms python3 "$silence" stalling at=0.5 seconds=60
 
 # Behind the default link, and behind links that the engine has enlarged.
-carried -r 4000 -c 1 --lead 30ms --watch 1200ms python3 "$stalling" block=640 at=0.2 stall=0.25
+carried -r 4000 -c 1 --lead 30ms --watch 1200ms \
+  python3 "$silence" stalling block=640 at=0.2 seconds=0.25
 carried --pipe --lead 30ms --watch 500ms -p 20x1ms/1ms \
-  python3 "$stalling" link=1048576 at=0.1 stall=60
+  python3 "$silence" stalling link=1048576 at=0.1 seconds=60
 has out '^4 runs: 2 ok, 2 UNCHECKED$'
-carried --lead 30ms --watch 900ms -p 60x1ms/1ms python3 "$stalling" link=200000 at=0.1 stall=0.3
+carried --lead 30ms --watch 900ms -p 60x1ms/1ms \
+  python3 "$silence" stalling link=200000 at=0.1 seconds=0.3
 has out '^20ms .* UNCHECKED$'
 
 # Behind a wrapper, and beside a process that's waiting for room in some other pipe.
 carried --pipe -r 24000 --lead 30ms --watch 900ms \
-  sh -c 'yes | timeout 60 python3 "$0" at=0.2 stall=0.4; true' "$stalling"
+  sh -c 'yes | timeout 60 python3 "$0" stalling at=0.2 seconds=0.4; true' "$silence"

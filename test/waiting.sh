@@ -4,8 +4,8 @@
 
 # At this rate, either link keeps an engine waiting for longer than the buffer lasts.
 slowly='-r 8000 -c 1 -b 150ms --lead 30ms -p 10ms'
-for habit in writer=write writer=select writer=retry writer=send block=1000000; do
-  run 0 $slowly --watch 700ms python3 "$stalling" $habit
+for option in writer=write writer=select writer=retry writer=send block=1000000; do
+  run 0 $slowly --watch 700ms python3 "$silence" eager $option
 done
 
 # The pipe outlasts this watch, and that has to be the only doubt.
@@ -15,7 +15,9 @@ has_waited() {
   has out 'Unchecked: no more was read'
 }
 
-for habit in writer=select writer=retry block=1000000; do has_waited python3 "$stalling" $habit; done
+for option in writer=select writer=retry block=1000000; do
+  has_waited python3 "$silence" eager $option
+done
 
 # Each of this one's writers soon exits.
 has_waited sh -c 'while :; do head -c 5000 /dev/zero; done'

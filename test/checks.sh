@@ -1,9 +1,10 @@
-# What most of the shell scripts share.
+# What the shell scripts share.
 set -eu
 tone=$(dirname "$0")/engine.py
 silence=$(dirname "$0")/silence.py
 
-# run CODE ARGUMENT...: saves the report in `out` and the errors in `err`, and checks the exit code.
+# run CODE ARGUMENT...: saves the report in `out` and the errors in `err`, and checks the exit code
+# and that every row's frames add up.
 run() {
   expected=$1
   shift
@@ -11,6 +12,7 @@ run() {
   rm -f runs
   "$PROGRAM" "$@" > out 2> err || code=$?
   [ "$code" = "$expected" ] || { echo "$*: exit code $code, not $expected"; cat out err; exit 1; }
+  grep -oE '[0-9]+ = [0-9]+ \+ [0-9]+' out | awk '$1 != $3 + $5 { print; exit 1 }'
 }
 
 has() { grep -qE -- "$2" "$1" || { echo "expected '$2' in $1:"; cat "$1"; exit 1; }; }

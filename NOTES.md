@@ -16,7 +16,7 @@
 13. If the command that I gave crashes during a run with pauses, that run is ENDED EARLY.
 14. An engine that always writes large blocks as fast as they're read loses no pass to the rules on stalls and slow engines.
 
-README.md's "Limits" says where rules 5, 8, 10, 11 and 12 fall short. Where they clash, rules 2 and 10 come before 11, and 11 comes before 12.
+Rules 5 and 11 have limits, which README.md gives. Where the rules clash, 2 and 10 come before 11, and 11 comes before 12.
 
 ## Other rules
 These are the ones that neither SPEC.md nor README.md gives.

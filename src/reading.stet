@@ -1,4 +1,4 @@
-// Reads the engine's output, apart from the steps of playback, and waits for it.
+// Reads the engine's output without playing it, and waits for it.
 import ./engine { Engine, Failure }
 
 pub type Reading = complete | closed | late
